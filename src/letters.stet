@@ -1,0 +1,31 @@
+// What counts as a letter in a crossword. Case, accents, spaces and punctuation never reach the
+// grid.
+import unicode
+
+// Digits count too, since a clue may hold a number and a few answers do.
+pub fn is_letter(char: Char) -> Bool { unicode.is_letter(char) or unicode.is_digit(char) }
+
+// An accent that's written as a character of its own still belongs to its word.
+pub fn is_in_word(char: Char) -> Bool {
+  is_letter(char) or unicode.category(char).label.starts_with("M")
+}
+
+// Returns the letters of the text as they'd be written in the grid.
+pub fn of(text: Str) -> List<Char> {
+  unicode.upper(unicode.nfd(text)).char_list().filter(is_letter)
+}
+
+// Returns the letters of each word. Spaces and dashes part words, but an apostrophe doesn't.
+pub fn by_word(text: Str) -> List<List<Char>> {
+  words = unicode.split_where(text, char => char.is_space() or char is '-' | '–' | '—')
+  words.map(word => of(word)).filter(word => not word.is_empty())
+}
+
+pub fn text(letters: [Char]) -> Text { letters.map(letter => "{letter}").join("") }
+
+expect text(of("Café-au-lait, 4 o'clock!")) == "CAFEAULAIT4OCLOCK"
+expect text(of("Straße")) == "STRASSE"
+expect of(" ?! ").is_empty()
+
+expect by_word("Jack-o'-lantern's\u{a0}top — ").map(word => text(word))
+  == ["JACK", "O", "LANTERNS", "TOP"]
