@@ -1,0 +1,31 @@
+// Every operation is a route: it sends each letter that it takes to a place in its result, or
+// deletes it.
+
+// One entry for each letter taken, from left to right. A deleted letter has none.
+pub type Route = List<Size?>
+
+// Returns the items that the route keeps, in their new order, and then those that it deletes.
+pub fn follow<T: Plain>(route: [Size?], items: [T]) -> (List<T>, List<T>) {
+  require route.size == items.size
+
+  // A route can't lose, repeat or invent an item.
+  claim is_permutation(result.0 + result.1, items)
+
+  var kept = List<(Size, T)>(), deleted = List<T>()
+  for index, item in items {
+    if route[index] is some(place) { kept.push((place, item)) } else { deleted.push(item) }
+  }
+
+  (kept.sorted_by(entry => entry.0).map(entry => entry.1), deleted)
+}
+
+// Counts the pairs of threads that change sides on their way to these places.
+pub fn crossings(places: [Size]) -> Int {
+  var total = 0
+  for index, place in places { total += places[..index].count(earlier => earlier > place) }
+  total
+}
+
+expect follow([2, none, 0, 1], [10, 11, 12, 13]) == ([12, 13, 10], [11])
+expect crossings([]) == 0 and crossings([0, 1, 2]) == 0
+expect crossings([1, 2, 0]) == 2 and crossings([3, 2, 1, 0]) == 6

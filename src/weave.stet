@@ -1,0 +1,68 @@
+// Follows each source letter through the steps of a wordplay, and checks that they spell the
+// answer. Only a Weave can be drawn, so what's claimed here holds for every picture.
+import ./route { Route }
+
+// A thread is known by the position of its letter among all the source letters.
+pub type Thread = Size
+
+// The threads that haven't ended stand in a row. A step takes those from `start` on, as many as its
+// route has entries, and puts its result in their place.
+pub data Step { start: Size, route: Route }
+
+// What one step did.
+pub data Stage { taken: List<Thread>, kept: List<Thread>, ended: List<Thread> }
+
+pub type Weave {
+  pub readonly letters: List<Char>,
+  pub readonly stages: List<Stage>,
+  pub readonly squares: List<Thread>,
+}
+  // Each thread either fills one square or ends at one stage, and there are no other threads.
+  claim is_permutation(@squares + ended_in(@stages), range_list(0, @letters.size))
+
+spec fn ended_in(stages: [Stage]) -> [Thread] { stages.flat_map(stage => stage.ended) }
+
+// `threads` and `spelled` are what the wordplay gave. `square` is where that first differs from the
+// answer, and may be just past the end of either.
+pub data Mismatch { square: Size, threads: List<Thread>, spelled: List<Char> }
+
+pub fn Weave.new(letters: [Char], steps: [Step], answer: [Char]) -> Weave {
+  claim if succeeds {
+    result.letters == letters and result.squares.map(thread => letters[thread]) == answer
+  }
+
+  var row: List<Thread> = List.filled_by(letters.size, thread => thread), stages = List<Stage>()
+  for step in steps { stages.push(take_step(edit row, step)) }
+
+  spelled = row.map(thread => letters[thread])
+  if first_difference(spelled, answer) is some(square) {
+    fail Mismatch { square, threads: row, spelled }
+  }
+
+  Weave { letters, stages, squares: row }
+}
+
+fn take_step(edit row: List<Thread>, step: Step) -> Stage {
+  claim is_permutation(row + result.ended, old row)
+
+  end = step.start + step.route.size
+  taken = copy row[step.start..end]
+  (kept, ended) = route.follow(step.route, taken)
+  row = row[..step.start] + kept + row[end..]
+  Stage { taken, kept, ended }
+}
+
+fn first_difference(spelled: [Char], answer: [Char]) -> Size? {
+  claim (result is none) == (spelled == answer)
+  claim if result is some(square) {
+    square <= min(spelled.size, answer.size)
+      and spelled[..square] == answer[..square]
+      and spelled.get(square) != answer.get(square)
+  }
+
+  for square in 0..max(spelled.size, answer.size) {
+    if spelled.get(square) != answer.get(square) { return square }
+  }
+
+  none
+}
