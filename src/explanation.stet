@@ -1,0 +1,57 @@
+// An explanation as its author wrote it: a tree of operations, tied to words in the clue.
+import ./clue { Clue, Span }
+
+pub data Explanation { clue: Clue, answer: Answer, definitions: List<Span>, wordplay: Node }
+
+pub data Answer { words: List<List<Char>> }
+
+pub fn Answer.letters(self) -> List<Char> { @words.flat_map(word => word) }
+
+// Why an explanation can't be drawn. `at` is the byte offset in its text that's at fault.
+pub data Refusal { at: Size, message: Text }
+
+pub table SourceKind | label: Str {
+  literal            | "as written"
+  synonym            | "synonym"
+  abbreviation       | "abbreviation"
+  homophone          | "sounds like"
+}
+
+// Letters that some words of the clue stand for. `at` is where the explanation says so.
+pub data Source { at: Size, kind: SourceKind, span: Span, letters: List<Char> }
+
+pub type Action =
+  | join
+  | reverse
+  | insert(after: Size?)  // Its operands are the inner letters and then the outer ones.
+
+// The indicators are the words of the clue that call for the action.
+pub data Operation { action: Action, indicators: List<Span> }
+
+pub type Form = source(Source) | operation(Operation, List<Node>)
+
+// No two nodes have the same `at`. `size` is how many letters the node gives, which is the same
+// however its open choices are made.
+pub data Node { at: Size, size: Size, form: Form }
+
+// Returns the operands' indexes in the order in which they're drawn, which is that of the clue.
+pub fn in_clue_order(operands: [Node]) -> List<Size> {
+  starts = operands.map(operand => operand.clue_start())
+  List.filled_by(operands.size, index => Size(index)).sorted_by(index => starts[index])
+}
+
+fn Node.clue_start(self) -> Size {
+  match @form {
+    :source(source) => source.span.start
+    :operation(_, operands) =>
+      operands.map(operand => operand.clue_start()).min() else panic("an operation has operands")
+  }
+}
+
+// Returns the sources as they're drawn, from left to right.
+pub fn Node.sources(self) -> List<Source> {
+  match @form {
+    :source(source) => [source]
+    :operation(_, operands) => in_clue_order(operands).flat_map(index => operands[index].sources())
+  }
+}

@@ -1,0 +1,190 @@
+// Reads an explanation from its text. README.md describes the notation.
+import scan
+import unicode
+import ./clue { Clue, Span }
+import ./explanation { Action, Answer, Explanation, Node, Operation, Refusal, Source, SourceKind }
+import ./letters
+
+const keyword_letters = ascii_set("abcdefghijklmnopqrstuvwxyz")
+const digits = ascii_set("0123456789")
+const spaces = ascii_set(" \t")
+
+pub fn parse(text: Str) -> Explanation {
+  var input = scan.new(text, scan.Comments { line: "#" })
+  parse_explanation(edit input) catch scan.ParseError(error) {
+    fail Refusal { at: error.offset, message: error.message }
+  }
+}
+
+fn parse_explanation(edit input: scan.Scanner) -> Explanation {
+  clue = Clue(parse_line(edit input, "clue:").1)
+  (answer_at, written) = parse_line(edit input, "answer:")
+  answer = Answer { words: letters.by_word(written) }
+  size = answer.letters().size
+  if size == 0 { fail input.error_at(answer_at, "the answer has no letters") }
+  if clue.enumeration is some(total) and total != size {
+    message = "the answer has {size.with_noun("letter", "letters")}, but the clue says {total}"
+    fail input.error_at(answer_at, message)
+  }
+
+  var parser = Parser { input, clue }, definitions = List<Span>()
+  while parser.input.eat_token("definition:") { definitions.push(parser.tie()) }
+  parser.input.expect_token("wordplay:")
+  wordplay = parser.sum()
+  parser.input.expect_end()
+  Explanation { clue, answer, definitions, wordplay }
+}
+
+// Returns the rest of a line that begins with the label, and its offset.
+fn parse_line(edit input: scan.Scanner, label: Str) -> (Size, Text) {
+  input.expect_token(label)
+  input.skip_while(spaces)
+  at = input.offset()
+  (at, input.eat_until('\n'))
+}
+
+// `spent` has the words that have already given their letters to a source.
+type Parser { input: scan.Scanner, clue: Clue, spent: List<Span> = [] }
+
+// Skips to the next token, and returns its offset.
+fn Parser.here(edit self) -> Size {
+  _ = @input.skip_to_token()
+  @input.offset()
+}
+
+fn Parser.eat(edit self, keyword: Str) -> Bool { @input.eat_keyword(keyword, keyword_letters) }
+
+fn Parser.is_at_quote(edit self) -> Bool {
+  _ = @here()
+  @input.peek() is some('"' | '“')
+}
+
+// Reads a term, or several with + between them.
+fn Parser.sum(edit self) -> Node {
+  first = @term()
+  at = @here()
+  var operands: List<Node> = [first]
+  while @input.eat_token("+") { operands.push(@term()) }
+  if operands.size == 1 { return operands.remove(0) }
+  operation_node(at, Operation { action: :join, indicators: [] }, operands)
+}
+
+fn Parser.term(edit self) -> Node {
+  at = @here()
+  if @is_at_quote() { return @source(at, :literal) }
+
+  name = copy @input.eat_word(keyword_letters)
+  if SourceKind.from_name(name) is some(kind) { return @source(at, kind) }
+  verb = Verb.from_name(name) else {
+    names = SourceKind.all.map(kind => kind.name) + Verb.all.map(verb => verb.name)
+    fail @input.error_at(at, "expected words in quotes, or one of: {names.join(", ")}")
+  }
+
+  @operation(at, verb)
+}
+
+fn Parser.source(edit self, at: Size, kind: SourceKind) -> Node {
+  span = @tie()
+  if @spent.any(other => other.overlaps(span)) {
+    fail @input.error_at(at, "\"{@clue.at(span)}\" has words that another source already uses")
+  }
+
+  @spent.push(span)
+  given = if kind is :literal { letters.of(@clue.at(span)) } else { @capitals() }
+  Node { at, size: given.size, form: :source(Source { at, kind, span, letters: given }) }
+}
+
+type Verb = join | reverse | insert
+
+fn Parser.operation(edit self, at: Size, verb: Verb) -> Node {
+  var indicators = List<Span>()
+  if verb is not :join { indicators.push(@tie()) }
+  while @is_at_quote() { indicators.push(@tie()) }
+
+  @input.expect_token("(")
+  (action, operands) = match verb {
+    :join => @joined()
+    :reverse => @single(:reverse)
+    :insert => @insertion()
+  }
+
+  @input.expect_token(")")
+  operation_node(at, Operation { action, indicators }, operands)
+}
+
+fn Parser.single(edit self, action: Action) -> (Action, List<Node>) { (action, [@sum()]) }
+
+fn Parser.joined(edit self) -> (Action, List<Node>) {
+  var operands: List<Node> = [@term()]
+  @input.expect_token("+")
+  operands.push(@term())
+  while @input.eat_token("+") { operands.push(@term()) }
+  (:join, operands)
+}
+
+// Reads "A into B" or "B around A", and then perhaps "after N".
+fn Parser.insertion(edit self) -> (Action, List<Node>) {
+  first = @sum()
+  is_into = @eat("into")
+  if not is_into and not @eat("around") { fail @input.error("expected into or around") }
+  second = @sum()
+  (inner, outer) = if is_into { (first, second) } else { (second, first) }
+  if outer.size < 2 {
+    fail @input.error_at(outer.at, "nothing can go inside a single letter")
+  }
+
+  if not @eat("after") { return (:insert(none), [inner, outer]) }
+
+  _ = @here()
+  (:insert(@number(outer.size - 1)), [inner, outer])
+}
+
+// Reads words in quotes, and returns where they are in the clue. #2 straight after the quotes picks
+// their second appearance.
+fn Parser.tie(edit self) -> Span {
+  at = @here()
+  if not @input.eat("\"") and not @input.eat("“") {
+    fail @input.error("expected words from the clue, in quotes")
+  }
+
+  phrase = copy @input.eat_chars_while(char => char is not ('"' | '”' | '\n'))
+  if not @input.eat("\"") and not @input.eat("”") {
+    fail @input.error_at(at, "these quotes aren't closed")
+  }
+
+  places = @clue.find(phrase)
+  if places.is_empty() { fail @input.error_at(at, "\"{phrase}\" isn't in the clue") }
+  if @input.eat("#") { return places[@number(places.size) - 1] }
+  if places.size > 1 {
+    advice = "so say which, as in \"{phrase}\"#1"
+    fail @input.error_at(at, "\"{phrase}\" is in the clue {places.size} times, {advice}")
+  }
+
+  places[0]
+}
+
+fn Parser.number(edit self, highest: Int) -> Size {
+  at = @input.offset()
+  if @input.eat_while(digits).parse_digits(10) is some(number) and 1 <= number <= highest {
+    return number
+  }
+
+  fail @input.error_at(at, "expected a number from 1 to {highest}")
+}
+
+// Reads a word such as RAT or ICE-CREAM.
+fn Parser.capitals(edit self) -> List<Char> {
+  at = @here()
+  word = copy @input.eat_chars_while(char => letters.is_in_word(char) or char is '-' | '\'' | '’')
+  given = letters.of(word)
+  if given.is_empty() or word.char_list().any(unicode.is_lower) {
+    fail @input.error_at(at, "expected letters in capitals")
+  }
+
+  given
+}
+
+fn operation_node(at: Size, take operation: Operation, take operands: List<Node>) -> Node {
+  size = operands.sum(operand => operand.size)
+  Node { at, size, form: :operation(operation, operands) }
+}

@@ -1,0 +1,86 @@
+import ./helpers { pointed, written }
+
+fn outline(clue: Clue, node: Node) -> Text {
+  match node.form {
+    :source(source) => "{source.kind.name}[{clue.at(source.span)}]{letters.text(source.letters)}"
+    :operation(operation, operands) => {
+      indicators = operation.indicators.map(span => "[{span.start}:{clue.at(span)}]").join("")
+      "{operation.action}{indicators}({operands.map(inner => outline(clue, inner)).join(" ")})"
+    }
+  }
+}
+
+fn parsed(wordplay: Str) -> Text {
+  explanation = parse(written("X", wordplay))
+  outline(explanation.clue, explanation.wordplay)
+}
+
+fn refusal_of(text: Str) -> Text {
+  _ = parse(text) catch refusal { return pointed(text, refusal) }
+  "accepted"
+}
+
+fn refused(wordplay: Str) -> Text { refusal_of(written("X", wordplay)) }
+
+test "a whole explanation is read" {
+  explanation = parse("""
+    # Comments and blank lines are skipped.
+    clue: Tense #1 puddings sent back (3,5)\r
+    answer: str-essed\r
+
+    definition: “tense”
+    wordplay:
+      reverse "sent back" (  # This is the indicator.
+        synonym "puddings" DESSERTS)
+    """)
+  clue = explanation.clue
+  expect clue.text == "Tense #1 puddings sent back (3,5)"
+  expect explanation.answer.words.map(word => letters.text(word)) == ["STR", "ESSED"]
+  expect explanation.definitions == [Span { start: 0, end: 5 }]
+  expect outline(clue, explanation.wordplay) == "reverse[18:sent back](synonym[puddings]DESSERTS)"
+}
+
+test "sources are joined" {
+  expect parsed(`"a cat" + abbreviation "dog" D + homophone "bag" SAC-É`)
+    == "join(literal[a cat]ACAT abbreviation[dog]D homophone[bag]SACE)"
+  expect parsed(`join "hint" "in"#2 ("dog" + "cat")`)
+    == "join[0:Hint][31:in](literal[dog]DOG literal[cat]CAT)"
+}
+
+test "an insertion can be written either way round, and with its point or without" {
+  expect parsed(each(`insert "or" ("a" into "dog")`, `insert "or" ("dog" around "a")`))
+    == "insert(none)[12:or](literal[a]A literal[dog]DOG)"
+  expect parsed(`insert "or" ("a" into "dog" after 2)`)
+    == "insert(some(2))[12:or](literal[a]A literal[dog]DOG)"
+}
+
+test "sources are listed in the clue's order, keeping each operation's together" {
+  wordplay = parse(written("X", `"dog" + reverse "hint" ("bag" + "cat") + "a"`)).wordplay
+  expect wordplay.sources().map(source => letters.text(source.letters))
+    == ["A", "CAT", "BAG", "DOG"]
+}
+
+test "a tie has to name one place in the clue" {
+  expect refused(`"cow"`) == `"cow" <- "cow" isn't in the clue`
+  expect refused(`"in"`) == `"in" <- "in" is in the clue 2 times, so say which, as in "in"#1`
+  expect refused(`"in"#3`) == "3 <- expected a number from 1 to 2"
+  expect refused(`"cat`) == `"cat <- these quotes aren't closed`
+  expect refused(`"a cat" + "cat"`) == `"cat" <- "cat" has words that another source already uses`
+  expect refused(`reverse ("cat")`) == `("cat") <- expected words from the clue, in quotes`
+}
+
+test "an insertion has to go inside" {
+  expect refused(`insert "or" ("cat" into "a")`) == `"a") <- nothing can go inside a single letter`
+  expect refused(`insert "or" ("a" into "cat" after 0)`) == "0) <- expected a number from 1 to 2"
+  expect refused(`insert "or" ("a" into "cat" after 3)`) == "3) <- expected a number from 1 to 2"
+  expect refused(`insert "or" ("a" "cat")`) == `"cat") <- expected into or around`
+}
+
+test "other mistakes are refused where they are" {
+  expect refused(`synonym "cat" Tom`) == "Tom <- expected letters in capitals"
+  expect refused(`spin "or" ("cat")`).starts_with(`spin "or <- expected words in quotes, or one of`)
+  expect refused(`"cat" "dog"`).starts_with(`"dog" <- `)
+  expect refusal_of("clue: Pet (3)\nanswer: ?") == "? <- the answer has no letters"
+  expect refusal_of("clue: Pet (3)\nanswer: PUSS")
+    == "PUSS <- the answer has 4 letters, but the clue says 3"
+}
