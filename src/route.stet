@@ -4,6 +4,18 @@
 // One entry for each letter taken, from left to right. A deleted letter has none.
 pub type Route = List<Size?>
 
+pub fn straight(size: Size) -> Route { List.filled_by(size, index => Size(index)) }
+
+pub fn reversal(size: Size) -> Route { straight(size).reversed() }
+
+// Takes the inner letters and then the outer ones.
+pub fn insertion(inner: Size, outer: Size, after: Size) -> Route {
+  require 0 < after < outer
+
+  places = straight(inner + outer)
+  places[after..after + inner] + places[..after] + places[after + inner..]
+}
+
 // Returns the items that the route keeps, in their new order, and then those that it deletes.
 pub fn follow<T: Plain>(route: [Size?], items: [T]) -> (List<T>, List<T>) {
   require route.size == items.size
@@ -27,5 +39,6 @@ pub fn crossings(places: [Size]) -> Int {
 }
 
 expect follow([2, none, 0, 1], [10, 11, 12, 13]) == ([12, 13, 10], [11])
+expect reversal(3) == [2, 1, 0] and insertion(2, 3, 1) == [1, 2, 0, 3, 4]
 expect crossings([]) == 0 and crossings([0, 1, 2]) == 0
 expect crossings([1, 2, 0]) == 2 and crossings([3, 2, 1, 0]) == 6

@@ -1,0 +1,137 @@
+// Makes the choices that an explanation leaves open. The search only proposes steps, and a Weave
+// then checks what they spell.
+import ./explanation { Explanation, Node, Operation, Source, in_clue_order }
+import ./mismatch
+import ./route { Route }
+import ./weave { Step, Weave }
+
+// The weave's letters are those of the sources, and it has a stage for each operation.
+pub data Solution { sources: List<Source>, operations: List<Operation>, weave: Weave }
+
+// Returns the way to spell the answer that has the fewest crossings. If there's none, it refuses
+// the way that has the fewest wrong letters, at the first of them.
+pub fn solve(explanation: Explanation) -> Solution {
+  claim if succeeds {
+    result.weave.squares.map(thread => result.weave.letters[thread]) == explanation.answer.letters()
+  }
+
+  var search = Search {}
+  answer = explanation.answer.letters()
+  wordplay = explanation.wordplay
+  reading = search.closest(wordplay, wanting(answer, wordplay.size))
+  woven(wordplay, reading, answer)
+}
+
+// One way to make all the choices in a node. Its steps count from the node's leftmost thread.
+type Reading { letters: List<Char>, moves: List<Move> = [], crossings: Int = 0 }
+type Move { operation: Operation, step: Step }
+
+// The letter that each place of a node's result should have, or none if any will do.
+type Wanted = List<Char?>
+
+fn wanting(word: [Char], size: Size) -> Wanted { List.filled_by(size, place => word.get(place)) }
+
+// Lower is better.
+fn Reading.cost(self, wanted: [Char?]) -> (Int, Int) {
+  var wrong = 0
+  for place, letter in @letters {
+    if wanted[place] is some(right) and right != letter { wrong += 1 }
+  }
+
+  (wrong, @crossings)
+}
+
+fn woven(node: Node, reading: Reading, word: [Char]) -> Solution {
+  sources = node.sources()
+  letters = sources.flat_map(source => source.letters)
+  checked = Weave(letters, reading.moves.map(move => move.step), word) catch problem {
+    fail mismatch.refusal(problem, node, word)
+  }
+
+  Solution { sources, operations: reading.moves.map(move => move.operation), weave: checked }
+}
+
+// Nested insertions ask the same of a node many times over, so its answers are kept.
+type Search { known: Map<(Size, Wanted), Reading> = Map() }
+
+// Returns the node's reading that costs least.
+fn Search.closest(edit self, node: Node, wanted: Wanted) -> Reading {
+  match node.form {
+    :source(source) => Reading { letters: source.letters }
+    :operation(operation, operands) => {
+      key = (node.at, wanted)
+      if @known.get(key) is some(reading) { return reading }
+      best = @aimed(operation, operands, wanted).min_by(reading => reading.cost(wanted))
+        else panic("every operation has a reading")
+      @known[key] = best
+      best
+    }
+  }
+}
+
+// Returns the best reading for each route that the operation could take. A route says what's wanted
+// of each operand, so they can be searched one at a time.
+fn Search.aimed(
+  edit self,
+  operation: Operation,
+  operands: [Node],
+  wanted: Wanted,
+) -> List<Reading> {
+  var readings = List<Reading>()
+  for way in routes(operation, operands) {
+    var parts = List<Reading>()
+    for index, share in shares(way, operands) {
+      needed: Wanted = share.map(place => wanted[try place])
+      parts.push(@closest(operands[index], needed))
+    }
+
+    readings.push(combined(operation, operands, parts, way))
+  }
+
+  readings
+}
+
+// Returns the routes that an operation may take, for its operands in their written order.
+fn routes(operation: Operation, operands: [Node]) -> List<Route> {
+  size = operands.sum(operand => operand.size)
+  match operation.action {
+    :join => [route.straight(size)]
+    :reverse => [route.reversal(size)]
+    :insert(after) => {
+      (inner, outer) = (operands[0].size, operands[1].size)
+      if after is some(point) { return [route.insertion(inner, outer, point)] }
+      List.filled_by(outer - 1, index => route.insertion(inner, outer, index + 1))
+    }
+  }
+}
+
+// Splits a route into each operand's entries.
+fn shares(way: Route, operands: [Node]) -> List<Route> {
+  var parts = List<Route>(), start = 0
+  for operand in operands {
+    parts.push(way[start..start + operand.size])
+    start += operand.size
+  }
+
+  parts
+}
+
+// Applies an operation to a reading of each operand. The operands are drawn in the clue's order, so
+// that's the order of the step's route, and the one in which crossings are counted.
+fn combined(operation: Operation, operands: [Node], parts: [Reading], way: Route) -> Reading {
+  entries = shares(way, operands)
+  var moves = List<Move>(), taken = List<Char>(), drawn = Route()
+  for index in in_clue_order(operands) {
+    for move in parts[index].moves {
+      moves.push(Move { ..move, step: Step { ..move.step, start: taken.size + move.step.start } })
+    }
+
+    taken.extend(parts[index].letters)
+    drawn.extend(entries[index])
+  }
+
+  crossings = parts.sum(part => part.crossings) + route.crossings(drawn.filter_map(place => place))
+  letters = route.follow(drawn, taken).0
+  moves.push(Move { operation, step: Step { start: 0, route: drawn } })
+  Reading { letters, moves, crossings }
+}
