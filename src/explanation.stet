@@ -24,6 +24,7 @@ pub type Action =
   | join
   | reverse
   | insert(after: Size?)  // Its operands are the inner letters and then the outer ones.
+  | anagram
 
 // The indicators are the words of the clue that call for the action.
 pub data Operation { action: Action, indicators: List<Span> }
@@ -31,8 +32,8 @@ pub data Operation { action: Action, indicators: List<Span> }
 pub type Form = source(Source) | operation(Operation, List<Node>)
 
 // No two nodes have the same `at`. `size` is how many letters the node gives, which is the same
-// however its open choices are made.
-pub data Node { at: Size, size: Size, form: Form }
+// however its open choices are made. `stated` is what the author says that an operation spells.
+pub data Node { at: Size, size: Size, form: Form, stated: List<Char>? = none }
 
 // Returns the operands' indexes in the order in which they're drawn, which is that of the clue.
 pub fn in_clue_order(operands: [Node]) -> List<Size> {

@@ -94,7 +94,7 @@ fn Parser.source(edit self, at: Size, kind: SourceKind) -> Node {
   Node { at, size: given.size, form: :source(Source { at, kind, span, letters: given }) }
 }
 
-type Verb = join | reverse | insert
+type Verb = join | reverse | insert | anagram
 
 fn Parser.operation(edit self, at: Size, verb: Verb) -> Node {
   var indicators = List<Span>()
@@ -106,10 +106,24 @@ fn Parser.operation(edit self, at: Size, verb: Verb) -> Node {
     :join => @joined()
     :reverse => @single(:reverse)
     :insert => @insertion()
+    :anagram => @single(:anagram)
   }
 
   @input.expect_token(")")
-  operation_node(at, Operation { action, indicators }, operands)
+  if verb is :anagram and operands.filter_map(open_anagram).first() is some(open) {
+    fail @input.error_at(open, "this anagram doesn't go straight to the answer, so add = LETTERS")
+  }
+
+  var node = operation_node(at, Operation { action, indicators }, operands)
+  if @input.eat_token("=") { node.stated = @capitals() }
+  node
+}
+
+// Finds an anagram whose order only an outer operation could settle.
+fn open_anagram(node: Node) -> Size? {
+  :operation(operation, operands) = node.form else return none
+  if node.stated is not none { return none }
+  if operation.action is :anagram { node.at } else { operands.filter_map(open_anagram).first() }
 }
 
 fn Parser.single(edit self, action: Action) -> (Action, List<Node>) { (action, [@sum()]) }

@@ -84,3 +84,9 @@ test "other mistakes are refused where they are" {
   expect refusal_of("clue: Pet (3)\nanswer: PUSS")
     == "PUSS <- the answer has 4 letters, but the clue says 3"
 }
+
+test "an anagram that's worked on again has to say what it spells" {
+  expect refused(`anagram "or" ("a" + anagram "the" ("arts"))`)
+    == "anagram  <- this anagram doesn't go straight to the answer, so add = LETTERS"
+  expect refused(`anagram "or" (join ("a" + anagram "the" ("arts")) = ASTAR)`) == "accepted"
+}

@@ -1,5 +1,6 @@
 // Makes the choices that an explanation leaves open. The search only proposes steps, and a Weave
 // then checks what they spell.
+import ./anagram
 import ./explanation { Explanation, Node, Operation, Source, in_clue_order }
 import ./mismatch
 import ./route { Route }
@@ -54,15 +55,22 @@ fn woven(node: Node, reading: Reading, word: [Char]) -> Solution {
 // Nested insertions ask the same of a node many times over, so its answers are kept.
 type Search { known: Map<(Size, Wanted), Reading> = Map() }
 
-// Returns the node's reading that costs least.
+// Returns the node's reading that costs least. What the author has stated overrides what's wanted.
 fn Search.closest(edit self, node: Node, wanted: Wanted) -> Reading {
   match node.form {
     :source(source) => Reading { letters: source.letters }
     :operation(operation, operands) => {
-      key = (node.at, wanted)
+      goal = if node.stated is some(word) { wanting(word, node.size) } else { wanted }
+      key = (node.at, goal)
       if @known.get(key) is some(reading) { return reading }
-      best = @aimed(operation, operands, wanted).min_by(reading => reading.cost(wanted))
-        else panic("every operation has a reading")
+
+      candidates = match operation.action {
+        :anagram => @shuffled(operation, operands, goal)
+        :join | :reverse | :insert(_) => @aimed(operation, operands, goal)
+      }
+
+      best = candidates.min_by(reading => reading.cost(goal)) else panic("there's always a reading")
+      if node.stated is some(word) { _ = woven(node, best, word) }
       @known[key] = best
       best
     }
@@ -91,6 +99,50 @@ fn Search.aimed(
   readings
 }
 
+// The order of the fodder changes how its threads cross, so each order is tried.
+fn Search.shuffled(
+  edit self,
+  operation: Operation,
+  operands: [Node],
+  goal: Wanted,
+) -> List<Reading> {
+  @spellings(operands[0]).map(fodder => {
+    places = anagram.matching(fodder.letters, anagram.nearest_word(fodder.letters, goal))
+    combined(operation, operands, [fodder], places.map(place => some(place)))
+  })
+}
+
+// Returns the least tangled reading for each word that the node could spell.
+fn Search.spellings(edit self, node: Node) -> List<Reading> {
+  if node.stated is none and node.form is :operation(operation, operands) {
+    return @open_spellings(operation, operands)
+  }
+
+  [@closest(node, wanting([], node.size))]
+}
+
+fn Search.open_spellings(edit self, operation: Operation, operands: [Node]) -> List<Reading> {
+  var choices: List<List<Reading>> = [[]]
+  for operand in operands {
+    options = @spellings(operand)
+    choices = choices.flat_map(parts => options.map(option => parts + [option]))
+  }
+
+  var best = Map<List<Char>, Reading>()
+  for way in routes(operation, operands) {
+    for parts in choices {
+      reading = combined(operation, operands, parts, way)
+      if best.get(reading.letters) is some(other) and other.crossings <= reading.crossings {
+        continue
+      }
+
+      best[copy reading.letters] = reading
+    }
+  }
+
+  best.values()
+}
+
 // Returns the routes that an operation may take, for its operands in their written order.
 fn routes(operation: Operation, operands: [Node]) -> List<Route> {
   size = operands.sum(operand => operand.size)
@@ -102,6 +154,7 @@ fn routes(operation: Operation, operands: [Node]) -> List<Route> {
       if after is some(point) { return [route.insertion(inner, outer, point)] }
       List.filled_by(outer - 1, index => route.insertion(inner, outer, index + 1))
     }
+    :anagram => panic("the notation has every anagram aimed at a word")
   }
 }
 

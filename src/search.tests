@@ -57,3 +57,31 @@ test "too few letters or too many are refused" {
   expect solved("CATDO", `"cat" + "dog"`)
     .starts_with(`"dog" <- CATDO ends after letter 5, but the wordplay gives G, from DOG`)
 }
+
+test "an anagram takes its order from the answer, through the operations around it" {
+  expect solved("ACTGOD", `anagram "or" ("cat" + "dog")`) == "CATDOG>CATDOG CATDOG>ACTGOD"
+  expect solved("GACTOD", `reverse "the" (insert "in"#1 (anagram "or" ("cat") into "dog"))`)
+    == "CAT>TCA TCADOG>DOTCAG DOTCAG>GACTOD"
+}
+
+test "an open insertion inside an anagram goes where the threads cross least" {
+  wordplay = `anagram "or" (insert "the" ("a" into "fine"))`
+  expect solved("FINAE", wordplay) == "AFINE>FAINE FAINE>FINAE"
+  expect solved("AFINE", wordplay) == "AFINE>FAINE FAINE>AFINE"
+  expect solved("FINEA", `anagram "or" (insert "the" ("fine" around synonym "arts" A))`)
+    == "FINEA>FINAE FINAE>FINEA"
+}
+
+test "an anagram with a wrong, missing or spare letter is refused at that letter" {
+  expect solved("STIR", `anagram "or" ("arts")`)
+    .contains("3 of STIR is I, but the wordplay gives A")
+  expect solved("SMART", `anagram "or" ("arts")`).contains("letter 2 of SMART is M")
+  expect solved("TAR", `anagram "or" ("arts")`).contains("after letter 3, but the wordplay gives S")
+}
+
+test "what an operation is said to spell is used, and checked" {
+  expect solved("TSAR", `anagram "or" (anagram "the" ("arts") = RATS)`) == "ARTS>RATS RATS>TSAR"
+  expect solved("GODA", `reverse "or" ("dog") = GOT + "a"`)
+    .starts_with(`"dog") = <- letter 3 of GOT is T, but the wordplay gives D, from DOG`)
+  expect solved("DOAG", `insert "or" ("a" into "dog") = DAOG`).contains("letter 2 of DOAG is O")
+}
