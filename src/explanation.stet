@@ -1,5 +1,6 @@
 // An explanation as its author wrote it: a tree of operations, tied to words in the clue.
 import ./clue { Clue, Span }
+import ./selection { Selection }
 
 pub data Explanation { clue: Clue, answer: Answer, definitions: List<Span>, wordplay: Node }
 
@@ -25,6 +26,9 @@ pub type Action =
   | reverse
   | insert(after: Size?)  // Its operands are the inner letters and then the outer ones.
   | anagram
+  | remove  // Its operands are the letters to take out, and then those that hold them.
+  | select(Selection)
+  | hidden(word: List<Char>)
 
 // The indicators are the words of the clue that call for the action.
 pub data Operation { action: Action, indicators: List<Span> }

@@ -4,6 +4,7 @@ import unicode
 import ./clue { Clue, Span }
 import ./explanation { Action, Answer, Explanation, Node, Operation, Refusal, Source, SourceKind }
 import ./letters
+import ./selection { Part, Selection }
 
 const keyword_letters = ascii_set("abcdefghijklmnopqrstuvwxyz")
 const digits = ascii_set("0123456789")
@@ -94,7 +95,16 @@ fn Parser.source(edit self, at: Size, kind: SourceKind) -> Node {
   Node { at, size: given.size, form: :source(Source { at, kind, span, letters: given }) }
 }
 
-type Verb = join | reverse | insert | anagram
+// An operation that reworks its letters hides their order from the answer.
+table Verb | reworks: Bool {
+  join     | false
+  reverse  | false
+  insert   | false
+  anagram  | true
+  delete   | true
+  keep     | true
+  hidden   | true
+}
 
 fn Parser.operation(edit self, at: Size, verb: Verb) -> Node {
   var indicators = List<Span>()
@@ -107,15 +117,18 @@ fn Parser.operation(edit self, at: Size, verb: Verb) -> Node {
     :reverse => @single(:reverse)
     :insert => @insertion()
     :anagram => @single(:anagram)
+    :delete => if @part() is some(part) { @selection(part, false) } else { @removal() }
+    :keep => @selection(@part() else fail @input.error(expected_part()), true)
+    :hidden => @hiding_place()
   }
 
   @input.expect_token(")")
-  if verb is :anagram and operands.filter_map(open_anagram).first() is some(open) {
+  if verb.reworks and operands.filter_map(open_anagram).first() is some(open) {
     fail @input.error_at(open, "this anagram doesn't go straight to the answer, so add = LETTERS")
   }
 
   var node = operation_node(at, Operation { action, indicators }, operands)
-  if @input.eat_token("=") { node.stated = @capitals() }
+  if node.stated is none and @input.eat_token("=") { node.stated = @capitals() }
   node
 }
 
@@ -153,6 +166,69 @@ fn Parser.insertion(edit self) -> (Action, List<Node>) {
   (:insert(@number(outer.size - 1)), [inner, outer])
 }
 
+// Reads "A from B".
+fn Parser.removal(edit self) -> (Action, List<Node>) {
+  piece = @sum()
+  if not @eat("from") { fail @input.error("expected from") }
+  whole = @sum()
+  if piece.size >= whole.size {
+    fail @input.error_at(piece.at, "this would leave no letters")
+  }
+
+  (:remove, [piece, whole])
+}
+
+fn Parser.part(edit self) -> Part? {
+  for part in Part.all {
+    if @eat(part.name) { return part }
+  }
+
+  none
+}
+
+fn expected_part() -> Text {
+  "expected one of: {Part.all.map(part => part.name).join(", ")}"
+}
+
+// Reads what follows a part's name: perhaps a count, and then "of A".
+fn Parser.selection(edit self, part: Part, keeps_part: Bool) -> (Action, List<Node>) {
+  at = @here()
+  written = if part.takes_count() { copy @input.eat_while(digits) } else { "" }
+  if not @eat("of") { fail @input.error("expected of") }
+  operand = @sum()
+  count: Size? = if written.is_empty() { none } else { @in_range(at, written, operand.size) }
+
+  word_sizes: List<Size> = if not part.needs_words() {
+    [operand.size]
+  } else if operand.form is :source(source) and source.kind is :literal {
+    letters.by_word(@clue.at(source.span)).map(word => Size(word.size))
+  } else {
+    fail @input.error_at(operand.at, "{part.name} can only be taken from words in quotes")
+  }
+
+  marked = part.marks(count, word_sizes)
+    else fail @input.error_at(at, "that many letters can't be the middle of {operand.size}")
+
+  if not marked.has(true) or not marked.has(false) {
+    fail @input.error_at(operand.at, "this has too few letters to keep some and delete others")
+  }
+
+  (:select(Selection { part, marked, keeps_part }), [operand])
+}
+
+// Reads "WORD in A".
+fn Parser.hiding_place(edit self) -> (Action, List<Node>) {
+  at = @here()
+  word = @capitals()
+  if not @eat("in") { fail @input.error("expected in") }
+  operand = @sum()
+  if word.size >= operand.size {
+    fail @input.error_at(at, "this is too long to be hidden there")
+  }
+
+  (:hidden(word), [operand])
+}
+
 // Reads words in quotes, and returns where they are in the clue. #2 straight after the quotes picks
 // their second appearance.
 fn Parser.tie(edit self) -> Span {
@@ -179,10 +255,12 @@ fn Parser.tie(edit self) -> Span {
 
 fn Parser.number(edit self, highest: Int) -> Size {
   at = @input.offset()
-  if @input.eat_while(digits).parse_digits(10) is some(number) and 1 <= number <= highest {
-    return number
-  }
+  written = copy @input.eat_while(digits)
+  @in_range(at, written, highest)
+}
 
+fn Parser.in_range(self, at: Size, written: Str, highest: Int) -> Size {
+  if written.parse_digits(10) is some(number) and 1 <= number <= highest { return number }
   fail @input.error_at(at, "expected a number from 1 to {highest}")
 }
 
@@ -199,6 +277,13 @@ fn Parser.capitals(edit self) -> List<Char> {
 }
 
 fn operation_node(at: Size, take operation: Operation, take operands: List<Node>) -> Node {
-  size = operands.sum(operand => operand.size)
-  Node { at, size, form: :operation(operation, operands) }
+  size = match operation.action {
+    :join | :reverse | :insert(_) | :anagram => operands.sum(operand => operand.size)
+    :remove => operands[1].size - operands[0].size
+    :select(selection) => selection.kept().count(is_kept => is_kept)
+    :hidden(word) => word.size
+  }
+
+  stated: List<Char>? = if operation.action is :hidden(word) { word } else { none }
+  Node { at, size, form: :operation(operation, operands), stated }
 }

@@ -90,3 +90,18 @@ test "an anagram that's worked on again has to say what it spells" {
     == "anagram  <- this anagram doesn't go straight to the answer, so add = LETTERS"
   expect refused(`anagram "or" (join ("a" + anagram "the" ("arts")) = ASTAR)`) == "accepted"
 }
+
+test "a deletion has to keep some letters and delete others" {
+  expect refused(`delete "or" ("cat" from "dog")`) == `"cat" fr <- this would leave no letters`
+  expect refused(each(`delete "or" (first of "a")`, `keep "or" (even of "a")`))
+    == `"a") <- this has too few letters to keep some and delete others`
+  expect refused(`hidden "or" (CAT in "cat")`) == `CAT in " <- this is too long to be hidden there`
+}
+
+test "a part has to fit its word" {
+  expect refused(`keep "or" (first 4 of "cat")`) == `4 of "ca <- expected a number from 1 to 3`
+  expect refused(`keep "or" (middle 2 of "cat")`).ends_with("can't be the middle of 3")
+  expect refused(`keep "or" (initials of synonym "cat" TOM)`).ends_with("from words in quotes")
+  expect refused(`keep "or" (some of "cat")`).contains("expected one of: first, last")
+  expect refused(`delete "or" (last of anagram "the" ("arts"))`).ends_with("add = LETTERS")
+}

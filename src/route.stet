@@ -16,6 +16,17 @@ pub fn insertion(inner: Size, outer: Size, after: Size) -> Route {
   places[after..after + inner] + places[..after] + places[after + inner..]
 }
 
+// Keeps the marked letters in their order, and deletes the rest.
+pub fn keeping(marks: [Bool]) -> Route {
+  var places = Route(), next: Size = 0
+  for is_kept in marks {
+    places.push(if is_kept { next } else { none })
+    if is_kept { next += 1 }
+  }
+
+  places
+}
+
 // Returns the items that the route keeps, in their new order, and then those that it deletes.
 pub fn follow<T: Plain>(route: [Size?], items: [T]) -> (List<T>, List<T>) {
   require route.size == items.size
@@ -40,5 +51,6 @@ pub fn crossings(places: [Size]) -> Int {
 
 expect follow([2, none, 0, 1], [10, 11, 12, 13]) == ([12, 13, 10], [11])
 expect reversal(3) == [2, 1, 0] and insertion(2, 3, 1) == [1, 2, 0, 3, 4]
+expect keeping([true, false, true]) == [0, none, 1]
 expect crossings([]) == 0 and crossings([0, 1, 2]) == 0
 expect crossings([1, 2, 0]) == 2 and crossings([3, 2, 1, 0]) == 6

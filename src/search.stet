@@ -1,7 +1,8 @@
 // Makes the choices that an explanation leaves open. The search only proposes steps, and a Weave
 // then checks what they spell.
 import ./anagram
-import ./explanation { Explanation, Node, Operation, Source, in_clue_order }
+import ./explanation { Explanation, Node, Operation, Refusal, Source, in_clue_order }
+import ./letters
 import ./mismatch
 import ./route { Route }
 import ./weave { Step, Weave }
@@ -44,8 +45,8 @@ fn Reading.cost(self, wanted: [Char?]) -> (Int, Int) {
 
 fn woven(node: Node, reading: Reading, word: [Char]) -> Solution {
   sources = node.sources()
-  letters = sources.flat_map(source => source.letters)
-  checked = Weave(letters, reading.moves.map(move => move.step), word) catch problem {
+  given = sources.flat_map(source => source.letters)
+  checked = Weave(given, reading.moves.map(move => move.step), word) catch problem {
     fail mismatch.refusal(problem, node, word)
   }
 
@@ -66,7 +67,8 @@ fn Search.closest(edit self, node: Node, wanted: Wanted) -> Reading {
 
       candidates = match operation.action {
         :anagram => @shuffled(operation, operands, goal)
-        :join | :reverse | :insert(_) => @aimed(operation, operands, goal)
+        :remove => @open_spellings(operation, operands)
+        :join | :reverse | :insert(_) | :select(_) | :hidden(_) => @aimed(operation, operands, goal)
       }
 
       best = candidates.min_by(reading => reading.cost(goal)) else panic("there's always a reading")
@@ -131,6 +133,7 @@ fn Search.open_spellings(edit self, operation: Operation, operands: [Node]) -> L
   var best = Map<List<Char>, Reading>()
   for way in routes(operation, operands) {
     for parts in choices {
+      if operation.action is :remove and not cancels(parts[0], parts[1], way) { continue }
       reading = combined(operation, operands, parts, way)
       if best.get(reading.letters) is some(other) and other.crossings <= reading.crossings {
         continue
@@ -140,7 +143,18 @@ fn Search.open_spellings(edit self, operation: Operation, operands: [Node]) -> L
     }
   }
 
+  // Only a removal can be left with no reading.
+  if best.is_empty() {
+    (piece, whole) = (letters.text(choices[0][0].letters), letters.text(choices[0][1].letters))
+    fail Refusal { at: operands[0].at, message: "{piece} can't be deleted, as it isn't in {whole}" }
+  }
+
   best.values()
+}
+
+// Returns whether the letters that a removal's route deletes from the whole are those of the piece.
+fn cancels(piece: Reading, whole: Reading, way: Route) -> Bool {
+  route.follow(way[piece.letters.size..], whole.letters).1 == piece.letters
 }
 
 // Returns the routes that an operation may take, for its operands in their written order.
@@ -154,6 +168,18 @@ fn routes(operation: Operation, operands: [Node]) -> List<Route> {
       if after is some(point) { return [route.insertion(inner, outer, point)] }
       List.filled_by(outer - 1, index => route.insertion(inner, outer, index + 1))
     }
+    :remove => {
+      // The piece's own threads end too, with the run of letters that they cancel.
+      piece = operands[0].size
+      List.filled_by(size - 2 * piece + 1, skipped => {
+        start = piece + skipped
+        route.keeping(List.filled_by(size, at => piece <= at < start or at >= start + piece))
+      })
+    }
+    :select(selection) => [route.keeping(selection.kept())]
+    :hidden(word) => List.filled_by(size - word.size + 1, start => {
+      route.keeping(List.filled_by(size, at => start <= at < start + word.size))
+    })
     :anagram => panic("the notation has every anagram aimed at a word")
   }
 }
@@ -184,7 +210,7 @@ fn combined(operation: Operation, operands: [Node], parts: [Reading], way: Route
   }
 
   crossings = parts.sum(part => part.crossings) + route.crossings(drawn.filter_map(place => place))
-  letters = route.follow(drawn, taken).0
+  kept = route.follow(drawn, taken).0
   moves.push(Move { operation, step: Step { start: 0, route: drawn } })
-  Reading { letters, moves, crossings }
+  Reading { letters: kept, moves, crossings }
 }

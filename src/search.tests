@@ -85,3 +85,44 @@ test "what an operation is said to spell is used, and checked" {
     .starts_with(`"dog") = <- letter 3 of GOT is T, but the wordplay gives D, from DOG`)
   expect solved("DOAG", `insert "or" ("a" into "dog") = DAOG`).contains("letter 2 of DOAG is O")
 }
+
+test "a part is kept or deleted by its position" {
+  (part, kept, rest) = each(
+    ("first", "F", "INEARTS"),
+    ("first 3", "FIN", "EARTS"),
+    ("last", "S", "FINEART"),
+    ("last 2", "TS", "FINEAR"),
+    ("middle", "EA", "FINRTS"),
+    ("middle 4", "NEAR", "FITS"),
+    ("ends", "FS", "INEART"),
+    ("odd", "FNAT", "IERS"),
+    ("even", "IERS", "FNAT"),
+    ("initials", "FA", "INERTS"),
+    ("finals", "ES", "FINART"),
+  )
+  expect solved(kept, "keep \"or\" ({part} of \"fine arts\")") == "FINEARTS>{kept}"
+  expect solved(rest, "delete \"or\" ({part} of \"fine arts\")") == "FINEARTS>{rest}"
+}
+
+test "a hidden word is found, or refused where it comes closest" {
+  expect solved("RAEN", `reverse "the" (hidden "or" (NEAR in "fine arts"))`)
+    == "FINEARTS>NEAR NEAR>RAEN"
+  expect solved("NEAT", `hidden "or" (NEAT in "fine arts")`).contains("letter 4 of NEAT is T")
+}
+
+test "a removal takes out the copy that yields the answer, and both sets of threads end" {
+  wordplay = `delete "or" ("a" from synonym "dog" BANANA)`
+  expect squares("BNANA", wordplay) == [1, 3, 4, 5, 6]
+  expect squares("BANAN", wordplay) == [1, 2, 3, 4, 5]
+  expect solved("BNN", wordplay).contains("letter 3 of BNN is N")
+}
+
+test "a removal inside an anagram takes out the copy that leaves the fewest crossings" {
+  expect solved("NNABA", `anagram "the" (delete "or" ("a" from synonym "dog" BANANA))`)
+    == "ABANANA>BNANA BNANA>NNABA"
+}
+
+test "letters that aren't there in a run can't be removed" {
+  expect solved("A", `delete "or" (synonym "cat" CT from synonym "dog" CAT)`)
+    == "synonym  <- CT can't be deleted, as it isn't in CAT"
+}
