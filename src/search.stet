@@ -7,8 +7,11 @@ import ./mismatch
 import ./route { Route }
 import ./weave { Step, Weave }
 
-// The weave's letters are those of the sources, and it has a stage for each operation.
-pub data Solution { sources: List<Source>, operations: List<Operation>, weave: Weave }
+// The weave's letters are those of the sources, and it has a stage for each move.
+pub data Solution { sources: List<Source>, moves: List<Move>, weave: Weave }
+
+// An operation with its choices made. `words` has what its operands spell, in their written order.
+pub data Move { operation: Operation, words: List<List<Char>>, step: Step }
 
 // Returns the way to spell the answer that has the fewest crossings. If there's none, it refuses
 // the way that has the fewest wrong letters, at the first of them.
@@ -26,7 +29,6 @@ pub fn solve(explanation: Explanation) -> Solution {
 
 // One way to make all the choices in a node. Its steps count from the node's leftmost thread.
 type Reading { letters: List<Char>, moves: List<Move> = [], crossings: Int = 0 }
-type Move { operation: Operation, step: Step }
 
 // The letter that each place of a node's result should have, or none if any will do.
 type Wanted = List<Char?>
@@ -50,7 +52,7 @@ fn woven(node: Node, reading: Reading, word: [Char]) -> Solution {
     fail mismatch.refusal(problem, node, word)
   }
 
-  Solution { sources, operations: reading.moves.map(move => move.operation), weave: checked }
+  Solution { sources, moves: reading.moves, weave: checked }
 }
 
 // Nested insertions ask the same of a node many times over, so its answers are kept.
@@ -211,6 +213,7 @@ fn combined(operation: Operation, operands: [Node], parts: [Reading], way: Route
 
   crossings = parts.sum(part => part.crossings) + route.crossings(drawn.filter_map(place => place))
   kept = route.follow(drawn, taken).0
-  moves.push(Move { operation, step: Step { start: 0, route: drawn } })
+  words = parts.map(part => part.letters)
+  moves.push(Move { operation, words, step: Step { start: 0, route: drawn } })
   Reading { letters: kept, moves, crossings }
 }

@@ -1,0 +1,48 @@
+// Says in words what each step does.
+import unicode
+import ./clue { Clue, Span }
+import ./letters
+import ./search { Move }
+import ./selection { Selection }
+
+// `cue` quotes the words of the clue that call for the step, and is empty if there are none.
+pub data Caption { title: Text, cue: Text }
+
+// The picture shows every letter, so a caption can cut a long word short.
+const word_columns = 15
+const title_columns = 44
+
+pub fn of(move: Move, clue: Clue) -> Caption {
+  words = move.words.map(word => shortened(word))
+  title = match move.operation.action {
+    :join => unicode.truncate("Join {words.join(" + ")}", title_columns)
+    :reverse => "Reverse {words[0]}"
+    :insert(_) => "Put {words[0]} inside {words[1]}"
+    :anagram => "Rearrange {words[0]}"
+    :remove => "Take {words[0]} out of {words[1]}"
+    :select(selection) => selection_title(selection)
+    :hidden(word) => "Find {shortened(word)} hidden"
+  }
+
+  Caption { title, cue: quoted(clue, move.operation.indicators, " … ") }
+}
+
+pub fn quoted(clue: Clue, spans: [Span], separator: Str) -> Text {
+  spans.map(span => "“{clue.at(span)}”").join(separator)
+}
+
+fn shortened(word: [Char]) -> Text { unicode.truncate(letters.text(word), word_columns) }
+
+fn selection_title(selection: Selection) -> Text {
+  verb = if selection.keeps_part { "Keep" } else { "Delete" }
+  count = selection.marked.count(is_marked => is_marked)
+  noun = if count == 1 {
+    "letter"
+  } else if selection.part.takes_count() {
+    "{count} letters"
+  } else {
+    "letters"
+  }
+
+  "{verb} the {selection.part.label} {noun}"
+}

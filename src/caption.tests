@@ -1,0 +1,27 @@
+import ./helpers { written }
+import ./notation
+import ./search
+
+fn captioned(answer: Str, wordplay: Str) -> Text {
+  explanation = notation.parse(written(answer, wordplay))
+  moves = search.solve(explanation).moves
+  caption = of(moves[moves.size - 1], explanation.clue)
+  "{caption.title}|{caption.cue}"
+}
+
+test "each operation is described, with the words that call for it" {
+  expect captioned("DOGCAT", `"dog" + "cat"`) == "Join DOG + CAT|"
+  expect captioned("GOD", `reverse "hint" "or" ("dog")`) == "Reverse DOG|“Hint” … “or”"
+  expect captioned("DAOG", `insert "or" ("dog" around "a")`) == "Put A inside DOG|“or”"
+  expect captioned("ACT", `anagram "or" ("cat")`) == "Rearrange CAT|“or”"
+  expect captioned("CT", `delete "or" ("a" from "cat")`) == "Take A out of CAT|“or”"
+  expect captioned("NEAR", `hidden "or" (NEAR in "fine arts")`) == "Find NEAR hidden|“or”"
+  expect captioned("AT", `delete "or" (first of "cat")`) == "Delete the first letter|“or”"
+  expect captioned("AT", `keep "or" (last 2 of "cat")`) == "Keep the last 2 letters|“or”"
+  expect captioned("CT", `keep "or" (ends of "cat")`) == "Keep the outer letters|“or”"
+}
+
+test "a long word is cut short" {
+  expect captioned("CATORDOGINTHEBAG", `anagram "a" ("cat or dog in the bag")`)
+    == "Rearrange CATORDOGINTHEB…|“a”"
+}
