@@ -1,7 +1,8 @@
 // Compares the search with a slow model, which tries every insertion point, every run to delete and
 // every order of an anagram. Its words use only A, B and C, so that letters often repeat.
 import random
-import ./explanation { Refusal }
+import ./explanation { Explanation, Refusal }
+import ./layout { Layout }
 import ./notation
 import ./search
 
@@ -128,10 +129,14 @@ fn tangles(entries: [Int]) -> Int {
   total
 }
 
+fn explained(sample: Sample, answer: Str) -> Explanation {
+  clue = List.filled_by(clue_words, position => "w{position}").join(" ")
+  notation.parse("clue: {clue} so\nanswer: {answer}\nwordplay: {sample.text}")
+}
+
 // Returns the crossings in what would be drawn, or none if the explanation is refused.
 fn drawn_crossings(sample: Sample, answer: Str) -> Int? {
-  clue = List.filled_by(clue_words, position => "w{position}").join(" ")
-  explanation = notation.parse("clue: {clue} so\nanswer: {answer}\nwordplay: {sample.text}")
+  explanation = explained(sample, answer)
   solution = search.solve(explanation) catch Refusal(_) { return none }
   solution.weave.stages.sum(stage => {
     tangles(stage.kept.map(thread => Int(stage.taken.find(thread) else panic("it wasn't taken"))))
@@ -155,4 +160,33 @@ test "just the answers that can be spelled are accepted, with the fewest crossin
         == (sample.text, answer, sample.spellings.get(answer))
     }
   }
+}
+
+// Returns where the thread is at a height, or none if it has ended or is partway through a curve.
+fn x_at(track: layout.Track, y: Int) -> Int? {
+  at = try track.points.find_where(point => point.y >= y)
+  (above, below) = (track.points[max(at - 1, 0)], track.points[at])
+  if below.y == y or above.x == below.x { below.x } else { none }
+}
+
+test "on the page, threads keep apart at each row of letters and cross that few times" (seed: u64) {
+  var maker = Maker { rng: random.new(seed), unused: List.filled_by(clue_words, at => Int(at)) }
+  sample = maker.sample(3, most_letters, false)
+  answer = sample.spellings.keys()[maker.rng.below(sample.spellings.size)]
+  explanation = explained(sample, answer)
+  page = Layout(explanation, search.solve(explanation))
+
+  var above = page.tracks[0].points[0].y, crossings = 0
+  for band in page.bands {
+    row = band.bottom - layout.overhang
+    passes = page.tracks.filter_map(track => (try x_at(track, above), try x_at(track, row)))
+    below = passes.sorted().map(pass => pass.1)
+    crossings += tangles(below)
+    xs = below.sorted()
+    expect every at in 1..xs.size { xs[at] - xs[at - 1] >= layout.pitch }
+    expect xs.all(x => page.bounds.left < x < page.bounds.right)
+    above = row
+  }
+
+  expect sample.spellings.get(answer) == crossings
 }
