@@ -1,0 +1,42 @@
+import ./helpers { written }
+import ./notation
+import ./search
+
+fn drawn(text: Str) -> Text {
+  explanation = notation.parse(text)
+  draw(explanation, search.solve(explanation))
+}
+
+fn fates(svg: Str) -> List<Text> {
+  svg.split_text(`<g class="thread"><title>`).list()[1..].map(rest => copy rest.cut('<').0)
+}
+
+test "there's a thread for every source letter, which fills a square or is struck out" {
+  svg = drawn(written("TC-DOG", `reverse "or" (delete "the" ("a" from "cat")) + "dog"`))
+  expect fates(svg) == [
+    "A is deleted in step 1",
+    "C fills square 2",
+    "A is deleted in step 1",
+    "T fills square 1",
+    "D fills square 3",
+    "O fills square 4",
+    "G fills square 5",
+  ]
+  expect svg.count(`class="square"`) == 5 and svg.count(`class="deleted"`) == 2
+  expect svg.count(`class="step"`) == 3 and svg.count(`class="indicator"`) == 2
+  expect svg.count("class='bar'") == 1
+  expect svg.contains("<desc>Take A out of CAT. Reverse CT. Join TC + DOG.</desc>")
+}
+
+test "a word that calls for two steps is outlined once" {
+  svg = drawn(written("TACGOD", `reverse "or" ("cat") + reverse "or" ("dog")`))
+  expect svg.count(`class="indicator"`) == 1
+}
+
+test "a clue can't put markup or a forbidden character in the picture" {
+  svg = drawn(
+    "clue: <script>&\u{1} cat\nanswer: CAT\ndefinition: \"script cat\"\nwordplay: \"cat\""
+  )
+  expect svg.contains("&lt;script&gt;&amp;\u{fffd}")
+  expect not svg.contains("<script") and not svg.contains("\u{1}")
+}
