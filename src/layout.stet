@@ -62,9 +62,12 @@ pub data Layout {
 }
 
 pub fn in_clue(clue: Clue, span: Span) -> Extent {
-  left = metrics.width(clue.text[..span.start], clue_font)
-  Extent { left, right: left + metrics.width(clue.at(span), clue_font) }
+  left = clue_width(clue.text[..span.start])
+  Extent { left, right: left + clue_width(clue.at(span)) }
 }
+
+// The clue's words are set wide apart, to leave room for the marks around them.
+fn clue_width(text: Str) -> Int { metrics.width(text, clue_font) + 4 * text.count(" ") }
 
 pub fn Layout.new(explanation: Explanation, solution: Solution) -> Layout {
   clue = explanation.clue
@@ -82,7 +85,7 @@ pub fn Layout.new(explanation: Explanation, solution: Solution) -> Layout {
 
   gutter = bands.map(band => caption_width(band.caption) + margin).max() else 0
   left = min(min(0, defined.left), cards[0].left - gutter)
-  clue_right = metrics.width(clue.text, clue_font)
+  clue_right = clue_width(clue.text)
   right = max(max(clue_right, defined.right), cards[cards.size - 1].right)
   Layout {
     bounds: Extent { left: left - margin, right: right + margin },
@@ -155,7 +158,7 @@ fn Loom.pass(edit self, step: Size, stage: Stage, take caption: Caption) -> Band
     @strands[thread].fate = :deleted(step)
   }
 
-  // Threads that travel far get more height, so that they don't cross at too flat an angle.
+  // Threads that travel far or cross get more height, so that the eye can follow them.
   places = spread(panel.middle(), stage.kept.size)
   var travel = 0
   for at, thread in stage.kept {
@@ -163,7 +166,8 @@ fn Loom.pass(edit self, step: Size, stage: Stage, take caption: Caption) -> Band
   }
 
   turn = if stage.ended.is_empty() { top } else { top + 2 * ending_depth - 8 }
-  arrival = turn + 24 + 6 * travel.isqrt()
+  is_tangled = not stage.kept.map(thread => @strands[thread].x()).is_sorted()
+  arrival = turn + 16 + travel.isqrt() * if is_tangled { 10 } else { 5 }
   @row = arrival + pitch / 2
   for at, thread in stage.kept {
     edit strand = @strands[thread]

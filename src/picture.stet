@@ -124,12 +124,13 @@ fn badge(step_index: Size, at: Point) -> Html {
     """
 }
 
-// This is above the steps' numbers, since a whole clue can be both definition and wordplay.
+// The label is above the steps' numbers, since a whole clue can be both definition and wordplay.
 fn definition_bracket(words: Extent) -> Html {
   y = words_top - 26
   """
     <g class="definition">
-    <path d="M{words.left} {y + 18}V{y}H{words.right}v18" fill="none" stroke="{muted}"/>
+    <path d="M{words.left} {words_top}V{y}H{words.right}V{words_top}" fill="none" stroke="{muted}"/>
+    <path d="M{words.left} {words_bottom - 2}H{words.right}" stroke="{ink}" stroke-width="2"/>
     <text x="{words.middle()}" y="{y - 7}" font-family="{serif}" font-size="{layout.label_font}"
       font-style="italic" fill="{muted}">definition</text></g>
 
@@ -195,9 +196,9 @@ fn tile(letter: Char, at: Point, shade: Shade) -> Html {
 fn struck_out(letter: Char, at: Point) -> Html {
   """
     <g class="deleted">
-    <circle cx="{at.x}" cy="{at.y}" r="13" fill="{paper}" stroke="{deleted_ink}" stroke-width="2"/>
-    <text x="{at.x}" y="{at.y + 5}" font-size="15" fill="{muted}">{letter}</text>
-    <path d="M{at.x - 9} {at.y + 9}l18 -18" stroke="{deleted_ink}" stroke-width="2"/></g>
+    <circle cx="{at.x}" cy="{at.y}" r="14" fill="{paper}" stroke="{deleted_ink}" stroke-width="2"/>
+    <path d="M{at.x - 10} {at.y + 10}l20 -20" stroke="{deleted_ink}" stroke-opacity="0.5" stroke-width="2"/>
+    <text x="{at.x}" y="{at.y + 6}" font-size="16" font-weight="bold">{letter}</text></g>
 
     """
 }
