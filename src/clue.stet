@@ -7,35 +7,39 @@ pub data Span { start: Size, end: Size }
 
 pub fn Span.overlaps(self, other: Span) -> Bool { @start < other.end and other.start < @end }
 
-type Word { span: Span, letters: List<Char> }
+// A letter of the clue with its accents. It can stand for more than one in the grid, as ß does.
+type Glyph { span: Span, letters: List<Char> }
 
 pub type Clue {
   pub readonly text: Text,
   // The total of the lengths in brackets at the clue's end, if it has them.
   pub readonly enumeration: Int?,
-  words: List<Word>,
+  glyphs: List<Glyph>,
 }
 
 pub fn Clue.new(written: Str) -> Clue {
   text = unicode.words(written).join(" ")
   if split_enumeration(text) is some((body, total)) {
-    return Clue { text, enumeration: total, words: words_in(body) }
+    return Clue { text, enumeration: total, glyphs: glyphs_in(body) }
   }
 
-  Clue { text, enumeration: none, words: words_in(text) }
+  Clue { text, enumeration: none, glyphs: glyphs_in(text) }
 }
 
-// Returns each place where the phrase stands in the clue as whole words, whatever their case,
-// accents and punctuation.
+// Returns each place where the phrase stands in the clue, whatever its case, accents and
+// punctuation. It has to start and end where a word does, except on a side where it has a hyphen:
+// "mid-" and "-night" are both in "midnight".
 pub fn Clue.find(self, phrase: Str) -> List<Span> {
-  wanted = words_in(phrase).map(word => word.letters)
+  wanted = glyphs_in(phrase).map(glyph => glyph.letters)
   var places = List<Span>()
   if wanted.is_empty() { return places }
 
-  for first in 0..=@words.size - wanted.size {
-    run = @words[first..first + wanted.size]
-    if run.map(word => word.letters) == wanted {
-      places.push(Span { start: run[0].span.start, end: run[run.size - 1].span.end })
+  for start in 0..=@glyphs.size - wanted.size {
+    end = start + wanted.size
+    if (phrase.starts_with("-") or @is_word_break(start))
+        and (phrase.ends_with("-") or @is_word_break(end))
+        and @glyphs[start..end].map(glyph => glyph.letters) == wanted {
+      places.push(Span { start: @glyphs[start].span.start, end: @glyphs[end - 1].span.end })
     }
   }
 
@@ -45,19 +49,20 @@ pub fn Clue.find(self, phrase: Str) -> List<Span> {
 pub fn Clue.at(self, span: Span) -> Str { @text[span.start..span.end] }
 
 // Any punctuation parts words here, so that "doctor" can be tied in "doctor's".
-fn words_in(text: Str) -> List<Word> {
-  var spans = List<Span>()
-  for (start, char) in unicode.char_indices(text) {
-    if not letters.is_in_word(char) { continue }
-    end = start + char.utf8_size()
-    if edit spans.last() is some(word) and word.end == start {
-      word.end = end
-    } else {
-      spans.push(Span { start, end })
-    }
+fn Clue.is_word_break(self, before: Size) -> Bool {
+  before == 0 or before == @glyphs.size or @glyphs[before - 1].span.end < @glyphs[before].span.start
+}
+
+fn glyphs_in(text: Str) -> List<Glyph> {
+  var glyphs = List<Glyph>(), start = 0
+  for grapheme in unicode.graphemes(text) {
+    span = Span { start, end: start + grapheme.size }
+    given = letters.of(grapheme)
+    if not given.is_empty() { glyphs.push(Glyph { span, letters: given }) }
+    start = span.end
   }
 
-  spans.map(span => Word { span, letters: letters.of(text[span.start..span.end]) })
+  glyphs
 }
 
 // Takes "(3,5)" or "(4-4)" off the end of a clue, and adds up its lengths.

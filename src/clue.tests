@@ -15,6 +15,12 @@ test "a part of a word, an empty phrase and the enumeration aren't found" {
   expect found("4 across (4)", "4") == ["0:4"]
 }
 
+test "a hyphen lets a phrase start or end inside a word" {
+  expect found("Midnight in Amid", "mid-") == ["0:Mid"]
+  expect found("Midnight, at night", "-night") == ["3:night", "13:night"]
+  expect found("Spinning top", "-in-") == ["2:in", "5:in"]
+}
+
 test "the enumeration is added up" {
   expect Clue("Cold dessert (3, 5)").enumeration == 8
   expect Clue("Lamp (4-1-7)").enumeration == 12
