@@ -196,9 +196,9 @@ fn tile(letter: Char, at: Point, shade: Shade) -> Html {
 fn struck_out(letter: Char, at: Point) -> Html {
   """
     <g class="deleted">
-    <circle cx="{at.x}" cy="{at.y}" r="14" fill="{paper}" stroke="{deleted_ink}" stroke-width="2"/>
-    <path d="M{at.x - 10} {at.y + 10}l20 -20" stroke="{deleted_ink}" stroke-opacity="0.5" stroke-width="2"/>
-    <text x="{at.x}" y="{at.y + 6}" font-size="16" font-weight="bold">{letter}</text></g>
+    <path d="M{at.x - 15} {at.y - 15}l30 30m0 -30l-30 30" stroke="{deleted_ink}" stroke-width="3"/>
+    <circle cx="{at.x}" cy="{at.y}" r="12" fill="{deleted_ink}"/>
+    <text x="{at.x}" y="{at.y + 5}" font-size="15" font-weight="bold" fill="{paper}">{letter}</text></g>
 
     """
 }
