@@ -36,6 +36,8 @@ pub fn follow<T: Plain>(route: [Size?], items: [T]) -> (List<T>, List<T>) {
 
   var kept = List<(Size, T)>(), deleted = List<T>()
   for index, item in items {
+    invariant is_permutation(kept.map(entry => entry.1) + deleted, items[..index])
+
     if route[index] is some(place) { kept.push((place, item)) } else { deleted.push(item) }
   }
 
@@ -44,9 +46,17 @@ pub fn follow<T: Plain>(route: [Size?], items: [T]) -> (List<T>, List<T>) {
 
 // Counts the pairs of threads that change sides on their way to these places.
 pub fn crossings(places: [Size]) -> Int {
+  claim result == crossed_pairs(places)
+
   var total = 0
   for index, place in places { total += places[..index].count(earlier => earlier > place) }
   total
+}
+
+pub spec fn crossed_pairs(places: [Size]) -> Int {
+  last = places.last() else return 0
+  others = places[..places.size - 1]
+  crossed_pairs(others) + others.count(other => other > last)
 }
 
 expect follow([2, none, 0, 1], [10, 11, 12, 13]) == ([12, 13, 10], [11])
