@@ -20,6 +20,10 @@ pub fn solve(explanation: Explanation) -> Solution {
     result.weave.squares.map(thread => result.weave.letters[thread]) == explanation.answer.letters()
   }
 
+  claim if succeeds {
+    result.weave.letters == result.sources.flat_map(source => source.letters)
+  }
+
   var search = Search {}
   answer = explanation.answer.letters()
   wordplay = explanation.wordplay
