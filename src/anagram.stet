@@ -21,6 +21,7 @@ pub fn matching(fodder: [Char], word: [Char]) -> List<Size> {
       free[at] == if places.has(at) { none } else { some(word[at]) }
     }
 
+    // This is the property that `leftmost_is_best` needs.
     invariant sends_letters(fodder, word, places) and takes_leftmost(fodder, word, places)
 
     place = free.find(letter) else panic("the word is an anagram of the fodder")
@@ -68,7 +69,6 @@ proof fn leftmost_is_best(fodder: [Char], word: [Char], ours: [Size], other: [Si
   if other[agreed] == ours[agreed] {
     leftmost_is_best(fodder, word, ours, other, agreed + 1)
   } else if other.find(ours[agreed]) is some(later) {
-    prove later > agreed and other[agreed] > other[later]
     uncrossing(other, agreed, later)
     leftmost_is_best(fodder, word, ours, other.swapped(agreed, later), agreed + 1)
   }
@@ -82,7 +82,6 @@ proof fn uncrossing(places: [Size], i: Int, j: Int) {
   last = places.size - 1
   if j < last {
     uncrossing(places[..last], i, j)
-    prove places.swapped(i, j)[..last] == places[..last].swapped(i, j)
   } else {
     moving_left(places[..last], places.swapped(i, j)[..last], i)
   }
