@@ -4,6 +4,8 @@
 - SPEC.md gives no notation for an explanation. This program has its own, which README.md describes.
 - It doesn't say what to draw when several insertion points yield the answer. The one with the
   fewest crossings is drawn.
+- It doesn't say whether the letters that one word deletes from another may be scattered. Here they
+  have to be a run. Scattered ones take a `delete` each, or an anagram that brings them together.
 
 ## Rules that must always hold
 1. Every answer letter traces back to exactly one source letter, and no source letter is used twice.
@@ -14,3 +16,18 @@
 5. Threads cross as little as possible, however the repeated letters of an anagram could be matched.
 6. Each step does to its letters just what its caption says, and is tied to words that are really in
    the clue.
+
+## Other rules
+- Letters are compared without case or accents. Digits count as letters.
+- Synonyms, abbreviations and homophones are taken on the author's word.
+- A clue's enumeration has to add up to the answer's length. The bars between squares follow the
+  spaces and hyphens in the answer.
+- Words that are in the clue more than once have to be numbered. Two sources can't share words, but
+  indicators and definitions can share any, and a word needn't be tied at all.
+- An insertion goes strictly inside, never at an end.
+- A deletion, a kept part or a hidden word has to keep a letter and delete a letter.
+- `middle` with no count is one letter of an odd number, and two of an even number.
+- When one word deletes letters from another, the threads of both end.
+- An operation's operands are drawn in the clue's order, and crossings are counted in that order.
+- The mismatch that's shown is the first in the reading that has the fewest wrong letters.
+- A refusal leaves the file named by `-o` as it was, and `-o` can't name the explanation itself.
