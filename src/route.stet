@@ -4,6 +4,31 @@
 // One entry for each letter taken, from left to right. A deleted letter has none.
 pub type Route = List<Size?>
 
+// The kept letters go to the first places, and no two go to the same one.
+pub spec fn is_sound(route: [Size?]) -> Bool {
+  every i in 0..route.size {
+    if route[i] is some(place) {
+      place < kept_count(route) and every j in 0..i { route[j] != route[i] }
+    }
+  }
+}
+
+pub spec fn kept_count(route: [Size?]) -> Int { route.count(place => place is not none) }
+
+// Each item that the route keeps is at its place in `kept`, which has no room for anything else.
+pub spec fn sends<T: Exact>(route: [Size?], items: [T], kept: [T]) -> Bool {
+  route.size == items.size and kept.size == kept_count(route) and every i in 0..route.size {
+    if route[i] is some(place) { place < kept.size and identical(kept[place], items[i]) }
+  }
+}
+
+// The marked items, in their order.
+pub spec fn picked<T: Exact>(marks: [Bool], items: [T]) -> [T] {
+  if marks.size == 0 or marks.size != items.size { return [] }
+  last = marks.size - 1
+  picked(marks[..last], items[..last]) + if marks[last] { [items[last]] } else { [] }
+}
+
 pub fn straight(size: Size) -> Route { List.filled_by(size, index => Size(index)) }
 
 pub fn reversal(size: Size) -> Route { straight(size).reversed() }
@@ -33,15 +58,51 @@ pub fn follow<T: Plain>(route: [Size?], items: [T]) -> (List<T>, List<T>) {
 
   // A route can't lose, repeat or invent an item.
   claim is_permutation(result.0 + result.1, items)
+  claim if is_sound(route) { sends(route, items, result.0) }
+  claim identical(result.1, picked(route.map(place => place is none), items))
 
   var kept = List<(Size, T)>(), deleted = List<T>()
   for index, item in items {
     invariant is_permutation(kept.map(entry => entry.1) + deleted, items[..index])
+    invariant identical(deleted, picked(route.map(place => place is none)[..index], items[..index]))
+    invariant kept.size == kept_count(route[..index])
+    invariant every i in 0..index {
+      if route[i] is some(place) {
+        any entry in kept { entry.0 == place and identical(entry.1, items[i]) }
+      }
+    }
+
+    invariant every entry in kept {
+      any i in 0..index { route[i] == entry.0 }
+    }
+
+    invariant if is_sound(route) { kept.all_distinct(entry => entry.0) }
 
     if route[index] is some(place) { kept.push((place, item)) } else { deleted.push(item) }
   }
 
-  (kept.sorted_by(entry => entry.0).map(entry => entry.1), deleted)
+  spec unsorted = kept
+  kept.sort_by(entry => entry.0)
+  prove if is_sound(route) {
+    every at in 0..kept.size { kept[at].0 == at }
+  } by {
+    permutation_distinct(kept, unsorted, entry => entry.0)
+    prove every entry in unsorted { entry.0 < kept.size }
+    prove every at in 0..kept.size { kept[at].0 == at } by {
+      rises(kept.map(entry => entry.0), 0, at)
+      rises(kept.map(entry => entry.0), at, kept.size - 1)
+    }
+  }
+
+  (kept.map(entry => entry.1), deleted)
+}
+
+proof fn rises(places: [Size], from: Int, to: Int) {
+  require 0 <= from <= to < places.size, every at in 1..places.size { places[at - 1] < places[at] }
+  decreases to - from
+  claim places[to] - places[from] >= to - from
+
+  if from < to { rises(places, from, to - 1) }
 }
 
 // Counts the pairs of threads that change sides on their way to these places.
