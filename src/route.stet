@@ -29,13 +29,22 @@ pub spec fn picked<T: Exact>(marks: [Bool], items: [T]) -> [T] {
   picked(marks[..last], items[..last]) + if marks[last] { [items[last]] } else { [] }
 }
 
-pub fn straight(size: Size) -> Route { List.filled_by(size, index => Size(index)) }
+pub fn straight(size: Size) -> Route {
+  claim is_sound(result) and kept_count(result) == size
 
-pub fn reversal(size: Size) -> Route { straight(size).reversed() }
+  List.filled_by(size, index => Size(index))
+}
+
+pub fn reversal(size: Size) -> Route {
+  claim is_sound(result) and kept_count(result) == size
+
+  straight(size).reversed()
+}
 
 // Takes the inner letters and then the outer ones.
 pub fn insertion(inner: Size, outer: Size, after: Size) -> Route {
   require 0 < after < outer
+  claim is_sound(result) and kept_count(result) == inner + outer
 
   places = straight(inner + outer)
   places[after..after + inner] + places[..after] + places[after + inner..]
@@ -43,13 +52,48 @@ pub fn insertion(inner: Size, outer: Size, after: Size) -> Route {
 
 // Keeps the marked letters in their order, and deletes the rest.
 pub fn keeping(marks: [Bool]) -> Route {
+  claim is_sound(result) and closes_up(marks, result)
+
   var places = Route(), next: Size = 0
-  for is_kept in marks {
+  for index, is_kept in marks {
+    invariant is_sound(places) and closes_up(marks[..index], places) and next == kept_count(places)
+
     places.push(if is_kept { next } else { none })
     if is_kept { next += 1 }
   }
 
   places
+}
+
+// A kept letter's place is the number of kept letters before it.
+pub spec fn closes_up(marks: [Bool], route: [Size?]) -> Bool {
+  route.size == marks.size and every i in 0..marks.size {
+    if route[i] is some(place) {
+      marks[i] and place == kept_count(route[..i])
+    } else {
+      not marks[i]
+    }
+  }
+}
+
+pub proof fn closing_up_picks<T: Exact>(marks: [Bool], route: [Size?], items: [T]) {
+  require closes_up(marks, route), marks.size == items.size
+  claim sends(route, items, picked(marks, items))
+
+  last = marks.size - 1
+  if last >= 0 {
+    closing_up_picks(marks[..last], route[..last], items[..last])
+  }
+}
+
+// A sound route leaves no place empty, so it has only one result.
+pub proof fn one_result<T: Exact>(route: [Size?], items: [T], a: [T], b: [T]) {
+  require is_sound(route), sends(route, items, a), sends(route, items, b)
+  claim identical(a, b)
+
+  prove every place in 0..a.size { route.has(place) } by {
+    pigeonhole_in_range(route.filter(entry => entry is not none), entry => entry else 0, 0, a.size)
+  }
 }
 
 // Returns the items that the route keeps, in their new order, and then those that it deletes.
@@ -103,6 +147,31 @@ proof fn rises(places: [Size], from: Int, to: Int) {
   claim places[to] - places[from] >= to - from
 
   if from < to { rises(places, from, to - 1) }
+}
+
+// What following each kind of route does. Threads are numbers, so these tell the copies of a
+// repeated letter apart.
+pub proof fn a_straight_route_moves_nothing(threads: [Size]) {
+  claim follow(straight(threads.size), threads).0 == threads
+}
+
+pub proof fn a_reversal_reverses(threads: [Size]) {
+  claim follow(reversal(threads.size), threads).0 == threads.reversed()
+}
+
+pub proof fn an_insertion_goes_inside(threads: [Size], inner: [Size], outer: [Size], after: Size) {
+  require threads == inner + outer, 0 < after < outer.size
+  claim if insertion(inner.size, outer.size, after) returns route {
+    follow(route, threads).0 == outer[..after] + inner + outer[after..]
+  }
+}
+
+pub proof fn a_deletion_keeps_the_rest_in_order(marks: [Bool], threads: [Size]) {
+  require marks.size == threads.size
+  claim follow(keeping(marks), threads).0 == picked(marks, threads)
+
+  closing_up_picks(marks, keeping(marks), threads)
+  one_result(keeping(marks), threads, follow(keeping(marks), threads).0, picked(marks, threads))
 }
 
 // Counts the pairs of threads that change sides on their way to these places.
