@@ -1,5 +1,6 @@
 // An explanation as its author wrote it: a tree of operations, tied to words in the clue.
 import ./clue { Clue, Span }
+import ./route { picked }
 import ./selection { Selection }
 
 pub data Explanation { clue: Clue, answer: Answer, definitions: List<Span>, wordplay: Node }
@@ -29,6 +30,35 @@ pub type Action =
   | remove  // Its operands are the letters to take out, and then those that hold them.
   | select(Selection)
   | hidden(word: List<Char>)
+
+// Whether the action can make `spelled` of these words, which is what its caption tells the reader.
+pub spec fn Action.gives(self, words: [List<Char>], spelled: [Char]) -> Bool {
+  match self {
+    :join => spelled == joined(words)
+    :reverse => words is [word] and spelled == word.reversed()
+    :insert(after) => words is [inner, outer] and any point in 1..outer.size {
+      point == (after else point) and spelled == outer[..point] + inner + outer[point..]
+    }
+    :anagram => words is [fodder] and is_permutation(spelled, fodder)
+    :remove => words is [piece, whole] and any start in 0..=whole.size - piece.size {
+      whole[start..start + piece.size] == piece
+        and spelled == whole[..start] + whole[start + piece.size..]
+    }
+    :select(selection) => words is [word]
+      and spelled == picked(
+        if selection.keeps_part {
+          selection.marked
+        } else {
+          selection.marked.map(mark => not mark)
+        },
+        word,
+      )
+    :hidden(word) => words is [cover]
+      and any start in 0..=cover.size - word.size { spelled == cover[start..start + word.size] }
+  }
+}
+
+pub spec fn joined(words: [List<Char>]) -> [Char] { words.flat_map(word => word) }
 
 // The indicators are the words of the clue that call for the action.
 pub data Operation { action: Action, indicators: List<Span> }

@@ -1,5 +1,6 @@
 // Every operation is a route: it sends each letter that it takes to a place in its result, or
 // deletes it.
+part proofs/route
 
 // One entry for each letter taken, from left to right. A deleted letter has none.
 pub type Route = List<Size?>
@@ -76,26 +77,6 @@ pub spec fn closes_up(marks: [Bool], route: [Size?]) -> Bool {
   }
 }
 
-pub proof fn closing_up_picks<T: Exact>(marks: [Bool], route: [Size?], items: [T]) {
-  require closes_up(marks, route), marks.size == items.size
-  claim sends(route, items, picked(marks, items))
-
-  last = marks.size - 1
-  if last >= 0 {
-    closing_up_picks(marks[..last], route[..last], items[..last])
-  }
-}
-
-// A sound route leaves no place empty, so it has only one result.
-pub proof fn one_result<T: Exact>(route: [Size?], items: [T], a: [T], b: [T]) {
-  require is_sound(route), sends(route, items, a), sends(route, items, b)
-  claim identical(a, b)
-
-  prove every place in 0..a.size { route.has(place) } by {
-    pigeonhole_in_range(route.filter(entry => entry is not none), entry => entry else 0, 0, a.size)
-  }
-}
-
 // Returns the items that the route keeps, in their new order, and then those that it deletes.
 pub fn follow<T: Plain>(route: [Size?], items: [T]) -> (List<T>, List<T>) {
   require route.size == items.size
@@ -139,14 +120,6 @@ pub fn follow<T: Plain>(route: [Size?], items: [T]) -> (List<T>, List<T>) {
   }
 
   (kept.map(entry => entry.1), deleted)
-}
-
-proof fn rises(places: [Size], from: Int, to: Int) {
-  require 0 <= from <= to < places.size, every at in 1..places.size { places[at - 1] < places[at] }
-  decreases to - from
-  claim places[to] - places[from] >= to - from
-
-  if from < to { rises(places, from, to - 1) }
 }
 
 // What following each kind of route does. Threads are numbers, so these tell the copies of a

@@ -5,6 +5,7 @@ import ./explanation { Explanation, Node, Operation, Refusal, Source, in_clue_or
 import ./letters
 import ./mismatch
 import ./route { Route }
+import ./ways
 import ./weave { Step, Weave }
 
 // The weave's letters are those of the sources, and it has a stage for each move.
@@ -94,7 +95,7 @@ fn Search.aimed(
   wanted: Wanted,
 ) -> List<Reading> {
   var readings = List<Reading>()
-  for way in routes(operation, operands) {
+  for way in ways.of(operation.action, sizes(operands)) {
     var parts = List<Reading>()
     for index, share in shares(way, operands) {
       needed: Wanted = share.map(place => wanted[try place])
@@ -137,9 +138,12 @@ fn Search.open_spellings(edit self, operation: Operation, operands: [Node]) -> L
   }
 
   var best = Map<List<Char>, Reading>()
-  for way in routes(operation, operands) {
+  for way in ways.of(operation.action, sizes(operands)) {
     for parts in choices {
-      if operation.action is :remove and not cancels(parts[0], parts[1], way) { continue }
+      if operation.action is :remove and not ways.cancels(way, parts[0].letters, parts[1].letters) {
+        continue
+      }
+
       reading = combined(operation, operands, parts, way)
       if best.get(reading.letters) is some(other) and other.crossings <= reading.crossings {
         continue
@@ -158,37 +162,7 @@ fn Search.open_spellings(edit self, operation: Operation, operands: [Node]) -> L
   best.values()
 }
 
-// Returns whether the letters that a removal's route deletes from the whole are those of the piece.
-fn cancels(piece: Reading, whole: Reading, way: Route) -> Bool {
-  route.follow(way[piece.letters.size..], whole.letters).1 == piece.letters
-}
-
-// Returns the routes that an operation may take, for its operands in their written order.
-fn routes(operation: Operation, operands: [Node]) -> List<Route> {
-  size = operands.sum(operand => operand.size)
-  match operation.action {
-    :join => [route.straight(size)]
-    :reverse => [route.reversal(size)]
-    :insert(after) => {
-      (inner, outer) = (operands[0].size, operands[1].size)
-      if after is some(point) { return [route.insertion(inner, outer, point)] }
-      List.filled_by(outer - 1, index => route.insertion(inner, outer, index + 1))
-    }
-    :remove => {
-      // The piece's own threads end too, with the run of letters that they cancel.
-      piece = operands[0].size
-      List.filled_by(size - 2 * piece + 1, skipped => {
-        start = piece + skipped
-        route.keeping(List.filled_by(size, at => piece <= at < start or at >= start + piece))
-      })
-    }
-    :select(selection) => [route.keeping(selection.kept())]
-    :hidden(word) => List.filled_by(size - word.size + 1, start => {
-      route.keeping(List.filled_by(size, at => start <= at < start + word.size))
-    })
-    :anagram => panic("the notation has every anagram aimed at a word")
-  }
-}
+fn sizes(operands: [Node]) -> List<Size> { operands.map(operand => operand.size) }
 
 // Splits a route into each operand's entries.
 fn shares(way: Route, operands: [Node]) -> List<Route> {

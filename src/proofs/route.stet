@@ -1,0 +1,65 @@
+// Lemmas about routes.
+part of route
+
+proof fn rises(places: [Size], from: Int, to: Int) {
+  require 0 <= from <= to < places.size, every at in 1..places.size { places[at - 1] < places[at] }
+  decreases to - from
+  claim places[to] - places[from] >= to - from
+
+  if from < to { rises(places, from, to - 1) }
+}
+
+// A sound route leaves no place empty, so it has only one result.
+proof fn one_result<T: Exact>(route: [Size?], items: [T], a: [T], b: [T]) {
+  require is_sound(route), sends(route, items, a), sends(route, items, b)
+  claim identical(a, b)
+
+  prove every place in 0..a.size { route.has(place) } by {
+    pigeonhole_in_range(route.filter(entry => entry is not none), entry => entry else 0, 0, a.size)
+  }
+}
+
+// Marks that pick the run `from..to`, and everything from `rest` on.
+pub proof fn picking_runs<T: Exact>(marks: [Bool], items: [T], from: Int, to: Int, rest: Int) {
+  require marks.size == items.size, 0 <= from <= to <= rest <= items.size
+  require every at in 0..marks.size { marks[at] == (from <= at < to or at >= rest) }
+  decreases marks.size
+  claim identical(picked(marks, items), items[from..to] + items[rest..])
+
+  last = marks.size - 1
+  if last >= 0 {
+    picking_runs(marks[..last], items[..last], min(from, last), min(to, last), min(rest, last))
+  }
+}
+
+proof fn closing_up_picks<T: Exact>(marks: [Bool], route: [Size?], items: [T]) {
+  require closes_up(marks, route), marks.size == items.size
+  claim sends(route, items, picked(marks, items))
+
+  last = marks.size - 1
+  if last >= 0 {
+    closing_up_picks(marks[..last], route[..last], items[..last])
+  }
+}
+
+pub proof fn keeps_picked(marks: [Bool], route: [Size?], letters: [Char]) {
+  require is_sound(route), closes_up(marks, route)
+  claim every kept: List<Char> {
+    if sends(route, letters, kept) { kept == picked(marks, letters) }
+  } by {
+    closing_up_picks(marks, route, letters)
+    one_result(route, letters, kept, picked(marks, letters))
+  }
+}
+
+pub proof fn keeps_runs(route: [Size?], letters: [Char], from: Int, to: Int, rest: Int) {
+  require 0 <= from <= to <= rest <= letters.size, is_sound(route)
+  require closes_up(range_list(0, letters.size).map(at => from <= at < to or at >= rest), route)
+  claim every kept: List<Char> {
+    if sends(route, letters, kept) { kept == letters[from..to] + letters[rest..] }
+  }
+
+  marks = range_list(0, letters.size).map(at => from <= at < to or at >= rest)
+  keeps_picked(marks, route, letters)
+  picking_runs(marks, letters, from, to, rest)
+}

@@ -1,0 +1,111 @@
+// The routes that an action may take, for its operands in their written order. Each is proved to do
+// just what the action says.
+import ./explanation { Action, joined }
+import ./route { Route, is_sound, picked, sends }
+import ./selection { Selection }
+
+// Whether following the route makes of these words something that the action can give.
+pub spec fn carries_out(way: [Size?], action: Action, words: [List<Char>]) -> Bool {
+  is_sound(way) and every spelled: List<Char> {
+    if sends(way, joined(words), spelled) { action.gives(words, spelled) }
+  }
+}
+
+pub spec fn have_sizes(words: [List<Char>], sizes: [Size]) -> Bool {
+  words.size == sizes.size and every i in 0..words.size { words[i].size == sizes[i] }
+}
+
+// Returns the routes for operands of these sizes. Which of a removal's can be used depends on their
+// letters too, and `cancels` decides that.
+pub fn of(action: Action, sizes: [Size]) -> List<Route> {
+  claim every way in result {
+    every words: List<List<Char>> {
+      if have_sizes(words, sizes) and (action is not :remove or is_canceled(way, words)) {
+        carries_out(way, action, words)
+      }
+    }
+  }
+
+  match (action, sizes) {
+    (:join, _) => [route.straight(sizes.sum())]
+    (:reverse, [size]) => [route.reversal(size)]
+    (:insert(some(point)), [inner, outer]) => [inserting(inner, outer, point)]
+    (:insert(none), [inner, outer]) =>
+      List.filled_by(outer - 1, index => inserting(inner, outer, index + 1))
+    (:remove, [piece, whole]) =>
+      List.filled_by(whole - piece + 1, start => removing(piece, whole, start))
+    (:select(selection), [_]) => [selecting(selection)]
+    (:hidden(word), [size]) =>
+      List.filled_by(size - word.size + 1, start => uncovering(word, size, start))
+    (:anagram, _) => panic("the notation has every anagram aimed at a word")
+    (:reverse | :insert(_) | :remove | :select(_) | :hidden(_), _) =>
+      panic("the notation gives each action its operands")
+  }
+}
+
+// Returns whether the letters that a removal's route deletes from the whole are those of the piece.
+pub fn cancels(way: Route, piece: List<Char>, whole: List<Char>) -> Bool {
+  claim result == is_canceled(way, [piece, whole])
+
+  route.follow(way[piece.size..], whole).1 == piece
+}
+
+pub spec fn is_canceled(way: [Size?], words: [List<Char>]) -> Bool {
+  words is [piece, whole]
+    and piece.size <= way.size
+    and picked(way[piece.size..].map(place => place is none), whole) == piece
+}
+
+fn inserting(inner: Size, outer: Size, point: Size) -> Route {
+  claim every words: List<List<Char>> {
+    if have_sizes(words, [inner, outer]) {
+      carries_out(result, :insert(none), words) and carries_out(result, :insert(point), words)
+    }
+  } by {
+    prove every spelled: List<Char> {
+      if sends(result, joined(words), spelled) {
+        spelled == words[1][..point] + words[0] + words[1][point..]
+      }
+    }
+  }
+
+  route.insertion(inner, outer, point)
+}
+
+// The piece's own threads end too, with the run of letters that they cancel.
+fn removing(piece: Size, whole: Size, start: Size) -> Route {
+  require start + piece <= whole
+  claim every words: List<List<Char>> {
+    if have_sizes(words, [piece, whole]) and is_canceled(result, words) {
+      carries_out(result, :remove, words)
+    }
+  } by {
+    deleted = result[piece..].map(place => place is none)
+    route.picking_runs(deleted, words[1], start, start + piece, whole)
+    route.keeps_runs(result, joined(words), piece, piece + start, 2 * piece + start)
+  }
+
+  run = piece + start
+  route.keeping(List.filled_by(piece + whole, at => piece <= at < run or at >= run + piece))
+}
+
+fn selecting(selection: Selection) -> Route {
+  claim every words: List<List<Char>> {
+    if words.size == 1 { carries_out(result, :select(selection), words) }
+  } by {
+    route.keeps_picked(selection.kept(), result, joined(words))
+  }
+
+  route.keeping(selection.kept())
+}
+
+fn uncovering(word: List<Char>, size: Size, start: Size) -> Route {
+  require start + word.size <= size
+  claim every words: List<List<Char>> {
+    if have_sizes(words, [size]) { carries_out(result, :hidden(word), words) }
+  } by {
+    route.keeps_runs(result, joined(words), start, start + word.size, size)
+  }
+
+  route.keeping(List.filled_by(size, at => start <= at < start + word.size))
+}
