@@ -12,7 +12,20 @@ import ./weave { Step, Weave }
 pub data Solution { sources: List<Source>, moves: List<Move>, weave: Weave }
 
 // An operation with its choices made. `words` has what its operands spell, in their written order.
-pub data Move { operation: Operation, words: List<List<Char>>, step: Step }
+pub type Move {
+  pub readonly operation: Operation,
+  pub readonly words: List<List<Char>>,
+  pub readonly spelled: Frozen<List<Char>>,  // The search makes many copies of a move.
+  pub readonly step: Step,
+}
+  claim @operation.action.gives(@words, @spelled)
+
+// Each stage leaves letters that its move's action can make of the words that its caption names.
+pub spec fn Solution.is_truly_captioned(self) -> Bool {
+  @weave.stages.size == @moves.size and every i, move in @moves {
+    move.operation.action.gives(move.words, @weave.spelling(@weave.stages[i].kept))
+  }
+}
 
 // Returns the way to spell the answer that has the fewest crossings. If there's none, it refuses
 // the way that has the fewest wrong letters, at the first of them.
@@ -24,6 +37,8 @@ pub fn solve(explanation: Explanation) -> Solution {
   claim if succeeds {
     result.weave.letters == result.sources.flat_map(source => source.letters)
   }
+
+  claim if succeeds { result.is_truly_captioned() }
 
   var search = Search {}
   answer = explanation.answer.letters()
@@ -51,10 +66,20 @@ fn Reading.cost(self, wanted: [Char?]) -> (Int, Int) {
 }
 
 fn woven(node: Node, reading: Reading, word: [Char]) -> Solution {
+  claim if succeeds { result.is_truly_captioned() }
+
   sources = node.sources()
   given = sources.flat_map(source => source.letters)
   checked = Weave(given, reading.moves.map(move => move.step), word) catch problem {
     fail mismatch.refusal(problem, node, word)
+  }
+
+  // A move spells its word from its operands as they're written, and a stage from the threads as
+  // they're drawn.
+  for index, stage in checked.stages {
+    if checked.spelling(stage.kept) != reading.moves[index].spelled.value {
+      panic("a stage spells what its move does")
+    }
   }
 
   Solution { sources, moves: reading.moves, weave: checked }
@@ -94,6 +119,8 @@ fn Search.aimed(
   operands: [Node],
   wanted: Wanted,
 ) -> List<Reading> {
+  proved require operation.action is not :remove
+
   var readings = List<Reading>()
   for way in ways.of(operation.action, sizes(operands)) {
     var parts = List<Reading>()
@@ -115,9 +142,11 @@ fn Search.shuffled(
   operands: [Node],
   goal: Wanted,
 ) -> List<Reading> {
+  proved require operation.action is :anagram
+
   @spellings(operands[0]).map(fodder => {
-    places = anagram.matching(fodder.letters, anagram.nearest_word(fodder.letters, goal))
-    combined(operation, operands, [fodder], places.map(place => some(place)))
+    way = ways.rearranging(fodder.letters, anagram.nearest_word(fodder.letters, goal))
+    combined(operation, operands, [fodder], way)
   })
 }
 
@@ -178,20 +207,25 @@ fn shares(way: Route, operands: [Node]) -> List<Route> {
 // Applies an operation to a reading of each operand. The operands are drawn in the clue's order, so
 // that's the order of the step's route, and the one in which crossings are counted.
 fn combined(operation: Operation, operands: [Node], parts: [Reading], way: Route) -> Reading {
+  require parts.map(part => Size(part.letters.size)) == sizes(operands)
+  proved require if ways.have_sizes(parts.map(part => part.letters), sizes(operands)) {
+    ways.carries_out(way, operation.action, parts.map(part => part.letters))
+  }
+
   entries = shares(way, operands)
-  var moves = List<Move>(), taken = List<Char>(), drawn = Route()
+  var moves = List<Move>(), drawn = Route()
   for index in in_clue_order(operands) {
     for move in parts[index].moves {
-      moves.push(Move { ..move, step: Step { ..move.step, start: taken.size + move.step.start } })
+      moves.push(Move { ..move, step: Step { ..move.step, start: drawn.size + move.step.start } })
     }
 
-    taken.extend(parts[index].letters)
     drawn.extend(entries[index])
   }
 
   crossings = parts.sum(part => part.crossings) + route.crossings(drawn.filter_map(place => place))
-  kept = route.follow(drawn, taken).0
   words = parts.map(part => part.letters)
-  moves.push(Move { operation, words, step: Step { start: 0, route: drawn } })
-  Reading { letters: kept, moves, crossings }
+  spelled = route.follow(way, words.flat_map(word => word)).0
+  step = Step { start: 0, route: drawn }
+  moves.push(Move { operation, words, spelled: Frozen.of(spelled), step })
+  Reading { letters: spelled, moves, crossings }
 }

@@ -1,5 +1,6 @@
 // The routes that an action may take, for its operands in their written order. Each is proved to do
 // just what the action says.
+import ./anagram
 import ./explanation { Action, joined }
 import ./route { Route, is_sound, picked, sends }
 import ./selection { Selection }
@@ -41,6 +42,20 @@ pub fn of(action: Action, sizes: [Size]) -> List<Route> {
     (:reverse | :insert(_) | :remove | :select(_) | :hidden(_), _) =>
       panic("the notation gives each action its operands")
   }
+}
+
+// An anagram has too many routes to list, so it's given the one that leads to a word.
+pub fn rearranging(fodder: List<Char>, word: [Char]) -> Route {
+  claim carries_out(result, :anagram, [fodder]) by {
+    prove is_sound(result)
+    prove every spelled: List<Char> {
+      if sends(result, fodder, spelled) { is_permutation(spelled, fodder) }
+    } by {
+      route.only_reorders(result, fodder, spelled)
+    }
+  }
+
+  anagram.matching(fodder, word).map(place => some(place))
 }
 
 // Returns whether the letters that a removal's route deletes from the whole are those of the piece.

@@ -31,6 +31,8 @@ pub fn Weave.new(letters: [Char], steps: [Step], answer: [Char]) -> Weave {
     result.letters == letters and result.squares.map(thread => letters[thread]) == answer
   }
 
+  claim if succeeds { result.stages.size == steps.size }
+
   var row: List<Thread> = List.filled_by(letters.size, thread => thread), stages = List<Stage>()
   for step in steps { stages.push(take_step(edit row, step)) }
 
@@ -40,6 +42,10 @@ pub fn Weave.new(letters: [Char], steps: [Step], answer: [Char]) -> Weave {
   }
 
   Weave { letters, stages, squares: row }
+}
+
+pub fn Weave.spelling(self, threads: [Thread]) -> List<Char> {
+  threads.map(thread => @letters[thread])
 }
 
 fn take_step(edit row: List<Thread>, step: Step) -> Stage {

@@ -63,3 +63,37 @@ pub proof fn keeps_runs(route: [Size?], letters: [Char], from: Int, to: Int, res
   keeps_picked(marks, route, letters)
   picking_runs(marks, letters, from, to, rest)
 }
+
+pub proof fn only_reorders(route: [Size?], letters: [Char], kept: [Char]) {
+  require is_sound(route), sends(route, letters, kept), not route.has(none)
+  claim is_permutation(kept, letters)
+
+  places = route.map(place => Int(place else 0))
+  prove kept.size == letters.size
+  all_places_once(places)
+  permutation_map(range_list(0, kept.size), places, place => kept.get(place) else ' ')
+  prove range_list(0, kept.size).map(place => kept.get(place) else ' ') == kept
+  prove places.map(place => kept.get(place) else ' ') == letters
+}
+
+proof fn all_places_once(places: [Int]) {
+  require places.all_distinct(other => other), every place in places { 0 <= place < places.size }
+  claim is_permutation(range_list(0, places.size), places)
+
+  all = range_list(0, places.size)
+  pigeonhole_in_range(places, place => place, 0, places.size)
+  prove every place in 0..places.size {
+    all.count_of(place) == 1 and places.count_of(place) == 1
+  } by {
+    prove all[place] == place
+    counted_once(all, place)
+    counted_once(places, place)
+  }
+}
+
+proof fn counted_once(places: [Int], place: Int) {
+  require places.all_distinct(other => other)
+  claim places.count_of(place) == Int(places.has(place))
+
+  if places.size > 0 { counted_once(places[..places.size - 1], place) }
+}
