@@ -71,6 +71,8 @@ pub data Node { at: Size, size: Size, form: Form, stated: List<Char>? = none }
 
 // Returns the operands' indexes in the order in which they're drawn, which is that of the clue.
 pub fn in_clue_order(operands: [Node]) -> List<Size> {
+  claim is_permutation(result.map(index => Int(index)), range_list(0, operands.size))
+
   starts = operands.map(operand => operand.clue_start())
   List.filled_by(operands.size, index => Size(index)).sorted_by(index => starts[index])
 }

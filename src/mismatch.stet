@@ -25,6 +25,10 @@ pub fn refusal(mismatch: Mismatch, node: Node, word: [Char]) -> Refusal {
 }
 
 fn source_of(thread: Thread, sources: [Source]) -> Source {
+  claim any i in 0..sources.size {
+    result == sources[i] and letters_in(sources[..i]) <= thread < letters_in(sources[..i + 1])
+  }
+
   var end = 0
   for source in sources {
     end += source.letters.size
@@ -33,6 +37,8 @@ fn source_of(thread: Thread, sources: [Source]) -> Source {
 
   panic("every thread has a source")
 }
+
+spec fn letters_in(sources: [Source]) -> Int { sources.sum(source => source.letters.size) }
 
 fn compared(word: [Char], spelled: [Char], square: Size) -> Text {
   indent = " ".repeat(unicode.display_width(letters.text(word[..square])))

@@ -19,6 +19,7 @@ pub type Move {
   pub readonly step: Step,
 }
   claim @operation.action.gives(@words, @spelled)
+  claim route.is_sound(@step.route)
 
 // Each stage leaves letters that its move's action can make of the words that its caption names.
 pub spec fn Solution.is_truly_captioned(self) -> Bool {
@@ -39,6 +40,9 @@ pub fn solve(explanation: Explanation) -> Solution {
   }
 
   claim if succeeds { result.is_truly_captioned() }
+  claim if succeeds {
+    every i, move in result.moves { result.weave.stages[i].follows(move.step.route) }
+  }
 
   var search = Search {}
   answer = explanation.answer.letters()
@@ -195,8 +199,14 @@ fn sizes(operands: [Node]) -> List<Size> { operands.map(operand => operand.size)
 
 // Splits a route into each operand's entries.
 fn shares(way: Route, operands: [Node]) -> List<Route> {
+  require way.size == operands.sum(operand => operand.size)
+  claim result.size == operands.size and result.flat_map(share => share) == way
+
   var parts = List<Route>(), start = 0
-  for operand in operands {
+  for index, operand in operands {
+    invariant parts.size == index and start == operands[..index].sum(other => other.size)
+    invariant 0 <= start <= way.size and parts.flat_map(share => share) == way[..start]
+
     parts.push(way[start..start + operand.size])
     start += operand.size
   }
@@ -214,7 +224,10 @@ fn combined(operation: Operation, operands: [Node], parts: [Reading], way: Route
 
   entries = shares(way, operands)
   var moves = List<Move>(), drawn = Route()
-  for index in in_clue_order(operands) {
+  order = in_clue_order(operands)
+  for done, index in order {
+    invariant drawn == order[..done].flat_map(other => entries[other])
+
     for move in parts[index].moves {
       moves.push(Move { ..move, step: Step { ..move.step, start: drawn.size + move.step.start } })
     }
@@ -222,6 +235,7 @@ fn combined(operation: Operation, operands: [Node], parts: [Reading], way: Route
     drawn.extend(entries[index])
   }
 
+  proof route.rearranged_shares(way, entries, order, drawn)
   crossings = parts.sum(part => part.crossings) + route.crossings(drawn.filter_map(place => place))
   words = parts.map(part => part.letters)
   spelled = route.follow(way, words.flat_map(word => word)).0

@@ -1,6 +1,6 @@
 // Follows each source letter through the steps of a wordplay, and checks that they spell the
 // answer. Only a Weave can be drawn, so what's claimed here holds for every picture.
-import ./route { Route }
+import ./route { Route, is_sound, picked, sends }
 
 // A thread is known by the position of its letter among all the source letters.
 pub type Thread = Size
@@ -11,6 +11,11 @@ pub data Step { start: Size, route: Route }
 
 // What one step did.
 pub data Stage { taken: List<Thread>, kept: List<Thread>, ended: List<Thread> }
+
+// Each thread went to the place that the route has for it, or ended if there's none.
+pub spec fn Stage.follows(self, way: [Size?]) -> Bool {
+  sends(way, @taken, @kept) and @ended == picked(way.map(place => place is none), @taken)
+}
 
 pub type Weave {
   pub readonly letters: List<Char>,
@@ -31,7 +36,17 @@ pub fn Weave.new(letters: [Char], steps: [Step], answer: [Char]) -> Weave {
     result.letters == letters and result.squares.map(thread => letters[thread]) == answer
   }
 
-  claim if succeeds { result.stages.size == steps.size }
+  claim if succeeds {
+    result.stages.size == steps.size and every i, step in steps {
+      if is_sound(step.route) { result.stages[i].follows(step.route) }
+    }
+  }
+
+  // It's only refused at a square that's wrong, with none wrong before it.
+  claim if fails Mismatch(wrong) {
+    wrong.spelled == wrong.threads.map(thread => letters[thread])
+      and first_differs_at(wrong.spelled, answer, wrong.square)
+  }
 
   var row: List<Thread> = List.filled_by(letters.size, thread => thread), stages = List<Stage>()
   for step in steps { stages.push(take_step(edit row, step)) }
@@ -50,6 +65,7 @@ pub fn Weave.spelling(self, threads: [Thread]) -> List<Char> {
 
 fn take_step(edit row: List<Thread>, step: Step) -> Stage {
   claim is_permutation(row + result.ended, old row)
+  claim if is_sound(step.route) { result.follows(step.route) }
 
   end = step.start + step.route.size
   taken = copy row[step.start..end]
@@ -58,13 +74,15 @@ fn take_step(edit row: List<Thread>, step: Step) -> Stage {
   Stage { taken, kept, ended }
 }
 
+spec fn first_differs_at(spelled: [Char], answer: [Char], square: Size) -> Bool {
+  square <= min(spelled.size, answer.size)
+    and spelled[..square] == answer[..square]
+    and spelled.get(square) != answer.get(square)
+}
+
 fn first_difference(spelled: [Char], answer: [Char]) -> Size? {
   claim (result is none) == (spelled == answer)
-  claim if result is some(square) {
-    square <= min(spelled.size, answer.size)
-      and spelled[..square] == answer[..square]
-      and spelled.get(square) != answer.get(square)
-  }
+  claim if result is some(square) { first_differs_at(spelled, answer, square) }
 
   for square in 0..max(spelled.size, answer.size) {
     if spelled.get(square) != answer.get(square) { return square }

@@ -97,3 +97,40 @@ proof fn counted_once(places: [Int], place: Int) {
 
   if places.size > 0 { counted_once(places[..places.size - 1], place) }
 }
+
+// A route stays sound when its operands' shares are put in another order.
+pub proof fn rearranged_shares(way: [Size?], shares: [Route], order: [Size], drawn: [Size?]) {
+  require is_sound(way), way == shares.flat_map(share => share)
+  require every index in order { index < shares.size }
+  require is_permutation(order.map(index => Int(index)), range_list(0, shares.size))
+  require drawn == order.flat_map(index => shares[index])
+  claim is_sound(drawn)
+
+  indexes = order.map(index => Int(index))
+  all = range_list(0, shares.size)
+  moved = indexes.map(index => shares.get(index) else [])
+  permutation_map(indexes, all, index => shares.get(index) else [])
+  prove all.map(index => shares.get(index) else []) == shares
+  flat_map_same(order, index => shares[index], moved, share => share)
+  prove every place in drawn + way { drawn.count_of(place) == way.count_of(place) } by {
+    counted_in_shares(moved, place)
+    counted_in_shares(shares, place)
+    permutation_sum(moved, shares, share => share.count_of(place))
+  }
+
+  sound_in_any_order(way, drawn)
+}
+
+proof fn counted_in_shares(shares: [Route], place: Size?) {
+  claim shares.flat_map(share => share).count_of(place)
+    == shares.sum(share => share.count_of(place))
+}
+
+proof fn sound_in_any_order(way: [Size?], drawn: [Size?]) {
+  require is_sound(way), is_permutation(drawn, way)
+  claim is_sound(drawn)
+
+  prove kept_count(drawn) == kept_count(way)
+
+  permutation_all_pairs(drawn, way, (a, b) => a is none or a != b)
+}
