@@ -1,114 +1,78 @@
-// Compares the search with a slow model, which tries every insertion point, every run to delete and
-// every order of an anagram. Its words use only A, B and C, so that letters often repeat.
+// A slow model of the notation, which makes up a wordplay and tries every way to read it. It shares
+// no code with the program. Its words are mostly of A, B and C, so that letters often repeat.
 import random
-import ./explanation { Explanation, Refusal }
-import ./layout { Layout }
-import ./notation
-import ./search
 
-// A wordplay, with each word that it can spell and the fewest crossings that takes. `position` is
-// that of its first word in the clue.
-type Sample { text: Text, size: Int, position: Int, spellings: Map<Text, Int> }
+// A letter, the position in the clue of the word that it came from, and its place in that source.
+pub data Strand { letter: Char, position: Int, index: Int }
 
-// A letter, and where its thread enters an operation.
-type Strand = (Char, Int)
+// What an operation is called, and the strands that it leaves.
+pub data Step { title: Text, row: List<Strand> }
 
-type Kind = join | reverse | insert | anagram | remove | behead | alternate
+// One way to make all of a wordplay's choices.
+pub data Reading { row: List<Strand>, steps: List<Step> = [], crossings: Int = 0 }
 
-const clue_words = 16
-const most_letters = 6
+// A wordplay, with the least tangled readings for each word that it can spell. `position` is that
+// of its first word in the clue.
+pub data Sample { text: Text, position: Int, readings: List<Reading> }
 
-type Maker { rng: random.Rng, unused: List<Int> }
+pub fn Sample.size(self) -> Int { @readings[0].row.size }
 
-fn Maker.word(edit self, size: Int) -> Text {
-  List.filled_by(size, _ => ["A", "A", "B", "B", "C"][@rng.below(5)]).join("")
+pub fn spelling(row: [Strand]) -> Text {
+  var word = ""
+  for strand in row { word.push_char(strand.letter) }
+  word
 }
 
-fn Maker.source(edit self, room: Int) -> Sample {
-  position = @unused.remove(@rng.below(@unused.size))
-  word = @word(1 + @rng.below(min(room, 4)))
-  spellings = Map.of_pairs([(copy word, 0)])
-  Sample { text: "synonym \"w{position}\" {word}", size: word.size, position, spellings }
+pub fn tangles(entries: [Int]) -> Int {
+  var total = 0
+  for i in 0..entries.size {
+    for j in i + 1..entries.size { total += Int(entries[i] > entries[j]) }
+  }
+
+  total
 }
 
-// Makes a wordplay of at most `room` letters. If `is_reworked`, its anagrams have to be stated.
-fn Maker.sample(edit self, depth: Int, room: Int, is_reworked: Bool) -> Sample {
-  if depth == 0 or room < 2 { return @source(room) }
-  kind = Kind.all[@rng.below(Kind.all.size)]
-  reworks = is_reworked or kind is :anagram | :remove | :behead | :alternate
-  var operands: List<Sample> = [@sample(depth - 1, room, reworks)]
-  size = operands[0].size
-  if kind is :join | :insert and size == room or kind is not :join and size < 2 {
-    return operands.remove(0)
-  }
+type Kind = join | reverse | insert | anagram | remove | select | hidden
 
-  if kind is :join | :insert { operands.push(@sample(depth - 1, room - size, reworks)) }
-  if kind is :remove {
-    operands.push(@sample(@rng.below(2), min(size - 1, 2), reworks))
-  }
+// The first operand is the one that's inserted into or deleted from.
+type Operation =
+  | join
+  | reverse
+  | insert(after: Int?)
+  | anagram
+  | remove
+  | select(title: Text, kept: List<Int>)
+  | hidden(size: Int)
 
-  var made = operated(kind, operands)
-  if made.spellings.is_empty() { return operands.remove(0) }
-  if kind is :anagram and is_reworked or @rng.below(8) == 0 {
-    word = made.spellings.keys()[@rng.below(made.spellings.size)]
-    made.spellings.retain((other, _) => other == word)
-    made.text.add(" = {word}")
+fn outcomes(operation: Operation, rows: [List<Strand>]) -> List<List<Strand>> {
+  (x, y) = (rows[0], rows[rows.size - 1])
+  match operation {
+    :join => [rows.flat_map(row => row)]
+    :reverse => [x.reversed()]
+    :insert(after) =>
+      indexes(x.size)[1..].filter(at => at == (after else at)).map(at => x[..at] + y + x[at..])
+    :anagram => orders(x)
+    :remove => indexes(x.size - y.size + 1)
+      .filter(at => spelling(x[at..at + y.size]) == spelling(y))
+      .map(at => x[..at] + x[at + y.size..])
+    :select(_, kept) => [kept.map(at => x[at])]
+    :hidden(size) => indexes(x.size - size + 1).map(at => copy x[at..at + size])
   }
-
-  made
 }
 
-fn operated(kind: Kind, operands: [Sample]) -> Sample {
-  (a, b) = (operands[0], operands[operands.size - 1])
-  text = match kind {
-    :join => "join ({a.text} + {b.text})"
-    :reverse => "reverse \"so\" ({a.text})"
-    :insert => "insert \"so\" ({a.text} around {b.text})"
-    :anagram => "anagram \"so\" ({a.text})"
-    :remove => "delete \"so\" ({b.text} from {a.text})"
-    :behead => "delete \"so\" (first of {a.text})"
-    :alternate => "keep \"so\" (odd of {a.text})"
+fn title(operation: Operation, words: [Text], outcome: Str) -> Text {
+  match operation {
+    :join => "Join {words.join(" + ")}"
+    :reverse => "Reverse {words[0]}"
+    :insert(_) => "Put {words[1]} inside {words[0]}"
+    :anagram => "Rearrange {words[0]}"
+    :remove => "Take {words[1]} out of {words[0]}"
+    :select(name, _) => name
+    :hidden(_) => "Find {outcome} hidden"
   }
-
-  var spellings = Map<Text, Int>(), size = 0
-  others = if operands.size == 2 { b.spellings } else { Map.of_pairs([(copy "", 0)]) }
-  for first, first_crossings in a.spellings {
-    for second, second_crossings in others {
-      (x, y) = (strands(first, a.position), strands(second, b.position))
-      for outcome in outcomes(kind, x, y) {
-        total = first_crossings + second_crossings + tangles(outcome.map(strand => strand.1))
-        edit fewest = spellings.get_or_insert(spelling(outcome), total)
-        fewest = min(fewest, total)
-        size = outcome.size
-      }
-    }
-  }
-
-  Sample { text, size, position: min(a.position, b.position), spellings }
 }
 
-fn strands(word: Str, position: Int) -> List<Strand> {
-  List.filled_by(word.size, at => (Char(word[at]), position * 100 + at))
-}
-
-fn spelling(row: [Strand]) -> Text { row.map(strand => "{strand.0}").join("") }
-
-fn outcomes(kind: Kind, x: List<Strand>, y: List<Strand>) -> List<List<Strand>> {
-  var rows = List<List<Strand>>()
-  match kind {
-    :join => rows.push(x + y)
-    :reverse => rows.push(x.reversed())
-    :insert => for at in 1..x.size { rows.push(x[..at] + y + x[at..]) }
-    :anagram => rows = orders(x)
-    :remove => for at in 0..=x.size - y.size {
-      if spelling(x[at..at + y.size]) == spelling(y) { rows.push(x[..at] + x[at + y.size..]) }
-    }
-    :behead => rows.push(x[1..])
-    :alternate => rows.push(List.filled_by((x.size + 1) / 2, at => x[2 * at]))
-  }
-
-  rows
-}
+fn indexes(size: Int) -> List<Int> { List.filled_by(size, at => Int(at)) }
 
 fn orders(row: [Strand]) -> List<List<Strand>> {
   if row.is_empty() { return [[]] }
@@ -120,73 +84,207 @@ fn orders(row: [Strand]) -> List<List<Strand>> {
   all
 }
 
-fn tangles(entries: [Int]) -> Int {
-  var total = 0
-  for i in 0..entries.size {
-    for j in i + 1..entries.size { total += Int(entries[i] > entries[j]) }
+fn readings_of(operation: Operation, operands: [Sample]) -> List<Reading> {
+  var choices: List<List<Reading>> = [[]], best = Map<Text, List<Reading>>()
+  for operand in operands {
+    choices = choices.flat_map(parts => operand.readings.map(reading => parts + [reading]))
   }
 
-  total
-}
+  for parts in choices {
+    drawn = indexes(parts.size).sorted_by(at => operands[at].position).map(at => parts[at])
+    entering = drawn.flat_map(part => part.row)
+    for row in outcomes(operation, parts.map(part => part.row)) {
+      entries = row.map(strand => Int(entering.find(strand) else panic("it came from nowhere")))
+      crossings = parts.sum(part => part.crossings) + tangles(entries)
+      edit rivals = best.get_or_insert(spelling(row), [])
+      if rivals.any(rival => rival.crossings < crossings) { continue }
 
-fn explained(sample: Sample, answer: Str) -> Explanation {
-  clue = List.filled_by(clue_words, position => "w{position}").join(" ")
-  notation.parse("clue: {clue} so\nanswer: {answer}\nwordplay: {sample.text}")
-}
-
-// Returns the crossings in what would be drawn, or none if the explanation is refused.
-fn drawn_crossings(sample: Sample, answer: Str) -> Int? {
-  explanation = explained(sample, answer)
-  solution = search.solve(explanation) catch Refusal(_) { return none }
-  solution.weave.stages.sum(stage => {
-    tangles(stage.kept.map(thread => Int(stage.taken.find(thread) else panic("it wasn't taken"))))
-  })
-}
-
-test "just the answers that can be spelled are accepted, with the fewest crossings" (seed: u64) {
-  var maker = Maker { rng: random.new(seed), unused: [] }
-  for _ in 0..4 {
-    maker.unused = List.filled_by(clue_words, at => Int(at))
-    sample = maker.sample(3, most_letters, false)
-    possible = sample.spellings.keys()
-    answers = [
-      possible[maker.rng.below(possible.size)],
-      maker.word(sample.size),
-      maker.word(1 + maker.rng.below(most_letters)),
-    ]
-
-    for answer in answers {
-      expect (sample.text, answer, drawn_crossings(sample, answer))
-        == (sample.text, answer, sample.spellings.get(answer))
+      rivals.retain(rival => rival.crossings == crossings)
+      words = parts.map(part => spelling(part.row))
+      step = Step { title: title(operation, words, spelling(row)), row }
+      rivals.push(Reading { row, steps: drawn.flat_map(part => part.steps) + [step], crossings })
     }
   }
+
+  best.values().flat_map(rivals => rivals)
 }
 
-// Returns where the thread is at a height, or none if it has ended or is partway through a curve.
-fn x_at(track: layout.Track, y: Int) -> Int? {
-  at = try track.points.find_where(point => point.y >= y)
-  (above, below) = (track.points[max(at - 1, 0)], track.points[at])
-  if below.y == y or above.x == below.x { below.x } else { none }
+const clue_words = 16
+const most_letters = 8
+const longest_anagram = 6
+
+pub type Maker { rng: random.Rng, clue: List<Text>, unused: List<Int> }
+
+pub fn Maker.new(seed: u64) -> Maker {
+  unused = indexes(clue_words)
+  Maker { rng: random.new(seed), clue: unused.map(position => "w{position}"), unused }
 }
 
-test "on the page, threads keep apart at each row of letters and cross that few times" (seed: u64) {
-  var maker = Maker { rng: random.new(seed), unused: List.filled_by(clue_words, at => Int(at)) }
-  sample = maker.sample(3, most_letters, false)
-  answer = sample.spellings.keys()[maker.rng.below(sample.spellings.size)]
-  explanation = explained(sample, answer)
-  page = Layout(explanation, search.solve(explanation))
+// A Maker has enough words in its clue for just one wordplay.
+pub fn makers(seed: u64, count: Size) -> List<Maker> {
+  List.filled_by(count, index => Maker(seed *% u64(count) +% u64(index)))
+}
 
-  var above = page.tracks[0].points[0].y, crossings = 0
-  for band in page.bands {
-    row = band.bottom - layout.overhang
-    passes = page.tracks.filter_map(track => (try x_at(track, above), try x_at(track, row)))
-    below = passes.sorted().map(pass => pass.1)
-    crossings += tangles(below)
-    xs = below.sorted()
-    expect every at in 1..xs.size { xs[at] - xs[at - 1] >= layout.pitch }
-    expect xs.all(x => page.bounds.left < x < page.bounds.right)
-    above = row
+pub fn Maker.wordplay(edit self) -> Sample { @sample(3, most_letters, false) }
+
+pub fn Maker.explanation(self, sample: Sample, answer: Str) -> Text {
+  "clue: {@clue.join(" ")} so\nanswer: {answer}\nwordplay: {sample.text}"
+}
+
+pub fn Maker.possible_word(edit self, sample: Sample) -> Text {
+  spelling(sample.readings[@rng.below(sample.readings.size)].row)
+}
+
+// Returns a word that the sample can spell, a near miss, a word of that size, and one of any size.
+pub fn Maker.answers(edit self, sample: Sample) -> List<Text> {
+  word = @possible_word(sample)
+  at = @rng.below(word.size)
+  near_miss = "{word[..at]}{@word(1)}{word[at + 1..]}"
+  [word, near_miss, @word(sample.size()), @word(1 + @rng.below(most_letters))]
+}
+
+fn Maker.word(edit self, size: Int) -> Text {
+  List.filled_by(size, _ => ["A", "A", "B", "B", "C"][@rng.below(5)]).join("")
+}
+
+fn Maker.one_in(edit self, chances: Int) -> Bool { @rng.below(chances) == 0 }
+
+fn Maker.position(edit self) -> Int { @unused.remove(@rng.below(@unused.size)) }
+
+// Returns the position of a source from its words in the clue.
+pub fn position_of(words: Str) -> Int { words[1..].to_int() else Int(words[0] - 'd') }
+
+fn source(text: Str, position: Int, word: Str) -> Sample {
+  row = indexes(word.size).map(index => Strand { letter: Char(word[index]), position, index })
+  Sample { text, position, readings: [Reading { row }] }
+}
+
+fn Maker.synonym(edit self, room: Int) -> Sample {
+  (position, word) = (@position(), @word(1 + @rng.below(min(room, 5))))
+  source("synonym \"w{position}\" {word}", position, word)
+}
+
+// Makes a wordplay of at most `room` letters. If `is_reworked`, its anagrams have to be stated.
+fn Maker.sample(edit self, depth: Int, room: Int, is_reworked: Bool) -> Sample {
+  if depth == 0 or room < 2 { return @synonym(room) }
+  kind = Kind.all[@rng.below(Kind.all.size)]
+  if kind is :select and room >= 6 and @one_in(4) { return @part_of_words() }
+
+  is_stated = kind is :hidden or kind is :anagram and is_reworked or @one_in(8)
+  reworks = is_reworked and not is_stated or kind is :anagram | :remove | :select | :hidden
+  a = @sample(depth - 1, room, reworks)
+  size = a.size()
+  if kind is :join | :insert and size == room
+      or kind is not :join and size < 2
+      or kind is :anagram and size > longest_anagram {
+    return a
   }
 
-  expect sample.spellings.get(answer) == crossings
+  made = match kind {
+    :join => @joined([a, @sample(depth - 1, room - size, reworks)], room)
+    :reverse => operated("reverse \"so\" ({a.text})", :reverse, [a])
+    :insert => @inserted(a, @sample(depth - 1, room - size, reworks))
+    :anagram => operated("anagram \"so\" ({a.text})", :anagram, [a])
+    :remove => @removed(a, @sample(@rng.below(2), min(size - 1, 2), reworks)) else return a
+    :select => @part_of(a)
+    :hidden => return @hidden(a)
+  }
+
+  if not is_stated { return made }
+  word = @possible_word(made)
+  stating(made, "{made.text} = {word}", word)
+}
+
+fn operated(text: Str, operation: Operation, operands: [Sample]) -> Sample {
+  position = operands.map(operand => operand.position).sorted()[0]
+  Sample { text, position, readings: readings_of(operation, operands) }
+}
+
+fn stating(open: Sample, text: Str, word: Str) -> Sample {
+  Sample { ..open, text, readings: open.readings.filter(reading => spelling(reading.row) == word) }
+}
+
+fn Maker.joined(edit self, take pair: List<Sample>, room: Int) -> Sample {
+  var operands = pair
+  spare = room - operands.sum(operand => operand.size())
+  if spare > 0 and @one_in(2) { operands.push(@synonym(spare)) }
+  operated("join ({operands.map(operand => operand.text).join(" + ")})", :join, operands)
+}
+
+fn Maker.inserted(edit self, outer: Sample, inner: Sample) -> Sample {
+  var text = "{inner.text} into {outer.text}"
+  if @one_in(2) { text = "{outer.text} around {inner.text}" }
+  after: Int? = if @one_in(3) { 1 + @rng.below(outer.size() - 1) } else { none }
+  if after is some(point) { text.add(" after {point}") }
+  operated("insert \"so\" ({text})", :insert(after), [outer, inner])
+}
+
+fn Maker.removed(self, whole: Sample, piece: Sample) -> Sample? {
+  made = operated("delete \"so\" ({piece.text} from {whole.text})", :remove, [whole, piece])
+  if made.readings.is_empty() { none } else { made }
+}
+
+fn Maker.hidden(edit self, cover: Sample) -> Sample {
+  runs = operated("", :hidden(1 + @rng.below(cover.size() - 1)), [cover])
+  word = @possible_word(runs)
+  stating(runs, "hidden \"so\" ({word} in {cover.text})", word)
+}
+
+// A part as it's written, as a caption names it, and by the indexes of its letters.
+type Part { text: Text, name: Text, letters: List<Int> }
+
+fn Maker.part_of(edit self, word: Sample) -> Sample {
+  all = indexes(word.size())
+  count = 1 + @rng.below(all.size - 1)
+  parts = [
+    counted("first", "", all.first_items(1)),
+    counted("first", " {count}", all.first_items(count)),
+    counted("last", "", all.last_items(1)),
+    counted("last", " {count}", all.last_items(count)),
+    counted("middle", "", peeled(all, 2)),
+    counted("middle", " {peeled(all, count).size}", peeled(all, count)),
+    Part { text: "ends", name: "outer", letters: [0, all.size - 1] },
+    Part { text: "odd", name: "odd", letters: all.chunks(2).map(pair => pair[0]) },
+    Part { text: "even", name: "even", letters: all.chunks(2).filter_map(pair => pair.get(1)) },
+  ].filter(part => 0 < part.letters.size < all.size)
+
+  @selected(parts[@rng.below(parts.size)], word)
+}
+
+fn counted(name: Str, count: Str, letters: [Int]) -> Part {
+  Part {
+    text: name + count,
+    name: if letters.size == 1 { name } else { "{name} {letters.size}" },
+    letters,
+  }
+}
+
+// Takes a letter off each end until at most so many are left.
+fn peeled(all: [Int], most: Int) -> List<Int> {
+  if all.size <= most { all } else { peeled(all[1..all.size - 1], most) }
+}
+
+// Takes the initials or the finals of a phrase in the clue. No other phrase has its first letter.
+fn Maker.part_of_words(edit self) -> Sample {
+  position = @position()
+  var words: List<Text> = ["{Char(u8(Int('D') + position))}{@word(1 + @rng.below(2))}"]
+  for _ in 0..@rng.below(3) { words.push(@word(1 + @rng.below(3))) }
+  @clue[position] = words.join([" ", ", ", "-"][@rng.below(3)]).lower_ascii()
+
+  starts = indexes(words.size + 1).map(count => Int(words[..count].join("").size))
+  part = if @one_in(2) {
+    Part { text: "initials", name: "initial", letters: starts[..words.size] }
+  } else {
+    Part { text: "finals", name: "final", letters: starts[1..].map(start => start - 1) }
+  }
+
+  @selected(part, source("\"{words.join(" ")}\"", position, words.join("")))
+}
+
+fn Maker.selected(edit self, part: Part, word: Sample) -> Sample {
+  keeps = @one_in(2)
+  verb = if keeps { "Keep" } else { "Delete" }
+  name = "{verb} the {part.name} {if part.letters.size == 1 { "letter" } else { "letters" }}"
+  kept = indexes(word.size()).filter(at => part.letters.has(at) == keeps)
+  operated("{verb.lower_ascii()} \"so\" ({part.text} of {word.text})", :select(name, kept), [word])
 }

@@ -1,0 +1,86 @@
+// Compares the program with the slow model, on wordplays that the model makes up.
+import ./caption
+import ./explanation { Refusal }
+import ./layout { Layout }
+import ./model { Maker, Step, Strand, spelling, tangles }
+import ./notation
+import ./search
+
+const wordplays_per_seed = 20
+
+// Returns what would be drawn, in the model's terms.
+fn drawn_steps(text: Str) -> List<Step> {
+  explanation = notation.parse(text)
+  solution = search.solve(explanation)
+  strands = solution.sources.flat_map(source => {
+    position = model.position_of(explanation.clue.at(source.span))
+    List.filled_by(source.letters.size, index => {
+      Strand { letter: source.letters[index], position, index }
+    })
+  })
+
+  List.filled_by(solution.moves.size, at => Step {
+    title: caption.of(solution.moves[at], explanation.clue).title,
+    row: solution.weave.stages[at].kept.map(thread => strands[thread]),
+  })
+}
+
+test "just the answers that can be spelled are accepted, with the fewest crossings" (seed: u64) {
+  var makers = model.makers(seed, wordplays_per_seed)
+  for edit maker in makers {
+    sample = maker.wordplay()
+    for answer in maker.answers(sample) {
+      text = maker.explanation(sample, answer)
+      best = sample.readings.filter(reading => spelling(reading.row) == answer)
+      steps = drawn_steps(text) catch Refusal(_) {
+        expect (text, best.size) == (text, 0)
+        continue
+      }
+
+      // This compares each step's caption, and which copy of a letter it puts where.
+      expect (text, steps, best.any(reading => reading.steps == steps)) == (text, steps, true)
+    }
+  }
+}
+
+// Returns where the thread is at a height, or none if it has ended or is partway through a curve.
+fn x_at(track: layout.Track, y: Int) -> Int? {
+  at = try track.points.find_where(point => point.y >= y)
+  (above, below) = (track.points[max(at - 1, 0)], track.points[at])
+  if below.y == y or above.x == below.x { below.x } else { none }
+}
+
+test "on the page, threads keep apart at each row of letters and cross that few times" (seed: u64) {
+  var maker = Maker(seed)
+  sample = maker.wordplay()
+  answer = maker.possible_word(sample)
+  explanation = notation.parse(maker.explanation(sample, answer))
+  page = Layout(explanation, search.solve(explanation))
+
+  var above = page.tracks[0].points[0].y, crossings = 0
+  for band in page.bands {
+    row = band.bottom - layout.overhang
+    passes = page.tracks.filter_map(track => (try x_at(track, above), try x_at(track, row)))
+    below = passes.sorted().map(pass => pass.1)
+    crossings += tangles(below)
+    xs = below.sorted()
+    expect every at in 1..xs.size { xs[at] - xs[at - 1] >= layout.pitch }
+    expect xs.all(x => page.bounds.left < x < page.bounds.right)
+    above = row
+  }
+
+  expect sample.readings.first_where(reading => spelling(reading.row) == answer)?.crossings
+    == crossings
+}
+
+test "the model's wordplays have every operation and every part" {
+  var texts = "", makers = model.makers(0, 1000)
+  for edit maker in makers { texts.add(maker.wordplay().text) }
+
+  wanted = [
+    "join", "reverse", "into", "around", "after 1", "after 3", "anagram", "from", "hidden", "keep",
+    "first of", "first 2", "last of", "last 2", "middle of", "middle 1", "middle 2", "ends", "odd",
+    "even", "initials", "finals", " = ",
+  ]
+  expect wanted.filter(phrase => not texts.contains(phrase)) == []
+}
