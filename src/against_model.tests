@@ -2,7 +2,7 @@
 import ./caption
 import ./explanation { Refusal }
 import ./layout { Layout }
-import ./model { Maker, Step, Strand, spelling, tangles }
+import ./model { Complaint, Maker, Reading, Step, Strand, spelling, tangles }
 import ./notation
 import ./search
 
@@ -25,21 +25,58 @@ fn drawn_steps(text: Str) -> List<Step> {
   })
 }
 
+// Says what's wrong, unless the text is drawn as one of these readings, or is refused if there are
+// none. That covers each step's caption, and which copy of a letter it puts where.
+fn misdrawn(text: Str, readings: [Reading]) -> Text? {
+  steps = drawn_steps(text) catch Refusal(refusal) {
+    return if readings.is_empty() { none } else { "{text}\ngot {refusal}" }
+  }
+
+  if readings.any(reading => reading.steps == steps) { none } else { "{text}\nhas steps {steps}" }
+}
+
 test "just the answers that can be spelled are accepted, with the fewest crossings" (seed: u64) {
   var makers = model.makers(seed, wordplays_per_seed)
   for edit maker in makers {
     sample = maker.wordplay()
     for answer in maker.answers(sample) {
-      text = maker.explanation(sample, answer)
-      best = sample.readings.filter(reading => spelling(reading.row) == answer)
-      steps = drawn_steps(text) catch Refusal(_) {
-        expect (text, best.size) == (text, 0)
-        continue
-      }
-
-      // This compares each step's caption, and which copy of a letter it puts where.
-      expect (text, steps, best.any(reading => reading.steps == steps)) == (text, steps, true)
+      expect misdrawn(maker.explanation(sample, answer), sample.least_tangled(answer)) == none
     }
+  }
+}
+
+// Says what's wrong, unless the text gets one of these refusals, or is accepted if there are none.
+fn misjudged(text: Str, complaints: [Complaint]) -> Text? {
+  explanation = notation.parse(text)
+  fair = complaints.map(complaint => Refusal {
+    at: text.find_bytes(complaint.about) else panic("it's a part of the wordplay"),
+    message: complaint.message,
+  })
+
+  _ = search.solve(explanation) catch refusal {
+    return if fair.has(refusal) { none } else { "{text}\ngot {refusal}, and not one of {fair}" }
+  }
+
+  if fair.is_empty() { none } else { "{text}\nwas accepted" }
+}
+
+test "a refusal is at the first wrong letter of a reading that has the fewest" (seed: u64) {
+  var makers = model.makers(seed, wordplays_per_seed)
+  for edit maker in makers {
+    sample = maker.wordplay()
+    for answer in maker.answers(sample) {
+      expect misjudged(maker.explanation(sample, answer), maker.complaints(sample, answer)) == none
+    }
+  }
+}
+
+test "a stated, hidden or deleted word that isn't there is refused where it is" (seed: u64) {
+  var makers = model.makers(seed, wordplays_per_seed)
+  for edit maker in makers {
+    maker.is_careless = true
+    sample = maker.wordplay()
+    answer = maker.possible_word(sample)
+    expect misjudged(maker.explanation(sample, answer), maker.slip) == none
   }
 }
 
@@ -69,8 +106,7 @@ test "on the page, threads keep apart at each row of letters and cross that few 
     above = row
   }
 
-  expect sample.readings.first_where(reading => spelling(reading.row) == answer)?.crossings
-    == crossings
+  expect sample.least_tangled(answer)[0].crossings == crossings
 }
 
 test "the model's wordplays have every operation and every part" {
@@ -83,4 +119,16 @@ test "the model's wordplays have every operation and every part" {
     "even", "initials", "finals", " = ",
   ]
   expect wanted.filter(phrase => not texts.contains(phrase)) == []
+}
+
+test "the model's slips get every kind of refusal" {
+  var messages = "", makers = model.makers(0, 200)
+  for edit maker in makers {
+    maker.is_careless = true
+    _ = maker.wordplay()
+    for complaint in maker.slip { messages.add(complaint.message) }
+  }
+
+  wanted = ["is A, but the wordplay gives", "ends after", "has run out", "can't be deleted"]
+  expect wanted.filter(phrase => not messages.contains(phrase)) == []
 }

@@ -11,11 +11,20 @@ pub data Step { title: Text, row: List<Strand> }
 // One way to make all of a wordplay's choices.
 pub data Reading { row: List<Strand>, steps: List<Step> = [], crossings: Int = 0 }
 
-// A wordplay, with the least tangled readings for each word that it can spell. `position` is that
+// A wordplay, with the least tangled readings for each row that it can give. `position` is that
 // of its first word in the clue.
 pub data Sample { text: Text, position: Int, readings: List<Reading> }
 
+// A refusal, with the part of the wordplay that it points to the start of.
+pub data Complaint { about: Text, message: Text }
+
 pub fn Sample.size(self) -> Int { @readings[0].row.size }
+
+pub fn Sample.least_tangled(self, word: Str) -> List<Reading> {
+  readings = @readings.filter(reading => spelling(reading.row) == word)
+  fewest = readings.map(reading => reading.crossings).min()
+  readings.filter(reading => reading.crossings == fewest)
+}
 
 pub fn spelling(row: [Strand]) -> Text {
   var word = ""
@@ -85,7 +94,7 @@ fn orders(row: [Strand]) -> List<List<Strand>> {
 }
 
 fn readings_of(operation: Operation, operands: [Sample]) -> List<Reading> {
-  var choices: List<List<Reading>> = [[]], best = Map<Text, List<Reading>>()
+  var choices: List<List<Reading>> = [[]], best = Map<List<Strand>, List<Reading>>()
   for operand in operands {
     choices = choices.flat_map(parts => operand.readings.map(reading => parts + [reading]))
   }
@@ -96,7 +105,7 @@ fn readings_of(operation: Operation, operands: [Sample]) -> List<Reading> {
     for row in outcomes(operation, parts.map(part => part.row)) {
       entries = row.map(strand => Int(entering.find(strand) else panic("it came from nowhere")))
       crossings = parts.sum(part => part.crossings) + tangles(entries)
-      edit rivals = best.get_or_insert(spelling(row), [])
+      edit rivals = best.get_or_insert(row, [])
       if rivals.any(rival => rival.crossings < crossings) { continue }
 
       rivals.retain(rival => rival.crossings == crossings)
@@ -113,7 +122,15 @@ const clue_words = 16
 const most_letters = 8
 const longest_anagram = 6
 
-pub type Maker { rng: random.Rng, clue: List<Text>, unused: List<Int> }
+pub type Maker {
+  rng: random.Rng,
+  clue: List<Text>,
+  unused: List<Int>,
+  sources: Map<Int, Sample> = Map(),
+  // Whether to make one mistake inside the wordplay, and then each fair way to refuse it.
+  pub is_careless: Bool = false,
+  pub readonly slip: List<Complaint> = [],
+}
 
 pub fn Maker.new(seed: u64) -> Maker {
   unused = indexes(clue_words)
@@ -143,6 +160,43 @@ pub fn Maker.answers(edit self, sample: Sample) -> List<Text> {
   [word, near_miss, @word(sample.size()), @word(1 + @rng.below(most_letters))]
 }
 
+// Returns the refusal of each reading that's as near to the word as any. There are none if the
+// sample can spell it.
+pub fn Maker.complaints(self, sample: Sample, word: Str) -> List<Complaint> {
+  fewest = sample.readings.map(reading => wrong_squares(reading.row, word).size).min()
+  sample.readings.filter_map(reading => {
+    wrong = wrong_squares(reading.row, word)
+    if wrong.size == fewest {
+      @complaint(sample, reading.row, word, try wrong.first())
+    } else {
+      none
+    }
+  })
+}
+
+fn wrong_squares(row: [Strand], word: Str) -> List<Int> {
+  spelled = spelling(row)
+  indexes(max(spelled.size, word.size)).filter(at => spelled.get(at) != word.get(at))
+}
+
+fn Maker.complaint(self, sample: Sample, row: [Strand], word: Str, square: Int) -> Complaint {
+  comparison = "\n  wanted   {word}\n  closest  {spelling(row)}\n{"^".pad_start(12 + square)}"
+  needed = if square < word.size {
+    "letter {square + 1} of {word} is {Char(word[square])}"
+  } else {
+    "{word} ends after letter {word.size}"
+  }
+
+  strand = row.get(square) else return Complaint {
+    about: sample.text,
+    message: "{needed}, but the wordplay has run out{comparison}",
+  }
+
+  culprit = @sources.get(strand.position) else panic("it came from nowhere")
+  given = "{strand.letter}, from {spelling(culprit.readings[0].row)}"
+  Complaint { about: culprit.text, message: "{needed}, but the wordplay gives {given}{comparison}" }
+}
+
 fn Maker.word(edit self, size: Int) -> Text {
   List.filled_by(size, _ => ["A", "A", "B", "B", "C"][@rng.below(5)]).join("")
 }
@@ -154,14 +208,16 @@ fn Maker.position(edit self) -> Int { @unused.remove(@rng.below(@unused.size)) }
 // Returns the position of a source from its words in the clue.
 pub fn position_of(words: Str) -> Int { words[1..].to_int() else Int(words[0] - 'd') }
 
-fn source(text: Str, position: Int, word: Str) -> Sample {
+fn Maker.source(edit self, text: Str, position: Int, word: Str) -> Sample {
   row = indexes(word.size).map(index => Strand { letter: Char(word[index]), position, index })
-  Sample { text, position, readings: [Reading { row }] }
+  made = Sample { text, position, readings: [Reading { row }] }
+  @sources[position] = made
+  made
 }
 
 fn Maker.synonym(edit self, room: Int) -> Sample {
   (position, word) = (@position(), @word(1 + @rng.below(min(room, 5))))
-  source("synonym \"w{position}\" {word}", position, word)
+  @source("synonym \"w{position}\" {word}", position, word)
 }
 
 // Makes a wordplay of at most `room` letters. If `is_reworked`, its anagrams have to be stated.
@@ -191,8 +247,8 @@ fn Maker.sample(edit self, depth: Int, room: Int, is_reworked: Bool) -> Sample {
   }
 
   if not is_stated { return made }
-  word = @possible_word(made)
-  stating(made, "{made.text} = {word}", word)
+  word = @stated_word(made, 1 + @rng.below(made.size() + 1))
+  @stating(made, "{made.text} = {word}", word)
 }
 
 fn operated(text: Str, operation: Operation, operands: [Sample]) -> Sample {
@@ -200,8 +256,18 @@ fn operated(text: Str, operation: Operation, operands: [Sample]) -> Sample {
   Sample { text, position, readings: readings_of(operation, operands) }
 }
 
-fn stating(open: Sample, text: Str, word: Str) -> Sample {
-  Sample { ..open, text, readings: open.readings.filter(reading => spelling(reading.row) == word) }
+fn Maker.may_slip(self) -> Bool { @is_careless and @slip.is_empty() }
+
+fn Maker.stated_word(edit self, open: Sample, careless_size: Int) -> Text {
+  if @may_slip() and @one_in(2) { @word(careless_size) } else { @possible_word(open) }
+}
+
+// After a slip, the rest of the wordplay is built as if nothing had been stated.
+fn Maker.stating(edit self, open: Sample, text: Str, word: Str) -> Sample {
+  var stated = Sample { ..open, text }
+  readings = open.readings.filter(reading => spelling(reading.row) == word)
+  if readings.is_empty() { @slip = @complaints(stated, word) } else { stated.readings = readings }
+  stated
 }
 
 fn Maker.joined(edit self, take pair: List<Sample>, room: Int) -> Sample {
@@ -219,15 +285,28 @@ fn Maker.inserted(edit self, outer: Sample, inner: Sample) -> Sample {
   operated("insert \"so\" ({text})", :insert(after), [outer, inner])
 }
 
-fn Maker.removed(self, whole: Sample, piece: Sample) -> Sample? {
+fn Maker.removed(edit self, whole: Sample, piece: Sample) -> Sample? {
   made = operated("delete \"so\" ({piece.text} from {whole.text})", :remove, [whole, piece])
-  if made.readings.is_empty() { none } else { made }
+  if not made.readings.is_empty() { return made }
+  if not @may_slip() {
+    // The piece is left out of the wordplay, along with any slip in it.
+    @slip.retain(complaint => not piece.text.contains(complaint.about))
+    return none
+  }
+
+  @slip = piece.readings.flat_map(a => whole.readings.map(b => Complaint {
+    about: piece.text,
+    message: "{spelling(a.row)} can't be deleted, as it isn't in {spelling(b.row)}",
+  }))
+
+  // The rest of the wordplay is built on any letters that are the right number.
+  operated(made.text, :hidden(whole.size() - piece.size()), [whole, piece])
 }
 
 fn Maker.hidden(edit self, cover: Sample) -> Sample {
   runs = operated("", :hidden(1 + @rng.below(cover.size() - 1)), [cover])
-  word = @possible_word(runs)
-  stating(runs, "hidden \"so\" ({word} in {cover.text})", word)
+  word = @stated_word(runs, runs.size())
+  @stating(runs, "hidden \"so\" ({word} in {cover.text})", word)
 }
 
 // A part as it's written, as a caption names it, and by the indexes of its letters.
@@ -278,7 +357,7 @@ fn Maker.part_of_words(edit self) -> Sample {
     Part { text: "finals", name: "final", letters: starts[1..].map(start => start - 1) }
   }
 
-  @selected(part, source("\"{words.join(" ")}\"", position, words.join("")))
+  @selected(part, @source("\"{words.join(" ")}\"", position, words.join("")))
 }
 
 fn Maker.selected(edit self, part: Part, word: Sample) -> Sample {
