@@ -1,12 +1,18 @@
 #!/usr/bin/env python3
 """Reads the built program's pictures with another XML parser, and follows each line on the page."""
+import itertools
 import os
 import random
 import re
 import subprocess
+from collections import namedtuple
 from xml.etree import ElementTree
 
 SVG = "{http://www.w3.org/2000/svg}"
+
+# A thread is known by the clue word where its source starts, and its place in that source, from 1.
+Thread = namedtuple("Thread", "word index letter")
+Step = namedtuple("Step", "kept deleted")
 
 
 def of_class(parent, name):
@@ -28,7 +34,69 @@ def points_of(path):
     return points
 
 
-def check(clue, answer, wordplay, sources, deleted):
+def word_marked_at(picture, left):
+    """Returns the letters of a word in the clue. The marks around it start 2 pixels before them."""
+    [clue] = of_class(picture, "clue")
+    [word] = [word for word in clue if 0 <= left + 2 - int(word.get("x")) < int(word.get("textLength"))]
+    return re.sub(r"\W", "", word.text)
+
+
+def named_threads(picture):
+    """Follows each line back to its card, and that card's ribbon up to the clue."""
+    groups = {centre(group.find(SVG + "circle"))[0]: group for group in of_class(picture, "thread")}
+    named = {}
+    for card in of_class(picture, "source"):
+        outline = card.find(SVG + "path").get("d")
+        top, right, left = map(int, re.match(r"M(\S+).*?C\S+ \S+ (\S+).*C(\S+)", outline).groups())
+        word = word_marked_at(picture, top)
+        for index, x in enumerate(sorted(x for x in groups if left < x < right), 1):
+            named[Thread(word, index, groups[x].find(SVG + "text").text)] = groups[x]
+    assert len(named) == len(of_class(picture, "thread"))
+    return named
+
+
+def traced(picture):
+    """Returns the threads in the squares and what each step does, going by where things are."""
+    panels = [step.find(SVG + "rect") for step in of_class(picture, "step")]
+    boxes = [[int(panel.get(key)) for key in ("x", "y", "width", "height")] for panel in panels]
+
+    def step_at(x, y):
+        [step] = [step for step, (left, top, width, height) in enumerate(boxes)
+                  if left < x < left + width and top < y < top + height]
+        return step
+
+    squares, rows, deleted = [], [[] for _ in boxes], [set() for _ in boxes]
+    for thread, group in named_threads(picture).items():
+        points = points_of(*of_class(group, "line"))
+        tiles = [centre(tile) for tile in group.findall(SVG + "circle")[1:]]
+        assert set(tiles) <= set(points)
+        title = group.find(SVG + "title").text
+        if of_class(group, "deleted"):
+            step = step_at(*points[-1])
+            deleted[step].add(thread)
+            assert title == f"{thread.letter} is deleted in step {step + 1}"
+        else:
+            squares.append((points[-1], thread, title))
+            tiles.append(points[-1])
+        for tile in tiles:
+            rows[step_at(*tile)].append((tile, thread))
+
+    squares.sort()
+    for number, (_, thread, title) in enumerate(squares, 1):
+        assert title == f"{thread.letter} fills square {number}"
+    steps = [Step([thread for _, thread in sorted(row)], ended) for row, ended in zip(rows, deleted)]
+    return [thread for _, thread, _ in squares], steps
+
+
+def numbered_indicators(picture):
+    """Returns the outlined words, by the step number that's drawn over each."""
+    parts = list(picture)
+    return {int(parts[at + 2].text): word_marked_at(picture, int(part.get("x")))
+            for at, part in enumerate(parts) if part.get("class") == "indicator"}
+
+
+def drawn(clue, answer, wordplay, sources):
+    """Returns the picture and its deleted letters, having checked the letters at the lines' ends."""
     text = f"clue: {clue}\nanswer: {answer}\nwordplay: {wordplay}"
     run = subprocess.run([os.environ["PROGRAM"]], input=text.encode(), capture_output=True)
     assert run.returncode == 0, run.stderr
@@ -49,29 +117,103 @@ def check(clue, answer, wordplay, sources, deleted):
         assert centre(end.find(SVG + ("rect" if is_square else "circle"))) == points[-1]
         (squares if is_square else endings)[points[-1]] = letter
 
-    for places, word in (starts, sources), (squares, answer), (endings, deleted):
-        assert "".join(letter for _, letter in sorted(places.items())) == word, text[:200]
+    words = ["".join(letter for _, letter in sorted(places.items()))
+             for places in (starts, squares, endings)]
+    assert words[:2] == [sources, answer], text[:200]
+    return picture, words[2]
+
+
+def check(clue, answer, wordplay, sources, deleted, origins):
+    """`origins` names the thread in each square, as in "street2" for the T of ST."""
+    picture, struck_out = drawn(clue, answer, wordplay, sources)
+    assert struck_out == deleted, clue[:200]
+    squares, _ = traced(picture)
+    assert " ".join(f"{thread.word}{thread.index}" for thread in squares) == origins, clue[:200]
 
 
 check("Rodent up in street", "START",
       'insert "in" (reverse "up" (synonym "rodent" RAT) into abbreviation "street" ST)',
-      "RATST", "")
+      "RATST", "", "street1 Rodent3 Rodent2 Rodent1 street2")
 check("Tonsil without oxygen & <energy> inflamed", "LISTEN",
       'anagram "inflamed" (delete "without" (abbreviation "oxygen" O from "tonsil")'
       ' + abbreviation "energy" E)',
-      "TONSILOE", "OO")
+      "TONSILOE", "OO", "Tonsil6 Tonsil5 Tonsil4 Tonsil1 energy1 Tonsil3")
 check("Some village roads", "LAGER", 'hidden "some" (LAGER in "village roads")',
-      "VILLAGEROADS", "VILOADS")
+      "VILLAGEROADS", "VILOADS", "village4 village5 village6 village7 village8")
+
+# Where a letter is repeated, the choices that are left open decide which copy goes where.
+check("Moon starer perhaps", "ASTRONOMER", 'anagram "perhaps" ("moon" + "starer")', "MOONSTARER", "",
+      "starer3 starer1 starer2 starer4 Moon2 Moon4 Moon3 Moon1 starer5 starer6")
+check("O in bot", "BOOT", 'insert "in" ("O" into "bot")', "OBOT", "", "bot1 O1 bot2 bot3")
+check("bot has O", "BOOT", 'insert "has" ("O" into "bot")', "BOTO", "", "bot1 bot2 O1 bot3")
+check("a off banana", "BANNA", 'delete "off" ("a" from "banana")', "ABANANA", "AA",
+      "banana1 banana2 banana3 banana5 banana6")
 
 # There's no limit on size, so these are far larger than any real clue.
 random.seed(1)
 fodder = "".join(random.choices("ABCDEFGHIJKLMNOPQRSTUVWXYZ", k=10_000))
-check(f"{fodder} mixed", "".join(random.sample(fodder, len(fodder))),
-      f'anagram "mixed" ("{fodder}")', fodder, "")
+answer = "".join(random.sample(fodder, len(fodder)))
+copies = {letter: re.finditer(letter, fodder) for letter in set(fodder)}
+phrase = f"{fodder[0]} {fodder[1:]}"  # This keeps the threads' names short.
+check(f"{phrase} mixed", answer, f'anagram "mixed" ("{phrase}")', fodder, "",
+      " ".join(f"{fodder[0]}{next(copies[letter]).end()}" for letter in answer))
 
 answer, wordplay = "YZ", 'synonym "w" YZ'
 for letter in "ABCDEFGHIJKLM":
     at = random.randrange(1, len(answer))
     answer = answer[:at] + letter + answer[at:]
     wordplay = f'insert "in" ("{letter}" into {wordplay})'
-check("w in A B C D E F G H I J K L M", answer, wordplay, "YZABCDEFGHIJKLM", "")
+check("w in A B C D E F G H I J K L M", answer, wordplay, "YZABCDEFGHIJKLM", "",
+      " ".join({"Y": "w1", "Z": "w2"}.get(letter, f"{letter}1") for letter in answer))
+
+# The rest are made up, with no choice that two threads could tie on. `sources` has the threads as
+# they start, and `steps` has each indicator's step, both in the order that they're drawn.
+Wordplay = namedtuple("Wordplay", "text row sources steps")
+
+
+def spelling(row):
+    return "".join(thread.letter for thread in row)
+
+
+def least_tangled(row, word):
+    orders = [order for order in itertools.permutations(range(len(row)))
+              if spelling(row[at] for at in order) == word]
+    best = min(orders, key=lambda order: sum(a > b for a, b in itertools.combinations(order, 2)))
+    return [row[at] for at in best]
+
+
+def made_up(depth, words, indicators):
+    if depth == 0:
+        word = words.pop()
+        row = [Thread(word, at + 1, random.choice("AAB")) for at in range(random.randint(2, 4))]
+        return Wordplay(f'synonym "{word}" {spelling(row)}', row, row, {})
+
+    a, b = (made_up(below, words, indicators) for below in (depth - 1, random.randrange(depth)))
+    options = [("join", f"({a.text} + {b.text})", [a, b], a.row + b.row),
+               ("reverse", f"({a.text})", [a], a.row[::-1])]
+    if len(a.row) > 1:
+        at = random.randrange(1, len(a.row))
+        options += [
+            ("insert", f"({b.text} into {a.text} after {at})", [a, b], a.row[:at] + b.row + a.row[at:]),
+            ("delete", f"(first {at} of {a.text})", [a], a.row[at:]),
+            ("keep", f"(even of {a.text})", [a], a.row[1::2])]
+    if len(a.row) <= 6:
+        word = spelling(random.sample(a.row, len(a.row)))
+        options.append(("anagram", f"({a.text}) = {word}", [a], least_tangled(a.row, word)))
+
+    verb, rest, operands, row = random.choice(options)
+    operands.sort(key=lambda operand: min(operand.sources))
+    indicator = indicators.pop()
+    steps = {cue: step for operand in operands for cue, step in operand.steps.items()}
+    steps[indicator] = Step(row, {thread for operand in operands for thread in operand.row} - set(row))
+    sources = [thread for operand in operands for thread in operand.sources]
+    return Wordplay(f'{verb} "{indicator}" {rest}', row, sources, steps)
+
+
+WORDS, INDICATORS = [f"w{at:02}" for at in range(16)], [f"i{at:02}" for at in range(16)]
+for _ in range(300):
+    made = made_up(random.randint(1, 4), random.sample(WORDS, 16), random.sample(INDICATORS, 16))
+    picture, _ = drawn(" ".join(WORDS + INDICATORS), spelling(made.row), made.text,
+                       spelling(made.sources))
+    assert traced(picture) == (made.row, list(made.steps.values())), made.text
+    assert numbered_indicators(picture) == dict(enumerate(made.steps, 1)), made.text
