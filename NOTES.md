@@ -27,6 +27,8 @@
 - An insertion goes strictly inside, never at an end.
 - A deletion, a kept part or a hidden word has to keep a letter and delete a letter.
 - `middle` with no count is one letter of an odd number, and two of an even number.
+- For `initials` and `finals`, words are parted by spaces, dashes, ellipses and any of `/ , ; : ! ?`,
+  but not by an apostrophe or a lone full stop.
 - When one word deletes letters from another, the threads of both end.
 - An operation's operands are drawn in the clue's order, and crossings are counted in that order.
 - The mismatch that's shown is the first in the reading that has the fewest wrong letters.

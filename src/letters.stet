@@ -21,6 +21,14 @@ pub fn by_word(text: Str) -> List<List<Char>> {
   words.map(word => of(word)).filter(word => not word.is_empty())
 }
 
+// Returns the size of each word in a clue's phrase. There a slash, a comma or an ellipsis parts
+// words too, but the full stops of an abbreviation don't.
+pub fn word_sizes(phrase: Str) -> List<Size> {
+  spaced = phrase.replace("..", " ")
+  pieces = unicode.split_where(spaced, char => char is '/' | ',' | ';' | ':' | '!' | '?' | '…')
+  pieces.flat_map(piece => by_word(piece)).map(word => Size(word.size))
+}
+
 pub fn text(letters: [Char]) -> Text { letters.map(letter => "{letter}").join("") }
 
 expect text(of("Café-au-lait, 4 o'clock!")) == "CAFEAULAIT4OCLOCK"
@@ -29,3 +37,5 @@ expect of(" ?! ").is_empty()
 
 expect by_word("Jack-o'-lantern's\u{a0}top — ").map(word => text(word))
   == ["JACK", "O", "LANTERNS", "TOP"]
+
+expect word_sizes("U.S. cat's...a/an;the:dog!so?if") == [2, 4, 1, 2, 3, 3, 2, 2]

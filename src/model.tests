@@ -121,6 +121,7 @@ fn readings_of(operation: Operation, operands: [Sample]) -> List<Reading> {
 const clue_words = 16
 const most_letters = 8
 const longest_anagram = 6
+const word_breaks = [" ", ", ", "-", "—", "/", ",", "...", "…"]
 
 pub type Maker {
   rng: random.Rng,
@@ -348,7 +349,7 @@ fn Maker.part_of_words(edit self) -> Sample {
   position = @position()
   var words: List<Text> = ["{Char(u8(Int('D') + position))}{@word(1 + @rng.below(2))}"]
   for _ in 0..@rng.below(3) { words.push(@word(1 + @rng.below(3))) }
-  @clue[position] = words.join([" ", ", ", "-"][@rng.below(3)]).lower_ascii()
+  @clue[position] = words.join(word_breaks[@rng.below(word_breaks.size)]).lower_ascii()
 
   starts = indexes(words.size + 1).map(count => Int(words[..count].join("").size))
   part = if @one_in(2) {

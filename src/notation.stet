@@ -201,7 +201,7 @@ fn Parser.selection(edit self, part: Part, keeps_part: Bool) -> (Action, List<No
   word_sizes: List<Size> = if not part.needs_words() {
     [operand.size]
   } else if operand.form is :source(source) and source.kind is :literal {
-    letters.by_word(@clue.at(source.span)).map(word => Size(word.size))
+    letters.word_sizes(@clue.at(source.span))
   } else {
     fail @input.error_at(operand.at, "{part.name} can only be taken from words in quotes")
   }

@@ -104,6 +104,20 @@ test "a part is kept or deleted by its position" {
   expect solved(rest, "delete \"or\" ({part} of \"fine arts\")") == "FINEARTS>{rest}"
 }
 
+test "initials and finals are those of each word, even with no space between the words" {
+  (between, initials, finals) = each(
+    ("...", "CD", "TG"),
+    ("…", "CD", "TG"),
+    ("/", "CD", "TG"),
+    (",", "CD", "TG"),
+    ("'", "C", "G"),
+    (".", "C", "G"),
+  )
+  (part, answer) = each(("initials", initials), ("finals", finals))
+  text = "clue: Cat{between}dog so\nanswer: {answer}\nwordplay: keep \"so\" ({part} of \"cat dog\")"
+  expect solve(notation.parse(text)) succeeds
+}
+
 test "a hidden word is found, or refused where it comes closest" {
   expect solved("RAEN", `reverse "the" (hidden "or" (NEAR in "fine arts"))`)
     == "FINEARTS>NEAR NEAR>RAEN"
