@@ -31,3 +31,41 @@ test "a clue is found in itself" (text: Text) {
   clue = Clue("Begin {text} end")
   expect clue.find(clue.text) == [Span { start: 0, end: clue.text.size }]
 }
+
+table Tile | written: Str | letter: Str {
+  small    | "a"          | "a"
+  capital  | "A"          | "a"
+  other    | "b"          | "b"
+  space    | " "          | ""
+  comma    | ","          | ""
+}
+
+// Tries every stretch of an ASCII clue.
+fn stretches(text: Str, word: Str, is_open_left: Bool, is_open_right: Bool) -> List<Span> {
+  var spans = List<Span>()
+  for start in 0..text.size {
+    for end in start + 1..=text.size {
+      if text[start].is_letter()
+          and text[end - 1].is_letter()
+          and (is_open_left or start == 0 or not text[start - 1].is_letter())
+          and (is_open_right or end == text.size or not text[end].is_letter())
+          and text[start..end].lower_ascii().replace(" ", "").replace(",", "") == word {
+        spans.push(Span { start, end })
+      }
+    }
+  }
+
+  spans
+}
+
+test "a phrase is found wherever the clue has it, and nowhere else" (tiles: [Tile; 12]) {
+  clue = Clue(tiles.map(tile => tile.written).join(""))
+  for phrase in tiles.chunks(1).list() + tiles.chunks(3).list() {
+    written = phrase.map(tile => tile.written).join("")
+    word = phrase.map(tile => tile.letter).join("")
+    for (left, right) in [("", ""), ("-", ""), ("", "-"), ("-", "-")] {
+      expect clue.find("{left}{written}{right}")
+        == stretches(clue.text, word, left == "-", right == "-")
+    }
+  }
+}

@@ -22,6 +22,15 @@ data Options {
 Options is cli.Cli { file as "FILE", out as "-o --out" }
 
 fn main() -> u8 {
+  // An explanation that's refused gets no picture, and changes no file.
+  claim before io.save_or_print(_, _) { search.solve returned _ }
+  claim never uses files except [
+    io.is_same_file,
+    io.reader_or_stdin,
+    io.Reader.read_all,
+    io.save_or_print,
+  ]
+
   options = cli.read<Options>("anatomy") catch e { return cli.report(e) }
   (input, output) = (options.file?.path(), options.out?.path())
   if input is some(from) and output is some(to) {

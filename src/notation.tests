@@ -69,6 +69,12 @@ test "a tie has to name one place in the clue" {
   expect refused(`reverse ("cat")`) == `("cat") <- expected words from the clue, in quotes`
 }
 
+test "two sources can't share a letter of the clue, but can split a word between them" {
+  overlapping = each(`"cat" + "a cat or"`, `"cat or" + "a cat"`, `"ca-" + synonym "-at" X`)
+  expect refused(overlapping).ends_with("has words that another source already uses")
+  expect refused(each(`"do-" + "-g"#1`, `"-g"#1 + "do-"`, `reverse "cat" ("cat")`)) == "accepted"
+}
+
 test "an insertion has to go inside" {
   expect refused(`insert "or" ("cat" into "a")`) == `"a") <- nothing can go inside a single letter`
   expect refused(`insert "or" ("a" into "cat" after 0)`) == "0) <- expected a number from 1 to 2"
