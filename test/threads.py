@@ -12,7 +12,7 @@ SVG = "{http://www.w3.org/2000/svg}"
 
 # A thread is known by the clue word where its source starts, and its place in that source, from 1.
 Thread = namedtuple("Thread", "word index letter")
-Step = namedtuple("Step", "kept deleted")
+Step = namedtuple("Step", "caption kept deleted")
 
 
 def of_class(parent, name):
@@ -26,6 +26,10 @@ def centre(shape):
     return int(shape.get("x")) + half, int(shape.get("y")) + half
 
 
+def start_of(path):
+    return tuple(map(int, re.match(r"M(-?\d+) (-?\d+)", path.get("d")).groups()))
+
+
 def points_of(path):
     points = []
     for command, operands in re.findall(r"([A-Z])([^A-Z]*)", path.get("d")):
@@ -37,7 +41,8 @@ def points_of(path):
 def word_marked_at(picture, left):
     """Returns the letters of a word in the clue. The marks around it start 2 pixels before them."""
     [clue] = of_class(picture, "clue")
-    [word] = [word for word in clue if 0 <= left + 2 - int(word.get("x")) < int(word.get("textLength"))]
+    [word] = [word for word in clue
+              if 0 <= left + 2 - int(word.get("x")) < int(word.get("textLength"))]
     return re.sub(r"\W", "", word.text)
 
 
@@ -84,7 +89,11 @@ def traced(picture):
     squares.sort()
     for number, (_, thread, title) in enumerate(squares, 1):
         assert title == f"{thread.letter} fills square {number}"
-    steps = [Step([thread for _, thread in sorted(row)], ended) for row, ended in zip(rows, deleted)]
+    steps = []
+    for group, row, ended in zip(of_class(picture, "step"), rows, deleted):
+        number, *caption = [label.text for label in group.iter(SVG + "text")]
+        steps.append(Step(caption, [thread for _, thread in sorted(row)], ended))
+        assert int(number) == len(steps)
     return [thread for _, thread, _ in squares], steps
 
 
@@ -95,12 +104,16 @@ def numbered_indicators(picture):
             for at, part in enumerate(parts) if part.get("class") == "indicator"}
 
 
-def drawn(clue, answer, wordplay, sources):
-    """Returns the picture and its deleted letters, having checked the letters at the lines' ends."""
-    text = f"clue: {clue}\nanswer: {answer}\nwordplay: {wordplay}"
+def picture_of(text):
     run = subprocess.run([os.environ["PROGRAM"]], input=text.encode(), capture_output=True)
     assert run.returncode == 0, run.stderr
-    picture = ElementTree.fromstring(run.stdout)
+    return ElementTree.fromstring(run.stdout)
+
+
+def drawn(clue, answer, wordplay, sources):
+    """Checks the letters at the lines' ends, and returns the picture and its deleted letters."""
+    text = f"clue: {clue}\nanswer: {answer}\nwordplay: {wordplay}"
+    picture = picture_of(text)
     left, _, width, height = map(int, picture.get("viewBox").split())
 
     starts, squares, endings = {}, {}, {}
@@ -115,6 +128,9 @@ def drawn(clue, answer, wordplay, sources):
         [end] = of_class(thread, "square") + of_class(thread, "deleted")
         is_square = end.get("class") == "square"
         assert centre(end.find(SVG + ("rect" if is_square else "circle"))) == points[-1]
+        if not is_square:
+            x, y = points[-1]
+            assert end.find(SVG + "path").get("d") == f"M{x - 15} {y - 15}l30 30m0 -30l-30 30"
         (squares if is_square else endings)[points[-1]] = letter
 
     words = ["".join(letter for _, letter in sorted(places.items()))
@@ -142,7 +158,8 @@ check("Some village roads", "LAGER", 'hidden "some" (LAGER in "village roads")',
       "VILLAGEROADS", "VILOADS", "village4 village5 village6 village7 village8")
 
 # Where a letter is repeated, the choices that are left open decide which copy goes where.
-check("Moon starer perhaps", "ASTRONOMER", 'anagram "perhaps" ("moon" + "starer")', "MOONSTARER", "",
+check("Moon starer perhaps", "ASTRONOMER", 'anagram "perhaps" ("moon" + "starer")',
+      "MOONSTARER", "",
       "starer3 starer1 starer2 starer4 Moon2 Moon4 Moon3 Moon1 starer5 starer6")
 check("O in bot", "BOOT", 'insert "in" ("O" into "bot")', "OBOT", "", "bot1 O1 bot2 bot3")
 check("bot has O", "BOOT", 'insert "has" ("O" into "bot")', "BOTO", "", "bot1 bot2 O1 bot3")
@@ -189,23 +206,30 @@ def made_up(depth, words, indicators):
         return Wordplay(f'synonym "{word}" {spelling(row)}', row, row, {})
 
     a, b = (made_up(below, words, indicators) for below in (depth - 1, random.randrange(depth)))
-    options = [("join", f"({a.text} + {b.text})", [a, b], a.row + b.row),
-               ("reverse", f"({a.text})", [a], a.row[::-1])]
-    if len(a.row) > 1:
-        at = random.randrange(1, len(a.row))
+    x, y = spelling(a.row), spelling(b.row)
+    options = [("join", f"({a.text} + {b.text})", f"Join {x} + {y}", [a, b], a.row + b.row),
+               ("reverse", f"({a.text})", f"Reverse {x}", [a], a.row[::-1])]
+    if len(x) > 1:
+        at = random.randrange(1, len(x))
         options += [
-            ("insert", f"({b.text} into {a.text} after {at})", [a, b], a.row[:at] + b.row + a.row[at:]),
-            ("delete", f"(first {at} of {a.text})", [a], a.row[at:]),
-            ("keep", f"(even of {a.text})", [a], a.row[1::2])]
-    if len(a.row) <= 6:
-        word = spelling(random.sample(a.row, len(a.row)))
-        options.append(("anagram", f"({a.text}) = {word}", [a], least_tangled(a.row, word)))
+            ("insert", f"({b.text} into {a.text} after {at})", f"Put {y} inside {x}", [a, b],
+             a.row[:at] + b.row + a.row[at:]),
+            ("delete", f"(first {at} of {a.text})",
+             "Delete the first " + ("letter" if at == 1 else f"{at} letters"), [a], a.row[at:]),
+            ("keep", f"(even of {a.text})",
+             "Keep the even " + ("letter" if len(x) < 4 else "letters"), [a], a.row[1::2])]
+    if len(x) <= 6:
+        word = "".join(random.sample(x, len(x)))
+        options.append(
+            ("anagram", f"({a.text}) = {word}", f"Rearrange {x}", [a], least_tangled(a.row, word)))
 
-    verb, rest, operands, row = random.choice(options)
+    verb, rest, title, operands, row = random.choice(options)
     operands.sort(key=lambda operand: min(operand.sources))
     indicator = indicators.pop()
+    deleted = {thread for operand in operands for thread in operand.row} - set(row)
+    caption = [re.sub(r"([AB]{14})[AB]{2,}", r"\1…", title), f"“{indicator}”"]
     steps = {cue: step for operand in operands for cue, step in operand.steps.items()}
-    steps[indicator] = Step(row, {thread for operand in operands for thread in operand.row} - set(row))
+    steps[indicator] = Step(caption, row, deleted)
     sources = [thread for operand in operands for thread in operand.sources]
     return Wordplay(f'{verb} "{indicator}" {rest}', row, sources, steps)
 
@@ -217,3 +241,11 @@ for _ in range(300):
                        spelling(made.sources))
     assert traced(picture) == (made.row, list(made.steps.values())), made.text
     assert numbered_indicators(picture) == dict(enumerate(made.steps, 1)), made.text
+
+# A bar stands after each word of the answer but the last, and the definition is underlined.
+picture = picture_of('clue: so abcdef\nanswer: AB C-DEF\ndefinition: "so"\nwordplay: "abcdef"')
+edges = sorted(int(square.find(SVG + "rect").get("x")) for square in of_class(picture, "square"))
+assert [start_of(bar)[0] for bar in of_class(picture, "bar")] == [edges[2], edges[3]]
+[[_, underline, _]], [[word, _]] = of_class(picture, "definition"), of_class(picture, "clue")
+left, right = re.fullmatch(r"M(\S+) \S+H(\S+)", underline.get("d")).groups()
+assert (left, int(right) - int(left)) == (word.get("x"), int(word.get("textLength")))
