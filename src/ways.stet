@@ -27,6 +27,11 @@ pub fn of(action: Action, sizes: [Size]) -> List<Route> {
     }
   }
 
+  // An open insertion can start its inner letters at any point inside the outer ones.
+  claim if action is :insert(none) and sizes is [inner, outer] and inner > 0 {
+    every point in 1..outer { result[point - 1][0] == point }
+  }
+
   match (action, sizes) {
     (:join, _) => [route.straight(sizes.sum())]
     (:reverse, [size]) => [route.reversal(size)]
