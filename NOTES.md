@@ -24,6 +24,7 @@
   spaces and hyphens in the answer.
 - Words that are in the clue more than once have to be numbered. Two sources can't share words, but
   indicators and definitions can share any, and a word needn't be tied at all.
+- A tie ignores the spaces inside it, so `"into"` names "in to" too.
 - An insertion goes strictly inside, never at an end.
 - A deletion, a kept part or a hidden word has to keep a letter and delete a letter.
 - `middle` with no count is one letter of an odd number, and two of an even number.
@@ -31,5 +32,6 @@
   but not by an apostrophe or a lone full stop.
 - When one word deletes letters from another, the threads of both end.
 - An operation's operands are drawn in the clue's order, and crossings are counted in that order.
-- The mismatch that's shown is the first in the reading that has the fewest wrong letters.
+- The mismatch that's shown is the first in the reading that has the fewest wrong letters. A stated,
+  hidden or deleted word that isn't there is refused first, wherever else the answer differs.
 - A refusal leaves the file named by `-o` as it was, and `-o` can't name the explanation itself.

@@ -62,17 +62,34 @@ are nested in each other: 13 deep takes a tenth of a second, and 17 a few second
 
 Proved, for every input:
 - As the letters are followed through the steps, each source letter either fills exactly one square or
-  ends at exactly one step, and no other letter appears.
+  ends at exactly one step, and no other letter appears. At each step, every letter arrives just where
+  that step sends it.
+- Each operation does to its words what its name says. A join keeps their order, a reversal reverses,
+  and an anagram only reorders. An insertion goes strictly inside, at the point that's given if there
+  is one, and an open one is offered every such point. One word deletes a run that spells it, a hidden
+  word is a run of that length, and whatever isn't deleted stays in order. `Action.gives`, in
+  src/explanation.stet, is the exact statement.
+- Each of the eight parts is the letters that its name and count say, given the sizes of the words.
 - An anagram sends each letter to a place of its own that holds that letter, and no other way to match
   the same two words has fewer crossings.
+- The mismatch that's found in a reading is its first wrong square.
+- No file is changed unless the explanation has been solved.
 
-Checked on every run, by a check that's proved: the squares spell the answer before anything is drawn.
-So an insertion point that doesn't yield the answer is never used.
+Checked on every run, before anything is drawn:
+- That the squares spell the answer, so an insertion point that doesn't yield it is never used.
+- That each step's threads spell what its operation made of its words. The proof about operations is
+  of their words as they're written, and this check carries it to the threads, which are drawn in the
+  clue's order. These first two checks are proved.
+- That an operation spells its `= LETTERS`, and that a hidden run spells its word.
 
 Only tested:
-- That an explanation is accepted whenever it can spell the answer, that each operation does what its
-  name says, and that the open choices together give the fewest crossings. Joins, reversals, insertions,
-  anagrams, deleted runs and two of the parts are compared with a model that tries everything. Hidden
-  words and the other parts have examples.
-- Reading the notation, tying it to the clue, and what a refusal says.
-- The drawing: that each line on the page runs from its source letter to its square or its cross.
+- That an explanation is accepted whenever it can spell the answer, that the open choices together give
+  the fewest crossings, which copy of a repeated letter each drawn step moves, and the captions' words.
+  Also that a refusal shows a reading with the fewest wrong letters, and where it points. All of that
+  is compared with a model that tries everything (src/model.tests). It has every operation and part,
+  up to three deep and about eight letters long.
+- Reading the notation, parting a phrase into words, and tying it to the clue. Ties are compared with a
+  search of every stretch of a short clue.
+- The drawing. test/threads.py follows each line on the page from its word in the clue, through each
+  step, to its square or its cross, telling the copies of a letter apart. It does so for nine fixed
+  clues and 300 made-up ones, where it also reads each step's caption, number and indicator.
