@@ -83,6 +83,8 @@ pub fn follow<T: Plain>(route: [Size?], items: [T]) -> (List<T>, List<T>) {
 
   // A route can't lose, repeat or invent an item.
   claim is_permutation(result.0 + result.1, items)
+
+  // Each kept item is where the route says, and the deleted ones are those that it gives no place.
   claim if is_sound(route) { sends(route, items, result.0) }
   claim identical(result.1, picked(route.map(place => place is none), items))
 
@@ -108,6 +110,8 @@ pub fn follow<T: Plain>(route: [Size?], items: [T]) -> (List<T>, List<T>) {
 
   spec unsorted = kept
   kept.sort_by(entry => entry.0)
+
+  // There are as many places as items and no two are the same, so sorting puts each at its own.
   prove if is_sound(route) {
     every at in 0..kept.size { kept[at].0 == at }
   } by {

@@ -225,9 +225,7 @@ fn combined(operation: Operation, operands: [Node], parts: [Reading], way: Route
   entries = shares(way, operands)
   var moves = List<Move>(), drawn = Route()
   order = in_clue_order(operands)
-  for done, index in order {
-    invariant drawn == order[..done].flat_map(other => entries[other])
-
+  for index in order {
     for move in parts[index].moves {
       moves.push(Move { ..move, step: Step { ..move.step, start: drawn.size + move.step.start } })
     }

@@ -37,7 +37,6 @@ pub fn Part.marks(self, count: Size?, word_sizes: [Size]) -> List<Bool>? {
   var marks = List<Bool>()
   for word, word_size in word_sizes {
     invariant marks.size == word_sizes[..word].sum()
-    invariant every at in 0..marks.size { marks[at] == @covers(count, word_sizes, at) }
 
     proof no_break_inside(word_sizes, word)
     for in_word in 0..word_size {

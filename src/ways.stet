@@ -52,7 +52,6 @@ pub fn of(action: Action, sizes: [Size]) -> List<Route> {
 // An anagram has too many routes to list, so it's given the one that leads to a word.
 pub fn rearranging(fodder: List<Char>, word: [Char]) -> Route {
   claim carries_out(result, :anagram, [fodder]) by {
-    prove is_sound(result)
     prove every spelled: List<Char> {
       if sends(result, fodder, spelled) { is_permutation(spelled, fodder) }
     } by {

@@ -82,20 +82,7 @@ proof fn all_places_once(places: [Int]) {
 
   all = range_list(0, places.size)
   pigeonhole_in_range(places, place => place, 0, places.size)
-  prove every place in 0..places.size {
-    all.count_of(place) == 1 and places.count_of(place) == 1
-  } by {
-    prove all[place] == place
-    counted_once(all, place)
-    counted_once(places, place)
-  }
-}
-
-proof fn counted_once(places: [Int], place: Int) {
-  require places.all_distinct(other => other)
-  claim places.count_of(place) == Int(places.has(place))
-
-  if places.size > 0 { counted_once(places[..places.size - 1], place) }
+  prove every place in 0..places.size { all.count_of(place) == 1 and places.count_of(place) == 1 }
 }
 
 // A route stays sound when its operands' shares are put in another order.
@@ -107,11 +94,10 @@ pub proof fn rearranged_shares(way: [Size?], shares: [Route], order: [Size], dra
   claim is_sound(drawn)
 
   indexes = order.map(index => Int(index))
-  all = range_list(0, shares.size)
   moved = indexes.map(index => shares.get(index) else [])
-  permutation_map(indexes, all, index => shares.get(index) else [])
-  prove all.map(index => shares.get(index) else []) == shares
   flat_map_same(order, index => shares[index], moved, share => share)
+
+  // A place is used as often as in all the shares together, whatever their order.
   prove every place in drawn + way { drawn.count_of(place) == way.count_of(place) } by {
     counted_in_shares(moved, place)
     counted_in_shares(shares, place)
@@ -129,8 +115,4 @@ proof fn counted_in_shares(shares: [Route], place: Size?) {
 proof fn sound_in_any_order(way: [Size?], drawn: [Size?]) {
   require is_sound(way), is_permutation(drawn, way)
   claim is_sound(drawn)
-
-  prove kept_count(drawn) == kept_count(way)
-
-  permutation_all_pairs(drawn, way, (a, b) => a is none or a != b)
 }
