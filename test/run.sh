@@ -39,3 +39,7 @@ expect_text err 'no such file or folder'
 
 expect_exit 0 "$PROGRAM" --help
 expect_text out usage
+
+cp right.clue only_copy.clue
+expect_exit 2 "$PROGRAM" -o only_copy.clue < only_copy.clue
+cmp right.clue only_copy.clue
