@@ -40,6 +40,27 @@ expect_text err 'no such file or folder'
 expect_exit 0 "$PROGRAM" --help
 expect_text out usage
 
-cp right.clue only_copy.clue
-expect_exit 2 "$PROGRAM" -o only_copy.clue < only_copy.clue
-cmp right.clue only_copy.clue
+# However the explanation is read, and whatever -o calls it, it's never replaced. Another file of
+# its size is.
+cp right.clue only.clue
+ln -s only.clue soft.clue
+ln only.clue hard.clue
+for reading in \
+  '"$PROGRAM" only.clue' \
+  '"$PROGRAM" soft.clue' \
+  '"$PROGRAM" < only.clue' \
+  '"$PROGRAM" - < hard.clue' \
+  '"$PROGRAM" <> only.clue' \
+  'cat only.clue | "$PROGRAM"' \
+  'cat only.clue | "$PROGRAM" /dev/stdin'
+do
+  for name in only.clue "$PWD/only.clue" soft.clue hard.clue; do
+    expect_exit 2 sh -c "$reading -o '$name'"
+    expect_text err 'would replace the explanation'
+    cmp right.clue "$name"
+  done
+
+  tr a b < right.clue > other
+  expect_exit 0 sh -c "$reading -o other"
+  cmp saved.svg other
+done
