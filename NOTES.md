@@ -34,4 +34,5 @@
 - An operation's operands are drawn in the clue's order, and crossings are counted in that order.
 - The mismatch that's shown is the first in the reading that has the fewest wrong letters. A stated,
   hidden or deleted word that isn't there is refused first, wherever else the answer differs.
-- A refusal leaves the file named by `-o` as it was, and `-o` can't name the explanation itself.
+- A refusal leaves the file named by `-o` as it was. `-o` can't name the explanation itself, or an
+  exact copy of it.

@@ -24,22 +24,18 @@ Options is cli.Cli { file as "FILE", out as "-o --out" }
 fn main() -> u8 {
   // An explanation that's refused gets no picture, and changes no file.
   claim before io.save_or_print(_, _) { search.solve returned _ }
+  claim before io.save_or_print(path, _) { holds_explanation(output: path) returned false }
   claim never uses files except [
     io.is_same_file,
+    io.read,
     io.reader_or_stdin,
     io.Reader.read_all,
     io.save_or_print,
+    io.stat,
   ]
 
   options = cli.read<Options>("anatomy") catch e { return cli.report(e) }
   (input, output) = (options.file?.path(), options.out?.path())
-  if input is some(from) and output is some(to) {
-    is_same = io.is_same_file(from, to) catch e { return io.report(bad_usage, "anatomy: {e}") }
-    if is_same {
-      return cli.report(cli.invalid("anatomy", "--out would replace the explanation"))
-    }
-  }
-
   bytes = io.reader_or_stdin(input).read_all() catch e {
     return io.report(bad_usage, "anatomy: {e}")
   }
@@ -53,11 +49,27 @@ fn main() -> u8 {
     return refused
   }
 
+  is_in_the_way = holds_explanation(output, input, bytes) catch e {
+    return io.report(output_lost, "anatomy: {e}")
+  }
+
+  if is_in_the_way {
+    return cli.report(cli.invalid("anatomy", "--out would replace the explanation"))
+  }
+
   io.save_or_print(output, add => add(svg)) catch e {
     return io.report(output_lost, "anatomy: {e}")
   }
 
   0
+}
+
+// Standard input has no name to compare, so a file is known by its contents too.
+fn holds_explanation(output: Path?, input: Path?, explanation: [u8]) -> Bool {
+  path = output else return false
+  if input is some(named) and io.is_same_file(named, path) { return true }
+  stat = io.stat(path) else return false
+  stat.kind is :file and stat.size == explanation.size and io.read(path) == explanation
 }
 
 fn illustrate(text: Str) -> Text fails Refusal {

@@ -37,6 +37,9 @@ test ! -e refused.svg
 expect_exit 2 "$PROGRAM" missing
 expect_text err 'no such file or folder'
 
+ln -s loop loop
+expect_exit 3 "$PROGRAM" right.clue -o loop
+
 expect_exit 0 "$PROGRAM" --help
 expect_text out usage
 
