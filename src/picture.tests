@@ -40,3 +40,7 @@ test "a clue can't put markup or a forbidden character in the picture" {
   expect svg.contains("&lt;script&gt;&amp;\u{fffd}")
   expect not svg.contains("<script") and not svg.contains("\u{1}")
 }
+
+test "a hyphen that doesn't break the line still parts the answer's words" {
+  expect drawn(written("CAT\u{2011}DOG", `"cat" + "dog"`)).count("class='bar'") == 1
+}

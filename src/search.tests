@@ -110,6 +110,7 @@ test "initials and finals are those of each word, even with no space between the
     ("…", "CD", "TG"),
     ("/", "CD", "TG"),
     (",", "CD", "TG"),
+    ("\u{2010}", "CD", "TG"),
     ("'", "C", "G"),
     (".", "C", "G"),
   )
