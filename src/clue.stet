@@ -70,7 +70,7 @@ fn split_enumeration(text: Str) -> (Str, Int)? {
   (body, bracketed) = text.cut_last('(')
   lengths = try (try bracketed).strip_suffix(")")
   var total = 0
-  for length in unicode.split_where(lengths, char => char is ',' | '-' | '–') {
+  for length in unicode.split_where(lengths, char => char == ',' or letters.is_dash(char)) {
     total = try total.checked_add(try length.trim().parse_digits(10))
   }
 

@@ -10,6 +10,9 @@ pub fn is_in_word(char: Char) -> Bool {
   is_letter(char) or unicode.category(char).label.starts_with("M")
 }
 
+// Hyphens count too, and so does the minus sign.
+pub fn is_dash(char: Char) -> Bool { unicode.category(char) is :dash_punctuation or char == '−' }
+
 // Returns the letters of the text as they'd be written in the grid.
 pub fn of(text: Str) -> List<Char> {
   unicode.upper(unicode.nfd(text)).char_list().filter(is_letter)
@@ -17,7 +20,7 @@ pub fn of(text: Str) -> List<Char> {
 
 // Returns the letters of each word. Spaces and dashes part words, but an apostrophe doesn't.
 pub fn by_word(text: Str) -> List<List<Char>> {
-  words = unicode.split_where(text, char => char.is_space() or char is '-' | '–' | '—')
+  words = unicode.split_where(text, char => char.is_space() or is_dash(char))
   words.map(word => of(word)).filter(word => not word.is_empty())
 }
 

@@ -267,7 +267,10 @@ fn Parser.in_range(self, at: Size, written: Str, highest: Int) -> Size {
 // Reads a word such as RAT or ICE-CREAM.
 fn Parser.capitals(edit self) -> List<Char> {
   at = @here()
-  word = copy @input.eat_chars_while(char => letters.is_in_word(char) or char is '-' | '\'' | '’')
+  word = copy @input.eat_chars_while(char => {
+    letters.is_in_word(char) or letters.is_dash(char) or char is '\'' | '’'
+  })
+
   given = letters.of(word)
   if given.is_empty() or word.char_list().any(unicode.is_lower) {
     fail @input.error_at(at, "expected letters in capitals")
