@@ -111,3 +111,9 @@ test "a part has to fit its word" {
   expect refused(`keep "or" (some of "cat")`).contains("expected one of: first, last")
   expect refused(`delete "or" (last of anagram "the" ("arts"))`).ends_with("add = LETTERS")
 }
+
+test "an answer is checked against an enumeration that has an apostrophe or counts its words" {
+  enumeration = each("(4,1'4)", "(9, two words)")
+  expect refusal_of("clue: Takeover {enumeration}\nanswer: COUP ETAT\nwordplay: \"takeover\"")
+    == "COUP ETA <- the answer has 8 letters, but the clue says 9"
+}
