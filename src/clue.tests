@@ -27,6 +27,22 @@ test "the enumeration is added up" {
   expect Clue(each("Lamp", "Lamp (old)", "Lamp ()", "Lamp (4) lit")).enumeration is none
 }
 
+type Length = Int where 1 <= it <= 30
+
+test "an enumeration is read however it's punctuated" (first: Length, others: List<Length>) {
+  lengths = [first] + others
+  between = each(",", ", ", " ", "-", " – ", "'", "’", ".", ";", "/")
+  note = each("", ", 2 words", ", three words", ", hyphenated")
+  clue = Clue("Lamp ({lengths.map(length => "{length}").join(between)}{note})")
+  expect clue.enumeration == lengths.sum(length => Int(length))
+  expect clue.find("{first}").is_empty()
+}
+
+test "brackets with other words in them are part of the clue" {
+  clue = Clue(each("Lamp (4 down)", "Lamp (see 4)", "Lamp (4, 5 down)", "Lamp (4 words)"))
+  expect clue.enumeration is none and clue.find("4").size == 1
+}
+
 test "a clue is found in itself" (text: Text) {
   clue = Clue("Begin {text} end")
   expect clue.find(clue.text) == [Span { start: 0, end: clue.text.size }]
