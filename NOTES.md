@@ -20,8 +20,9 @@
 ## Other rules
 - Letters are compared without case or accents. Digits count as letters.
 - Synonyms, abbreviations and homophones are taken on the author's word.
-- A clue's enumeration has to add up to the answer's length. The bars between squares follow the
-  spaces and hyphens in the answer.
+- A clue's enumeration has to add up to the answer's length. It's the numbers in round brackets at the
+  very end, with any punctuation between them, and perhaps ", two words" or ", hyphenated" after.
+- The bars between squares follow the spaces and dashes in the answer.
 - Words that are in the clue more than once have to be numbered. Two sources can't share words, but
   indicators and definitions can share any, and a word needn't be tied at all.
 - A tie ignores the spaces inside it, so `"into"` names "in to" too.

@@ -65,14 +65,24 @@ fn glyphs_in(text: Str) -> List<Glyph> {
   glyphs
 }
 
-// Takes "(3,5)" or "(4-4)" off the end of a clue, and adds up its lengths.
+// Takes "(3,5)", "(4,1'4)" or "(8, two words)" off the end of a clue, and adds up its lengths.
 fn split_enumeration(text: Str) -> (Str, Int)? {
   (body, bracketed) = text.cut_last('(')
-  lengths = try (try bracketed).strip_suffix(")")
+  inside = without_note(try (try bracketed).strip_suffix(")")).trim()
+  if not (try inside.bytes.first()).is_digit() or not (try inside.bytes.last()).is_digit() {
+    return none
+  }
+
+  pieces = unicode.split_where(inside, char => not letters.is_letter(char))
   var total = 0
-  for length in unicode.split_where(lengths, char => char == ',' or letters.is_dash(char)) {
-    total = try total.checked_add(try length.trim().parse_digits(10))
+  for length in pieces.filter(piece => not piece.is_empty()) {
+    total = try total.checked_add(try length.parse_digits(10))
   }
 
   (body, total)
+}
+
+fn without_note(enumeration: Str) -> Str {
+  (lengths, some(note)) = enumeration.cut_last(',') else return enumeration
+  if note.ends_with("words") or note.ends_with("hyphenated") { lengths } else { enumeration }
 }

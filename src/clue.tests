@@ -38,8 +38,8 @@ test "an enumeration is read however it's punctuated" (first: Length, others: Li
   expect clue.find("{first}").is_empty()
 }
 
-test "brackets with other words in them are part of the clue" {
-  clue = Clue(each("Lamp (4 down)", "Lamp (see 4)", "Lamp (4, 5 down)", "Lamp (4 words)"))
+test "brackets with other words or a symbol in them are part of the clue" {
+  clue = Clue("Lamp ({each("4 down", "see 4", "4, 5 down", "4 words", "4 or 5", "£4", "4%")})")
   expect clue.enumeration is none and clue.find("4").size == 1
 }
 
