@@ -141,3 +141,16 @@ test "letters that aren't there in a run can't be removed" {
   expect solved("A", `delete "or" (synonym "cat" CT from synonym "dog" CAT)`)
     == "synonym  <- CT can't be deleted, as it isn't in CAT"
 }
+
+test "a word is the same word with a ligature, a stroke or a soft hyphen in it" {
+  (printed, typed, answer) = each(
+    ("ﬁne", "fine", "FINE"),
+    ("Straße", "STRASSE", "STRASSE"),
+    ("Søren", "Søren", "SOREN"),
+    ("Cæsar", "Cæsar", "CAESAR"),
+    ("isnʼt", "isn't", "ISNT"),
+    ("in\u{ad}side in", "in", "IN"),
+  )
+  text = "clue: {printed}\nanswer: {answer}\nwordplay: \"{typed}\""
+  expect solve(notation.parse(text)) succeeds
+}
