@@ -24,3 +24,52 @@ test "every dash parts words, wherever it's written" {
   expect explanation.answer.words == [of("ice"), of("cream")]
   expect explanation.wordplay.size == 8
 }
+
+// Some letters as they're typed, and as they may be printed.
+table Spelling | typed: Str | printed: Str {
+  plain        | "f"        | "F"
+  acute        | "e"        | "é"
+  combining    | "e"        | "e\u{301}"
+  stroke       | "o"        | "ø"
+  bar          | "l"        | "Ł"
+  ligature     | "fi"       | "ﬁ"
+  triple       | "ffl"      | "ﬄ"
+  ash          | "ae"       | "Æ"
+  ethel        | "oe"       | "œ"
+  sharp        | "ss"       | "ß"
+  big_sharp    | "ss"       | "ẞ"
+  soft_hyphen  | "el"       | "e\u{ad}l"
+  apostrophe   | "o's"      | "oʼs"
+  space        | " "        | "\u{a0}"
+}
+
+// Returns the letters of each place where the phrase is in the clue.
+fn tied(written: Str, phrase: Str) -> List<List<Char>> {
+  clue = Clue(written)
+  clue.find(phrase).map(span => of(clue.at(span)))
+}
+
+test "how a word is printed changes neither its letters nor its ties" (pieces: [Spelling; 8]) {
+  typed = pieces.map(piece => piece.typed).join("")
+  printed = pieces.map(piece => piece.printed).join("")
+  expect of(printed) == typed.upper_ascii().char_list().filter(char => char is 'A'..='Z')
+  expect word_sizes(printed) == word_sizes(typed)
+
+  for start in 0..pieces.size {
+    for end in start + 1..=pieces.size {
+      phrase = pieces[start..end].map(piece => piece.typed).join("")
+      expect tied(printed, phrase) == tied(typed, phrase)
+      expect tied(typed, pieces[start..end].map(piece => piece.printed).join(""))
+        == tied(typed, phrase)
+    }
+  }
+}
+
+test "no letter of any alphabet changes with its case or its normal form" {
+  for code in 0..0x20000 {
+    char = Char.of(u32(code)) else continue
+    if not unicode.is_upper(char) and not unicode.is_lower(char) { continue }
+    forms = [unicode.upper("{char}"), unicode.lower("{char}"), unicode.nfd("{char}")]
+    expect forms.filter(form => of(form) != of("{char}")) == []
+  }
+}
