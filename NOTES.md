@@ -18,7 +18,8 @@
    the clue.
 
 ## Other rules
-- Letters are compared without case or accents. Digits count as letters.
+- Letters are compared without case or accents. Ø is O, and Æ, ß and ﬁ are two letters each, which a
+  tie can't part. Digits count as letters.
 - Synonyms, abbreviations and homophones are taken on the author's word.
 - A clue's enumeration has to add up to the answer's length. It's the numbers in round brackets at the
   very end, with any punctuation between them, and perhaps ", two words" or ", hyphenated" after.

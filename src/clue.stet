@@ -7,8 +7,11 @@ pub data Span { start: Size, end: Size }
 
 pub fn Span.overlaps(self, other: Span) -> Bool { @start < other.end and other.start < @end }
 
-// A letter of the clue with its accents. It can stand for more than one in the grid, as ß does.
-type Glyph { span: Span, letters: List<Char> }
+// A letter as it's written in the grid, and where the clue has it. The two letters of ß or ﬁ have
+// the same span.
+type Glyph { span: Span, letter: Char }
+
+const soft_hyphen = "\u{ad}"
 
 pub type Clue {
   pub readonly text: Text,
@@ -18,7 +21,7 @@ pub type Clue {
 }
 
 pub fn Clue.new(written: Str) -> Clue {
-  text = unicode.words(written).join(" ")
+  text = unicode.words(written.replace(soft_hyphen, "")).join(" ")
   if split_enumeration(text) is some((body, total)) {
     return Clue { text, enumeration: total, glyphs: glyphs_in(body) }
   }
@@ -30,15 +33,15 @@ pub fn Clue.new(written: Str) -> Clue {
 // punctuation. It has to start and end where a word does, except on a side where it has a hyphen:
 // "mid-" and "-night" are both in "midnight".
 pub fn Clue.find(self, phrase: Str) -> List<Span> {
-  wanted = glyphs_in(phrase).map(glyph => glyph.letters)
+  wanted = letters.of(phrase)
   var places = List<Span>()
   if wanted.is_empty() { return places }
 
   for start in 0..=@glyphs.size - wanted.size {
     end = start + wanted.size
-    if (phrase.starts_with("-") or @is_word_break(start))
-        and (phrase.ends_with("-") or @is_word_break(end))
-        and @glyphs[start..end].map(glyph => glyph.letters) == wanted {
+    if @can_part(start, phrase.starts_with("-"))
+        and @can_part(end, phrase.ends_with("-"))
+        and @glyphs[start..end].map(glyph => glyph.letter) == wanted {
       places.push(Span { start: @glyphs[start].span.start, end: @glyphs[end - 1].span.end })
     }
   }
@@ -49,16 +52,18 @@ pub fn Clue.find(self, phrase: Str) -> List<Span> {
 pub fn Clue.at(self, span: Span) -> Str { @text[span.start..span.end] }
 
 // Any punctuation parts words here, so that "doctor" can be tied in "doctor's".
-fn Clue.is_word_break(self, before: Size) -> Bool {
-  before == 0 or before == @glyphs.size or @glyphs[before - 1].span.end < @glyphs[before].span.start
+// Nothing parts a ligature.
+fn Clue.can_part(self, before: Size, even_in_word: Bool) -> Bool {
+  if before == 0 or before == @glyphs.size { return true }
+  (left, right) = (@glyphs[before - 1].span, @glyphs[before].span)
+  left.end < right.start or even_in_word and left != right
 }
 
 fn glyphs_in(text: Str) -> List<Glyph> {
   var glyphs = List<Glyph>(), start = 0
   for grapheme in unicode.graphemes(text) {
     span = Span { start, end: start + grapheme.size }
-    given = letters.of(grapheme)
-    if not given.is_empty() { glyphs.push(Glyph { span, letters: given }) }
+    for letter in letters.of(grapheme) { glyphs.push(Glyph { span, letter }) }
     start = span.end
   }
 

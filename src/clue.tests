@@ -21,6 +21,10 @@ test "a hyphen lets a phrase start or end inside a word" {
   expect found("Spinning top", "-in-") == ["2:in", "5:in"]
 }
 
+test "a phrase can't have half of a ligature" {
+  expect found("ﬁne", each("f-", "-ine")).is_empty() and found("ﬁne", "fi-") == ["0:ﬁ"]
+}
+
 test "the enumeration is added up" {
   expect Clue("Cold dessert (3, 5)").enumeration == 8
   expect Clue("Lamp (4-1-7)").enumeration == 12

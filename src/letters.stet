@@ -1,5 +1,6 @@
 // What counts as a letter in a crossword. Case, accents, spaces and punctuation never reach the
 // grid.
+import text_search
 import unicode
 
 // Digits count too, since a clue may hold a number and a few answers do.
@@ -15,7 +16,8 @@ pub fn is_dash(char: Char) -> Bool { unicode.category(char) is :dash_punctuation
 
 // Returns the letters of the text as they'd be written in the grid.
 pub fn of(text: Str) -> List<Char> {
-  unicode.upper(unicode.nfd(text)).char_list().filter(is_letter)
+  folded = text_search.fold(unicode.nfd(unicode.fold_full(text)))
+  unicode.upper(folded).char_list().filter(is_letter)
 }
 
 // Returns the letters of each word. Spaces and dashes part words, but an apostrophe doesn't.
