@@ -117,3 +117,7 @@ test "an answer is checked against an enumeration that has an apostrophe or coun
   expect refusal_of("clue: Takeover {enumeration}\nanswer: COUP ETAT\nwordplay: \"takeover\"")
     == "COUP ETA <- the answer has 8 letters, but the clue says 9"
 }
+
+test "a hidden word can be said to spell itself" {
+  expect refused(`hidden "or" (NEAR in "fine arts") = NEAR`) == "accepted"
+}
