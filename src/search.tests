@@ -154,3 +154,21 @@ test "a word is the same word with a ligature, a stroke or a soft hyphen in it" 
   text = "clue: {printed}\nanswer: {answer}\nwordplay: \"{typed}\""
   expect solve(notation.parse(text)) succeeds
 }
+
+test "every operation can say what it spells, and is refused if that's wrong" {
+  (wordplay, word) = each(
+    (`join ("cat" + "a")`, "CATA"),
+    (`reverse "or" ("cat")`, "TAC"),
+    (`insert "or" ("a" into "dog")`, "DOAG"),
+    (`anagram "or" ("cat")`, "ACT"),
+    (`delete "or" ("a" from "cat")`, "CT"),
+    (`delete "or" (last of "cat")`, "CA"),
+    (`keep "or" (ends of "dog")`, "DG"),
+    (`hidden "or" (NEAR in "fine arts")`, "NEAR"),
+  )
+  expect solve(notation.parse(written(word, "{wordplay} = {word}"))) succeeds
+
+  // EART is hidden there too, but it isn't the word that was named.
+  wrong = each("EART", "{word}S", "{word[1..]}")
+  expect solve(notation.parse(written(each(word, wrong), "{wordplay} = {wrong}"))) fails _
+}
