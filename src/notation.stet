@@ -128,7 +128,14 @@ fn Parser.operation(edit self, at: Size, verb: Verb) -> Node {
   }
 
   var node = operation_node(at, Operation { action, indicators }, operands)
-  if node.stated is none and @input.eat_token("=") { node.stated = @capitals() }
+  if not @input.eat_token("=") { return node }
+
+  (stated_at, stated) = (@here(), @capitals())
+  if node.stated is some(hidden) and hidden != stated {
+    fail @input.error_at(stated_at, "the hidden word is {letters.text(hidden)}")
+  }
+
+  node.stated = stated
   node
 }
 

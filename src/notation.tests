@@ -120,4 +120,5 @@ test "an answer is checked against an enumeration that has an apostrophe or coun
 
 test "a hidden word can be said to spell itself" {
   expect refused(`hidden "or" (NEAR in "fine arts") = NEAR`) == "accepted"
+  expect refused(`hidden "or" (NEAR in "fine arts") = EART`) == "EART <- the hidden word is NEAR"
 }

@@ -170,5 +170,5 @@ test "every operation can say what it spells, and is refused if that's wrong" {
 
   // EART is hidden there too, but it isn't the word that was named.
   wrong = each("EART", "{word}S", "{word[1..]}")
-  expect solve(notation.parse(written(each(word, wrong), "{wordplay} = {wrong}"))) fails _
+  expect solved(each(word, wrong), "{wordplay} = {wrong}").contains(" <- ")
 }
