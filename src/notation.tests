@@ -122,3 +122,7 @@ test "a hidden word can be said to spell itself" {
   expect refused(`hidden "or" (NEAR in "fine arts") = NEAR`) == "accepted"
   expect refused(`hidden "or" (NEAR in "fine arts") = EART`) == "EART <- the hidden word is NEAR"
 }
+
+test "a comment can come straight after a quote" {
+  expect parsed(`"cat"# the pet`) == "literal[cat]CAT"
+}
