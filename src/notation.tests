@@ -126,3 +126,12 @@ test "a hidden word can be said to spell itself" {
 test "a comment can come straight after a quote" {
   expect parsed(`"cat"# the pet`) == "literal[cat]CAT"
 }
+
+test "a comment after any token changes nothing" {
+  inner = `"cat" + keep "or" ( first 2 of synonym "bag" SAC ) = SA`
+  tokens = "insert \"in\"#2 ( {inner} into \"dog\" after 1 )".words().map(token => copy token)
+  comment = each("#\n", "# 2 \"a\")\n", "#note\n", " #2\n")
+  at = each(1..=tokens.size)
+  commented = "{tokens[..at].join(" ")}{comment}{tokens[at..].join(" ")}"
+  expect parsed(commented) == parsed(tokens.join(" "))
+}
