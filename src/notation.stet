@@ -251,13 +251,21 @@ fn Parser.tie(edit self) -> Span {
 
   places = @clue.find(phrase)
   if places.is_empty() { fail @input.error_at(at, "\"{phrase}\" isn't in the clue") }
-  if @input.eat("#") { return places[@number(places.size) - 1] }
+  if @eat_number_sign() { return places[@number(places.size) - 1] }
   if places.size > 1 {
     advice = "so say which, as in \"{phrase}\"#1"
     fail @input.error_at(at, "\"{phrase}\" is in the clue {places.size} times, {advice}")
   }
 
   places[0]
+}
+
+// A # that has no digit after it starts a comment.
+fn Parser.eat_number_sign(edit self) -> Bool {
+  var ahead = @input
+  if not ahead.eat("#") or ahead.peek() is not some('0'..='9') { return false }
+  @input = ahead
+  true
 }
 
 fn Parser.number(edit self, highest: Int) -> Size {
