@@ -44,3 +44,22 @@ test "a clue can't put markup or a forbidden character in the picture" {
 test "a hyphen that doesn't break the line still parts the answer's words" {
   expect drawn(written("CAT\u{2011}DOG", `"cat" + "dog"`)).count("class='bar'") == 1
 }
+
+// Returns the x of each element that has this in it, from left to right.
+fn xs_of(svg: Str, mark: Str) -> List<Int> {
+  elements = svg.split_text(mark).list()
+  elements[..elements.size - 1]
+    .map(before => {
+      tag = before.cut_last('<').1 else panic("the mark is in an element")
+      tag.split('"').get(1)?.to_int() else panic("its first attribute is its x")
+    })
+    .sorted()
+}
+
+fn numbers_over_clue(svg: Str) -> List<Int> { xs_of(svg, " cy=\"{words_top - 10}\"") }
+
+test "one step's number doesn't hide another's" {
+  svg = drawn(written("CAT", `reverse "dog in the" (reverse "in"#1 ("cat"))`))
+  [left, right] = numbers_over_clue(svg) else panic("there are two steps")
+  expect right - left >= 20
+}
