@@ -1,4 +1,5 @@
 import ./helpers { written }
+import ./metrics
 import ./notation
 import ./search
 
@@ -62,4 +63,36 @@ test "one step's number doesn't hide another's" {
   svg = drawn(written("CAT", `reverse "dog in the" (reverse "in"#1 ("cat"))`))
   [left, right] = numbers_over_clue(svg) else panic("there are two steps")
   expect right - left >= 20
+}
+
+type Word = Int where 0 <= it < 4
+
+// Quotes the clue's words from one to the other.
+fn phrase(ends: (Word, Word)) -> Text {
+  words = ["I", "a", "go", "upside"][min(ends.0, ends.1)..=max(ends.0, ends.1)]
+  "\"{words.join(" ")}\""
+}
+
+fn are_clear(xs: [Int], width: Int, svg: Str) -> Bool {
+  view = svg.cut_text("viewBox=\"").1 else panic("a picture has a viewBox")
+  [left, _, size, ..] = view.cut('"').0.words().filter_map(number => number.to_int())
+    else panic("a viewBox has four numbers")
+
+  xs.all(x => left <= x - width / 2 and x + width / 2 <= left + size)
+    and (every at in 1..xs.size { xs[at] - xs[at - 1] >= width })
+}
+
+test "every mark over the clue is on the page, and clear of the others" (
+  cues: List<(Word, Word)>,
+  definitions: List<(Word, Word)>,
+) {
+  var wordplay = `synonym "I" X`
+  for cue in cues { wordplay = "reverse {phrase(cue)} ({wordplay})" }
+  defined = definitions.map(ends => "definition: {phrase(ends)}\n").join("")
+  svg = drawn("clue: I a go upside\nanswer: X\n{defined}wordplay: {wordplay}")
+
+  (numbers, labels) = (numbers_over_clue(svg), xs_of(svg, ">definition</text>"))
+  expect numbers.size == cues.size and labels.size == definitions.size
+  expect are_clear(numbers, 20, svg)
+  expect are_clear(labels, metrics.width("definition", layout.label_font), svg)
 }
