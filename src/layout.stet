@@ -4,7 +4,7 @@ import ./caption { Caption }
 import ./clue { Clue, Span }
 import ./explanation { Explanation, Source }
 import ./metrics
-import ./search { Solution }
+import ./search { Move, Solution }
 import ./weave { Stage }
 
 pub const clue_font = 28
@@ -22,8 +22,12 @@ pub const overhang = 22
 // How far a step's number pushes its caption to the right.
 pub const caption_indent = 32
 
+pub const badge_radius = 10
+pub const definition_label = "definition"
+
 const source_row = 202
 const card_gap = 12
+const mark_gap = 2
 const panel_gap = 6
 const margin = 28
 
@@ -48,11 +52,17 @@ pub type Fate = square(Size) | deleted(step: Size)
 
 pub data Band { top: Int, bottom: Int, panel: Extent, caption: Caption }
 
+// Words of the clue that call for some steps, with each step's number above them.
+pub data Indicator { words: Extent, badges: List<Badge> }
+pub data Badge { step: Size, x: Int }
+
 // There's a card for each source, a band for each step, and a track for each thread.
 pub data Layout {
   bounds: Extent,
   height: Int,
   caption_left: Int,
+  indicators: List<Indicator>,
+  definition_labels: List<Extent>,
   cards: List<Extent>,
   bands: List<Band>,
   tracks: List<Track>,
@@ -87,10 +97,22 @@ pub fn Layout.new(explanation: Explanation, solution: Solution) -> Layout {
   left = min(min(0, defined.left), cards[0].left - gutter)
   clue_right = clue_width(clue.text)
   right = max(max(clue_right, defined.right), cards[cards.size - 1].right)
+
+  indicators = place_indicators(clue, solution.moves)
+  label_width = metrics.width(definition_label, label_font)
+  definition_labels = place_marks(clue, explanation.definitions, label_width)
+  badges = indicators.flat_map(indicator => indicator.badges)
+  var bounds = Extent { left: left - margin, right: right + margin }
+  for mark in definition_labels + badges.map(badge => around(badge.x, 2 * badge_radius)) {
+    bounds = Extent { left: min(bounds.left, mark.left), right: max(bounds.right, mark.right) }
+  }
+
   Layout {
-    bounds: Extent { left: left - margin, right: right + margin },
+    bounds,
     height: margin + if definition.is_empty() { loom.row + overhang } else { definition_at.y },
     caption_left: left,
+    indicators,
+    definition_labels,
     cards,
     bands,
     tracks: loom.tracks(),
@@ -105,21 +127,51 @@ fn caption_width(caption: Caption) -> Int {
   caption_indent + widest
 }
 
-// Puts each card as near as it can to its words. Pushing the cards apart to the right leaves no
-// overlap, and nor does pushing them to the left, so the average of the two has none either.
+fn place_indicators(clue: Clue, moves: [Move]) -> List<Indicator> {
+  var calls = Set<(Span, Size)>()
+  for step, move in moves {
+    for span in move.operation.indicators { calls.add((span, step)) }
+  }
+
+  places = place_marks(clue, calls.map(call => call.0), 2 * badge_radius)
+  var indicators = Map<Span, Indicator>()
+  for at, (span, step) in calls.keys() {
+    edit indicator =
+      indicators.get_or_insert(span, Indicator { words: in_clue(clue, span), badges: [] })
+    indicator.badges.push(Badge { step, x: places[at].middle() })
+  }
+
+  indicators.values()
+}
+
+// Puts a mark over each span, as near as it can to the middle. Spans may overlap, but marks don't.
+fn place_marks(clue: Clue, spans: [Span], width: Int) -> List<Extent> {
+  var marks = spans.map(span => around(in_clue(clue, span).middle(), width))
+  order = List.filled_by(marks.size, at => at).sorted_by(at => marks[at].left)
+  for rank, place in set_apart(order.map(at => marks[at]), mark_gap) { marks[order[rank]] = place }
+  marks
+}
+
+// Puts each card as near as it can to its words.
 fn place_cards(clue: Clue, sources: [Source]) -> List<Extent> {
   ideal = sources.map(source => {
     width = max(source.letters.size * pitch, metrics.width(source.kind.label, label_font) + 8)
     around(in_clue(clue, source.span).middle(), width + 8)
   })
 
-  var rightward = ideal.map(card => card.left), leftward = ideal.map(card => card.left)
+  set_apart(ideal, card_gap)
+}
+
+// Keeps the extents in their order. Pushing them apart to the right leaves no overlap, and nor does
+// pushing them to the left, so the average of the two has none either.
+fn set_apart(ideal: [Extent], gap: Int) -> List<Extent> {
+  var rightward = ideal.map(extent => extent.left), leftward = ideal.map(extent => extent.left)
   for at in 1..ideal.size {
-    rightward[at] = max(rightward[at], rightward[at - 1] + ideal[at - 1].width() + card_gap)
+    rightward[at] = max(rightward[at], rightward[at - 1] + ideal[at - 1].width() + gap)
   }
 
   for at in reverse 1..ideal.size {
-    leftward[at - 1] = min(leftward[at - 1], leftward[at] - card_gap - ideal[at - 1].width())
+    leftward[at - 1] = min(leftward[at - 1], leftward[at] - gap - ideal[at - 1].width())
   }
 
   List.filled_by(ideal.size, at => {

@@ -2,7 +2,7 @@
 import markup
 import ./clue { Clue, Span }
 import ./explanation { Explanation, Source }
-import ./layout { Band, Extent, Layout, Point, Track, clue_baseline, clue_font, pitch }
+import ./layout { Band, Extent, Indicator, Layout, Point, Track, clue_baseline, clue_font, pitch }
 import ./letters
 import ./palette { Palette, Shade }
 import ./search { Solution }
@@ -30,8 +30,11 @@ pub fn draw(explanation: Explanation, solution: Solution) -> Text {
     parts.push(card(source, clue, page, page.cards[index], colors.sources[index]))
   }
 
-  parts.extend(indicators(clue, solution))
-  for span in explanation.definitions { parts.push(definition_bracket(layout.in_clue(clue, span))) }
+  for indicator in page.indicators { parts.push(outlined(indicator)) }
+  for index, span in explanation.definitions {
+    parts.push(definition_bracket(layout.in_clue(clue, span), page.definition_labels[index]))
+  }
+
   parts.push(clue_words(clue))
   for index, track in page.tracks {
     parts.push(thread(solution.weave.letters[index], track, colors.threads[index]))
@@ -92,47 +95,34 @@ fn card(source: Source, clue: Clue, page: Layout, place: Extent, shade: Shade) -
     """
 }
 
-// Outlines each indicator, under the numbers of the steps that it calls for.
-fn indicators(clue: Clue, solution: Solution) -> List<Html> {
-  var steps = Map<Span, List<Size>>()
-  for index, move in solution.moves {
-    for span in move.operation.indicators { steps.get_or_insert(span, []).push_unique(index) }
-  }
-
-  var marks = List<Html>()
-  for span, indexes in steps {
-    words = layout.in_clue(clue, span)
-    marks.push("""
-      <rect class="indicator" x="{words.left - 2}" y="{words_top}" width="{words.width() + 4}"
-        height="{words_bottom - words_top}" rx="6" fill="none" stroke="{muted}" stroke-dasharray="3 2"/>
-
-      """)
-    for at, index in indexes {
-      x = words.middle() + 22 * at - 11 * (indexes.size - 1)
-      marks.push(badge(index, Point { x, y: words_top - 10 }))
-    }
-  }
-
-  marks
+// Outlines an indicator, under the numbers of the steps that it calls for.
+fn outlined(indicator: Indicator) -> Html {
+  words = indicator.words
+  numbers = indicator.badges.map(at => badge(at.step, Point { x: at.x, y: words_top - 10 }))
+  """
+    <rect class="indicator" x="{words.left - 2}" y="{words_top}" width="{words.width() + 4}"
+      height="{words_bottom - words_top}" rx="6" fill="none" stroke="{muted}" stroke-dasharray="3 2"/>
+    {numbers}
+    """
 }
 
 fn badge(step_index: Size, at: Point) -> Html {
   """
-    <circle cx="{at.x}" cy="{at.y}" r="10"/>
+    <circle cx="{at.x}" cy="{at.y}" r="{layout.badge_radius}"/>
     <text x="{at.x}" y="{at.y + 4}" font-size="12" font-weight="bold" fill="{paper}">{step_index + 1}</text>
 
     """
 }
 
 // The label is above the steps' numbers, since a whole clue can be both definition and wordplay.
-fn definition_bracket(words: Extent) -> Html {
+fn definition_bracket(words: Extent, label: Extent) -> Html {
   y = words_top - 26
   """
     <g class="definition">
     <path d="M{words.left} {words_top}V{y}H{words.right}V{words_top}" fill="none" stroke="{muted}"/>
     <path d="M{words.left} {words_bottom - 2}H{words.right}" stroke="{ink}" stroke-width="2"/>
-    <text x="{words.middle()}" y="{y - 7}" font-family="{serif}" font-size="{layout.label_font}"
-      font-style="italic" fill="{muted}">definition</text></g>
+    <text x="{label.middle()}" y="{y - 7}" font-family="{serif}" font-size="{layout.label_font}"
+      font-style="italic" fill="{muted}">{layout.definition_label}</text></g>
 
     """
 }
