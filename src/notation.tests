@@ -135,3 +135,8 @@ test "a comment after any token changes nothing" {
   commented = "{tokens[..at].join(" ")}{comment}{tokens[at..].join(" ")}"
   expect parsed(commented) == parsed(tokens.join(" "))
 }
+
+test "a symbol is refused for having no letters" {
+  expect refusal_of("clue: £ on cat\nanswer: LCAT\nwordplay: abbreviation \"£\" L + \"cat\"")
+    .ends_with(`<- "£" has no letters, so quote a word with it, or write it out in the clue`)
+}
