@@ -249,6 +249,11 @@ fn Parser.tie(edit self) -> Span {
     fail @input.error_at(at, "these quotes aren't closed")
   }
 
+  if letters.of(phrase).is_empty() {
+    advice = "so quote a word with it, or write it out in the clue"
+    fail @input.error_at(at, "\"{phrase}\" has no letters, {advice}")
+  }
+
   places = @clue.find(phrase)
   if places.is_empty() { fail @input.error_at(at, "\"{phrase}\" isn't in the clue") }
   if @eat_number_sign() { return places[@number(places.size) - 1] }
