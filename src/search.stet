@@ -35,8 +35,10 @@ pub fn solve(explanation: Explanation) -> Solution {
     result.weave.squares.map(thread => result.weave.letters[thread]) == explanation.answer.letters()
   }
 
+  // The threads start from the letters that the author gave, and from no others.
   claim if succeeds {
-    result.weave.letters == result.sources.flat_map(source => source.letters)
+    result.sources == explanation.wordplay.sources()
+      and result.weave.letters == result.sources.flat_map(source => source.letters)
   }
 
   claim if succeeds { result.is_truly_captioned() }
