@@ -6,6 +6,14 @@
   fewest crossings is drawn.
 - It doesn't say whether the letters that one word deletes from another may be scattered. Here they
   have to be a run. Scattered ones take a `delete` each, or an anagram that brings them together.
+- Should a symbol be tied, as in £ for L, & for AND, or ? as an indicator? Here a tie needs a letter or
+  a digit, so such a clue has to be reworded.
+- Should the answer's words have to match the enumeration's lengths? Here only the total is checked, so
+  CA TDOG is drawn under (3,3), and CATDOG gets no bar.
+- Should an explanation that's too costly be refused? SPEC.md gives no limit, so there's none. Five open
+  insertions inside an anagram can use up the memory, and 100,000 nested operations overflow the stack.
+- Are other scripts wanted? Here a clue is set from left to right, a Korean syllable takes a square for
+  each of its parts, and Hindi's vowel signs are dropped as accents.
 
 ## Rules that must always hold
 1. Every answer letter traces back to exactly one source letter, and no source letter is used twice.
@@ -19,7 +27,7 @@
 
 ## Other rules
 - Letters are compared without case or accents. Ø is O, and Æ, ß and ﬁ are two letters each, which a
-  tie can't part. Digits count as letters.
+  tie can't part. Й isn't И. Digits count as letters.
 - Synonyms, abbreviations and homophones are taken on the author's word.
 - A clue's enumeration has to add up to the answer's length. It's the numbers in round brackets at the
   very end, with any punctuation between them, and perhaps ", two words" or ", hyphenated" after.
@@ -33,6 +41,7 @@
 - For `initials` and `finals`, words are parted by spaces, dashes, ellipses and any of `/ , ; : ! ?`,
   but not by an apostrophe or a lone full stop.
 - When one word deletes letters from another, the threads of both end.
+- A step's number is over its indicator, unless it has to move aside for another's.
 - An operation's operands are drawn in the clue's order, and crossings are counted in that order.
 - The mismatch that's shown is the first in the reading that has the fewest wrong letters. A stated,
   hidden or deleted word that isn't there is refused first, wherever else the answer differs.

@@ -54,26 +54,29 @@ An explanation that doesn't spell the answer is refused at the source of the fir
       closest  START
                  ^
 
-Nothing limits the size of an explanation, but the search grows exponentially with open insertions that
-are nested in each other: 13 deep takes a tenth of a second, and 17 a few seconds. `after` or
-`= LETTERS` cuts that short.
+Nothing limits the size of an explanation, but the search grows exponentially with the insertions and
+deletions that are left open. Five insertions nested in a word of 20 letters take a fifth of a second.
+Inside an anagram or a `delete` it's far worse, nested or not: four in that word take a second and
+700 MB, and five can take all of a machine's memory. `after` or `= LETTERS` cuts that short.
 
 ## What's proved, and what isn't
 
 Proved, for every input:
-- As the letters are followed through the steps, each source letter either fills exactly one square or
-  ends at exactly one step, and no other letter appears. At each step, every letter arrives just where
-  that step sends it.
+- The threads start from the letters of the explanation's sources. Each either fills exactly one square
+  or ends at exactly one step, and no other letter appears. At each step, every letter arrives just
+  where that step sends it.
 - Each operation does to its words what its name says. A join keeps their order, a reversal reverses,
   and an anagram only reorders. An insertion goes strictly inside, at the point that's given if there
   is one, and an open one is offered every such point. One word deletes a run that spells it, a hidden
   word is a run of that length, and whatever isn't deleted stays in order. `Action.gives`, in
   src/explanation.stet, is the exact statement.
 - Each of the eight parts is the letters that its name and count say, given the sizes of the words.
+  That a step is handed the part that was written is only tested.
 - An anagram sends each letter to a place of its own that holds that letter, and no other way to match
   the same two words has fewer crossings.
 - The mismatch that's found in a reading is its first wrong square.
-- No file is changed unless the explanation has been solved.
+- No file is changed unless the explanation has been solved, and a check has found that the file isn't
+  the explanation itself. That check is only tested.
 
 Checked on every run, before anything is drawn:
 - That the squares spell the answer, so an insertion point that doesn't yield it is never used.
@@ -83,13 +86,14 @@ Checked on every run, before anything is drawn:
 - That an operation spells its `= LETTERS`, and that a hidden run spells its word.
 
 Only tested:
-- That an explanation is accepted whenever it can spell the answer, that the open choices together give
-  the fewest crossings, which copy of a repeated letter each drawn step moves, and the captions' words.
-  Also that a refusal shows a reading with the fewest wrong letters, and where it points. All of that
-  is compared with a model that tries everything (src/model.tests). It has every operation and part,
-  up to three deep and about eight letters long.
+- That an explanation is accepted whenever it can spell the answer, and that the steps are the
+  operations that it names, each on its own operands. That the open choices together give the fewest
+  crossings, which copy of a repeated letter each drawn step moves, and the captions' words. Also that
+  a refusal shows a reading with the fewest wrong letters, and where it points. All of that is compared
+  with a model that tries everything (src/model.tests). It has every operation and part, up to three
+  deep and about eight letters long.
 - Reading the notation, parting a phrase into words, and tying it to the clue. Ties are compared with a
-  search of every stretch of a short clue.
+  search of every stretch of a short clue, and with the same clue set with accents and ligatures.
 - The drawing. test/threads.py follows each line on the page from its word in the clue, through each
   step, to its square or its cross, telling the copies of a letter apart. It does so for nine fixed
   clues and 300 made-up ones, where it also reads each step's caption, number and indicator.
