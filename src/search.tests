@@ -119,6 +119,12 @@ test "initials and finals are those of each word, even with no space between the
   expect solve(notation.parse(text)) succeeds
 }
 
+test "a number with a comma in it has one initial" {
+  wordplay = `keep "Leaders" (initials of "1,000 men")`
+  text = "clue: Leaders of 1,000 men (2)\nanswer: 1M\nwordplay: {wordplay}"
+  expect solve(notation.parse(text)) succeeds
+}
+
 test "a hidden word is found, or refused where it comes closest" {
   expect solved("RAEN", `reverse "the" (hidden "or" (NEAR in "fine arts"))`)
     == "FINEARTS>NEAR NEAR>RAEN"
