@@ -73,3 +73,29 @@ test "no letter of any alphabet changes with its case or its normal form" {
     expect forms.filter(form => of(form) != of("{char}")) == []
   }
 }
+
+table Term | printed: Str | size: Size | starts_with_digit: Bool | ends_with_digit: Bool {
+  word     | "men"        | 3          | false                   | false
+  digit    | "7"          | 1          | true                    | true
+  thousand | "1,000"      | 4          | true                    | true
+  lakhs    | "12,34,567"  | 7          | true                    | true
+  decimal  | "2.5"        | 2          | true                    | true
+  wide     | "１,５"      | 2          | true                    | true
+  ordinal  | "1,000th"    | 6          | true                    | false
+  road     | "A1"         | 2          | false                   | true
+  money    | "£2,500"     | 4          | false                   | true
+}
+
+test "a phrase is parted between its words and numbers, and never inside one" {
+  (first, second) = (each(Term.all), each(Term.all))
+  between = each(" ", ", ", " ,", ",", ",,", "-", "/", ";", ":", "!", "?", "…", "...")
+  is_one_number = between == "," and first.ends_with_digit and second.starts_with_digit
+  sizes: List<Size> = if is_one_number {
+    [first.size + second.size]
+  } else {
+    [first.size, second.size]
+  }
+
+  edge = each("", ",")
+  expect word_sizes("{edge}{first.printed}{between}{second.printed}{edge}") == sizes
+}
