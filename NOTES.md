@@ -39,7 +39,7 @@
 - A deletion, a kept part or a hidden word has to keep a letter and delete a letter.
 - `middle` with no count is one letter of an odd number, and two of an even number.
 - For `initials` and `finals`, words are parted by spaces, dashes, ellipses and any of `/ , ; : ! ?`,
-  but not by an apostrophe or a lone full stop.
+  but not by an apostrophe, a lone full stop or a comma between two digits.
 - When one word deletes letters from another, the threads of both end.
 - A step's number is over its indicator, unless it has to move aside for another's.
 - An operation's operands are drawn in the clue's order, and crossings are counted in that order.

@@ -27,11 +27,22 @@ pub fn by_word(text: Str) -> List<List<Char>> {
 }
 
 // Returns the size of each word in a clue's phrase. There a slash, a comma or an ellipsis parts
-// words too, but the full stops of an abbreviation don't.
+// words too, but the full stops of an abbreviation don't, and nor does the comma of 1,000.
 pub fn word_sizes(phrase: Str) -> List<Size> {
-  spaced = phrase.replace("..", " ")
-  pieces = unicode.split_where(spaced, char => char is '/' | ',' | ';' | ':' | '!' | '?' | '…')
-  pieces.flat_map(piece => by_word(piece)).map(word => Size(word.size))
+  chars = phrase.replace("..", " ").char_list()
+  var spaced = ""
+  for at, char in chars {
+    parts_words =
+      char is '/' | ';' | ':' | '!' | '?' | '…' or char == ',' and not is_between_digits(chars, at)
+
+    spaced.push_char(if parts_words { ' ' } else { char })
+  }
+
+  by_word(spaced).map(word => Size(word.size))
+}
+
+fn is_between_digits(chars: [Char], at: Size) -> Bool {
+  0 < at < chars.size - 1 and unicode.is_digit(chars[at - 1]) and unicode.is_digit(chars[at + 1])
 }
 
 pub fn text(letters: [Char]) -> Text { letters.map(letter => "{letter}").join("") }
