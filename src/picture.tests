@@ -1,3 +1,4 @@
+import scan
 import ./helpers { written }
 import ./metrics
 import ./notation
@@ -95,4 +96,39 @@ test "every mark over the clue is on the page, and clear of the others" (
   expect numbers.size == cues.size and labels.size == definitions.size
   expect are_clear(numbers, 20, svg)
   expect are_clear(labels, metrics.width("definition", layout.label_font), svg)
+}
+
+// Returns the letters in the squares from left to right, with a | wherever a bar stands.
+fn grid_of(svg: Str) -> Text {
+  var marks = List<(Int, Text)>()
+  for rest in svg.split_text(`<g class="square"><rect x="`).list()[1..] {
+    left = rest.cut('"').0.to_int() else panic("a square has an x")
+    letter = rest.cut_text("</text>").0.cut_last('>').1 else panic("a square has a letter")
+    marks.push((left + pitch / 2, letter))
+  }
+
+  for rest in svg.split_text("class='bar' d='M").list()[1..] {
+    marks.push((rest.cut(' ').0.to_int() else panic("a bar has an x"), "|"))
+  }
+
+  marks.sorted().map(mark => mark.1).join("")
+}
+
+// Returns the answer's squares, or else the line at which it's refused, and why.
+fn under(enumeration: Str, answer: Str) -> Text {
+  text =
+    "clue: It {enumeration}\nanswer: {answer}\nwordplay: synonym \"it\" {answer.replace(" ", "")}"
+  grid_of(drawn(text)) catch refusal {
+    "line {scan.position(text, refusal.at).line}: {refusal.message}"
+  }
+}
+
+test "an answer with a break that its enumeration doesn't have is refused" {
+  expect under("(5,3)", "ICE CREAM")
+    == "line 2: the answer has a break after letter 3, but the clue says (5,3)"
+}
+
+test "an answer that's written as one word gets its enumeration's bars" {
+  expect under("(3,5)", each("ICECREAM", "ICE CREAM")) == "ICE|CREAM"
+  expect under("(4,1'4)", each("COUPDETAT", "COUP D'ETAT")) == "COUP|DETAT"
 }
