@@ -132,3 +132,60 @@ test "an answer that's written as one word gets its enumeration's bars" {
   expect under("(3,5)", each("ICECREAM", "ICE CREAM")) == "ICE|CREAM"
   expect under("(4,1'4)", each("COUPDETAT", "COUP D'ETAT")) == "COUP|DETAT"
 }
+
+// What an enumeration or an answer has between two letters.
+table Gap    | mark: Str | parts_words: Bool {
+  nothing    | ""        | false
+  apostrophe | "'"       | false
+  space      | " "       | true
+  dash       | "-"       | true
+}
+
+fn with_gaps(gaps: [Gap; 3], mark: fn(Gap) -> Text) -> Text {
+  "A{mark(gaps[0])}B{mark(gaps[1])}C{mark(gaps[2])}D"
+}
+
+fn enumeration_with(gaps: [Gap; 3]) -> Text {
+  var lengths = "", length = 1
+  for gap in gaps {
+    if gap is not :nothing { lengths.add("{replace(edit length, 0)}{gap.mark}") }
+    length += 1
+  }
+
+  "({lengths}{length})"
+}
+
+test "the bars are the enumeration's if it has several words, and otherwise the answer's" {
+  promised = [each(Gap.all), each(Gap.all), each(Gap.all)]
+  typed = [each(Gap.all), each(Gap.all), each(Gap.all)]
+  enumeration = enumeration_with(promised)
+  grid = under(enumeration, with_gaps(typed, gap => gap.mark))
+
+  deciding = if promised.any(gap => gap.parts_words) { promised } else { typed }
+  if any at in 0..3 { typed[at].parts_words and not deciding[at].parts_words } {
+    expect grid.starts_with("line 2: ") and grid.ends_with(enumeration)
+  } else {
+    expect grid == with_gaps(deciding, gap => if gap.parts_words { "|" } else { "" })
+  }
+}
+
+test "any mark between two lengths parts words, but for an apostrophe" {
+  note = each("", ", two words", ", hyphenated")
+  for mark in [",", ", ", " ", "-", " – ", "\u{2011}", ".", ";", "/", "+", "' ", ",’"] {
+    expect under("(2{mark}3{note})", "ABCDE") == "AB|CDE"
+    expect under("(2{mark}3{note})", "A BCDE").ends_with("(2{mark}3{note})")
+  }
+
+  for mark in ["'", "’", "‘", "ʼ", "′"] { expect under("(2,1{mark}2{note})", "ABCDE") == "AB|CDE" }
+}
+
+test "with one length or none, the answer's own breaks give the bars" {
+  enumeration = each("", "(8)", "(8, two words)", "(8, 2 words)", "(8, hyphenated)", "[5,3]")
+  expect under(enumeration, "ICE-CREAM") == "ICE|CREAM"
+  expect under(enumeration, "ICECREAM") == "ICECREAM"
+}
+
+test "a length of 0 is no word" {
+  expect under(each("(0,3,5)", "(3,0,5)", "(3,5,0)"), "ICECREAM") == "ICE|CREAM"
+  expect under("(8,0)", "ICE CREAM") == "ICE|CREAM"
+}
