@@ -8,8 +8,8 @@
   have to be a run. Scattered ones take a `delete` each, or an anagram that brings them together.
 - Should a symbol be tied, as in £ for L, & for AND, or ? as an indicator? Here a tie needs a letter or
   a digit, so such a clue has to be reworded.
-- Should the answer's words have to match the enumeration's lengths? Here only the total is checked, so
-  CA TDOG is drawn under (3,3), and CATDOG gets no bar.
+- Is (1'4) one length? It's one word, so here it's taken as (5) is, and D ETAT is drawn under it with
+  a bar, as it always was.
 - Should an explanation that's too costly be refused? SPEC.md gives no limit, so there's none. Five open
   insertions inside an anagram can use up the memory, and 100,000 nested operations overflow the stack.
 - Are other scripts wanted? Here a clue is set from left to right, a Korean syllable takes a square for
@@ -24,6 +24,7 @@
 5. Threads cross as little as possible, however the repeated letters of an anagram could be matched.
 6. Each step does to its letters just what its caption says, and is tied to words that are really in
    the clue.
+7. The squares never contradict the clue's enumeration.
 
 ## Other rules
 - Letters are compared without case or accents. Ø is O, and Æ, ß and ﬁ are two letters each, which a
@@ -31,7 +32,8 @@
 - Synonyms, abbreviations and homophones are taken on the author's word.
 - A clue's enumeration has to add up to the answer's length. It's the numbers in round brackets at the
   very end, with any punctuation between them, and perhaps ", two words" or ", hyphenated" after.
-- The bars between squares follow the spaces and dashes in the answer.
+- In an enumeration, any mark but an apostrophe parts words, and so does a space, even beside an
+  apostrophe. A length of 0 is no word.
 - Words that are in the clue more than once have to be numbered. Two sources can't share words, but
   indicators and definitions can share any, and a word needn't be tied at all.
 - A tie ignores the spaces inside it, so `"into"` names "in to" too.

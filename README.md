@@ -23,6 +23,11 @@ explanation is refused, 2 for a bad option or unreadable input, and 3 if the pic
 The labels come in that order, with any number of definitions. `#` starts a comment, except on the
 clue's and the answer's lines. examples/ has more.
 
+An enumeration of two or more words decides the bars between the squares, so ICECREAM under (3,5) is
+drawn as ICE CREAM is. An answer with a space or a dash anywhere else is refused. (4,1'4) is two words,
+of 4 and 5 letters. With one word, as in (8) or (8, two words), only the total is checked, and the
+answer's own spaces and dashes give the bars.
+
 Anything in quotes is words from the clue, whatever their case and punctuation. Write `"in"#2` for the
 second "in", and `"mid-"` or `"-night"` for a part of a word. Below, A and B are any wordplay.
 
@@ -74,6 +79,8 @@ Proved, for every input:
   That a step is handed the part that was written is only tested.
 - An anagram sends each letter to a place of its own that holds that letter, and no other way to match
   the same two words has fewer crossings.
+- The answer has as many letters as the enumeration that was read, and if that has several words, just
+  the same breaks. Reading the enumeration and drawing the bars are only tested.
 - The mismatch that's found in a reading is its first wrong square.
 - No file is changed unless the explanation has been solved, and a check has found that the file isn't
   the explanation itself. That check is only tested.

@@ -13,17 +13,20 @@ type Glyph { span: Span, letter: Char }
 
 const soft_hyphen = "\u{ad}"
 
+// The lengths in brackets at a clue's end. `breaks` has how many letters come before each word but
+// the first, so (4,1'4) has a total of 9, and a break at 4.
+pub data Enumeration { printed: Text, total: Int, breaks: List<Int> }
+
 pub type Clue {
   pub readonly text: Text,
-  // The total of the lengths in brackets at the clue's end, if it has them.
-  pub readonly enumeration: Int?,
+  pub readonly enumeration: Enumeration?,
   glyphs: List<Glyph>,
 }
 
 pub fn Clue.new(written: Str) -> Clue {
   text = unicode.words(written.replace(soft_hyphen, "")).join(" ")
-  if split_enumeration(text) is some((body, total)) {
-    return Clue { text, enumeration: total, glyphs: glyphs_in(body) }
+  if split_enumeration(text) is some((body, enumeration)) {
+    return Clue { text, enumeration, glyphs: glyphs_in(body) }
   }
 
   Clue { text, enumeration: none, glyphs: glyphs_in(text) }
@@ -70,22 +73,31 @@ fn glyphs_in(text: Str) -> List<Glyph> {
   glyphs
 }
 
-// Takes "(3,5)", "(4,1'4)" or "(8, two words)" off the end of a clue, and adds up its lengths.
-fn split_enumeration(text: Str) -> (Str, Int)? {
+// Takes "(3,5)", "(4,1'4)" or "(8, two words)" off the end of a clue.
+fn split_enumeration(text: Str) -> (Str, Enumeration)? {
   (body, bracketed) = text.cut_last('(')
   inside = without_note(try (try bracketed).strip_suffix(")")).trim()
   if not (try inside.bytes.first()).is_digit() or not (try inside.bytes.last()).is_digit() {
     return none
   }
 
-  pieces = unicode.split_where(inside, char => not letters.is_letter(char))
-  var total = 0
-  for length in pieces.filter(piece => not piece.is_empty()) {
-    total = try total.checked_add(try length.parse_digits(10))
+  var total = 0, breaks = List<Int>()
+  for run in inside.char_list().chunks_by(is_mark) {
+    if not is_mark(run[0]) {
+      total = try total.checked_add(try letters.text(run).parse_digits(10))
+    } else if not run.all(letters.is_apostrophe) {
+      breaks.push(total)
+    }
   }
 
-  (body, total)
+  // A length of 0 is no word.
+  breaks.dedup()
+  breaks.retain(at => 0 < at < total)
+  (body, Enumeration { printed: text[body.size..], total, breaks })
 }
+
+// Unicode counts some apostrophes as letters.
+fn is_mark(char: Char) -> Bool { not letters.is_letter(char) or letters.is_apostrophe(char) }
 
 fn without_note(enumeration: Str) -> Str {
   (lengths, some(note)) = enumeration.cut_last(',') else return enumeration

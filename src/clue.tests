@@ -26,8 +26,8 @@ test "a phrase can't have half of a ligature" {
 }
 
 test "the enumeration is added up" {
-  expect Clue("Cold dessert (3, 5)").enumeration == 8
-  expect Clue("Lamp (4-1-7)").enumeration == 12
+  expect Clue("Cold dessert (3, 5)").enumeration?.total == 8
+  expect Clue("Lamp (4-1-7)").enumeration?.total == 12
   expect Clue(each("Lamp", "Lamp (old)", "Lamp ()", "Lamp (4) lit")).enumeration is none
 }
 
@@ -38,7 +38,7 @@ test "an enumeration is read however it's punctuated" (first: Length, others: Li
   between = each(",", ", ", " ", "-", " – ", "'", "’", ".", ";", "/")
   note = each("", ", 2 words", ", three words", ", hyphenated")
   clue = Clue("Lamp ({lengths.map(length => "{length}").join(between)}{note})")
-  expect clue.enumeration == lengths.sum(length => Int(length))
+  expect clue.enumeration?.total == lengths.sum(length => Int(length))
   expect clue.find("{first}").is_empty()
 }
 

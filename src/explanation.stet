@@ -1,13 +1,28 @@
 // An explanation as its author wrote it: a tree of operations, tied to words in the clue.
 import ./clue { Clue, Span }
+import ./letters
 import ./route { picked }
 import ./selection { Selection }
 
 pub data Explanation { clue: Clue, answer: Answer, definitions: List<Span>, wordplay: Node }
 
-pub data Answer { words: List<List<Char>> }
+// `breaks` has how many letters come before each word but the first.
+pub data Answer { letters: List<Char>, breaks: List<Int> }
 
-pub fn Answer.letters(self) -> List<Char> { @words.flat_map(word => word) }
+pub fn Answer.new(written: Str) -> Answer {
+  var answer = Answer { letters: [], breaks: [] }
+  for word in letters.by_word(written) {
+    if not answer.letters.is_empty() { answer.breaks.push(answer.letters.size) }
+    answer.letters.extend(word)
+  }
+
+  answer
+}
+
+pub fn Answer.words(self) -> List<Text> {
+  edges = [0] + @breaks + [@letters.size]
+  List.filled_by(edges.size - 1, at => letters.text(@letters[edges[at]..edges[at + 1]]))
+}
 
 // Why an explanation can't be drawn. `at` is the byte offset in its text that's at fault.
 pub data Refusal { at: Size, message: Text }

@@ -14,6 +14,9 @@ pub fn is_in_word(char: Char) -> Bool {
 // Hyphens count too, and so does the minus sign.
 pub fn is_dash(char: Char) -> Bool { unicode.category(char) is :dash_punctuation or char == '−' }
 
+// However it's typeset.
+pub fn is_apostrophe(char: Char) -> Bool { text_search.fold("{char}") == "'" }
+
 // Returns the letters of the text as they'd be written in the grid.
 pub fn of(text: Str) -> List<Char> {
   folded = text_search.fold(unicode.nfd(unicode.fold_full(text)))

@@ -1,5 +1,5 @@
 // Whatever part of the program reads a text has to agree on what its characters are.
-import ./clue { Clue }
+import ./clue { Clue, Enumeration }
 import ./notation
 
 // Unicode's dashes, and the minus sign that's often typed for one.
@@ -16,12 +16,13 @@ fn dashes() -> List<Char> {
 test "every dash parts words, wherever it's written" {
   dash = each(dashes())
   expect word_sizes("ice{dash}cream") == [3, 5]
-  expect Clue("Dessert (3{dash}5)").enumeration == 8
+  expect Clue("Dessert (3{dash}5)").enumeration
+    == Enumeration { printed: "(3{dash}5)", total: 8, breaks: [3] }
 
   word = "ICE{dash}CREAM"
   explanation =
     notation.parse("clue: Dessert\nanswer: {word}\nwordplay: synonym \"dessert\" {word}")
-  expect explanation.answer.words == [of("ice"), of("cream")]
+  expect explanation.answer.words() == ["ICE", "CREAM"]
   expect explanation.wordplay.size == 8
 }
 

@@ -1,7 +1,7 @@
 // Reads an explanation from its text. README.md describes the notation.
 import scan
 import unicode
-import ./clue { Clue, Span }
+import ./clue { Clue, Enumeration, Span }
 import ./explanation { Action, Answer, Explanation, Node, Operation, Refusal, Source, SourceKind }
 import ./letters
 import ./selection { Part, Selection }
@@ -11,6 +11,12 @@ const digits = ascii_set("0123456789")
 const spaces = ascii_set(" \t")
 
 pub fn parse(text: Str) -> Explanation {
+  // The squares never contradict the clue's enumeration.
+  claim if succeeds and result.clue.enumeration is some(enumeration) {
+    result.answer.letters.size == enumeration.total
+      and (enumeration.breaks.is_empty() or result.answer.breaks == enumeration.breaks)
+  }
+
   var input = scan.new(text, scan.Comments { line: "#" })
   parse_explanation(edit input) catch scan.ParseError(error) {
     fail Refusal { at: error.offset, message: error.message }
@@ -20,12 +26,12 @@ pub fn parse(text: Str) -> Explanation {
 fn parse_explanation(edit input: scan.Scanner) -> Explanation {
   clue = Clue(parse_line(edit input, "clue:").1)
   (answer_at, written) = parse_line(edit input, "answer:")
-  answer = Answer { words: letters.by_word(written) }
-  size = answer.letters().size
-  if size == 0 { fail input.error_at(answer_at, "the answer has no letters") }
-  if clue.enumeration is some(total) and total != size {
-    message = "the answer has {size.with_noun("letter", "letters")}, but the clue says {total}"
-    fail input.error_at(answer_at, message)
+  var answer = Answer(written)
+  if answer.letters.is_empty() { fail input.error_at(answer_at, "the answer has no letters") }
+  if clue.enumeration is some(enumeration) {
+    faults = contradictions(answer, enumeration)
+    if not faults.is_empty() { fail input.error_at(answer_at, faults.join("\n  ")) }
+    if not enumeration.breaks.is_empty() { answer.breaks = enumeration.breaks }
   }
 
   var parser = Parser { input, clue }, definitions = List<Span>()
@@ -34,6 +40,26 @@ fn parse_explanation(edit input: scan.Scanner) -> Explanation {
   wordplay = parser.sum()
   parser.input.expect_end()
   Explanation { clue, answer, definitions, wordplay }
+}
+
+// An answer may leave its breaks out, and an enumeration of one word says nothing about them.
+fn contradictions(answer: Answer, enumeration: Enumeration) -> List<Text> {
+  claim result.is_empty()
+    == (answer.letters.size == enumeration.total
+      and (enumeration.breaks.is_empty() or answer.breaks.all(at => enumeration.breaks.has(at))))
+
+  var faults = List<Text>()
+  if answer.letters.size != enumeration.total {
+    size = answer.letters.size.with_noun("letter", "letters")
+    faults.push("the answer has {size}, but the clue says {enumeration.total}")
+  }
+
+  if not enumeration.breaks.is_empty()
+      and answer.breaks.first_where(at => not enumeration.breaks.has(at)) is some(at) {
+    faults.push("the answer has a break after letter {at}, but the clue says {enumeration.printed}")
+  }
+
+  faults
 }
 
 // Returns the rest of a line that begins with the label, and its offset.

@@ -35,7 +35,7 @@ test "a whole explanation is read" {
     """)
   clue = explanation.clue
   expect clue.text == "Tense #1 puddings sent back (3,5)"
-  expect explanation.answer.words.map(word => letters.text(word)) == ["STR", "ESSED"]
+  expect explanation.answer.words() == ["STR", "ESSED"]
   expect explanation.definitions == [Span { start: 0, end: 5 }]
   expect outline(clue, explanation.wordplay) == "reverse[18:sent back](synonym[puddings]DESSERTS)"
 }
@@ -116,6 +116,13 @@ test "an answer is checked against an enumeration that has an apostrophe or coun
   enumeration = each("(4,1'4)", "(9, two words)")
   expect refusal_of("clue: Takeover {enumeration}\nanswer: COUP ETAT\nwordplay: \"takeover\"")
     == "COUP ETA <- the answer has 8 letters, but the clue says 9"
+}
+
+test "an answer with the wrong length and the wrong break is told of both" {
+  expect refusal_of("clue: Desserts (5,3)\nanswer: ICE CREAMS") == """
+    ICE CREA <- the answer has 9 letters, but the clue says 8
+      the answer has a break after letter 3, but the clue says (5,3)
+    """
 }
 
 test "a hidden word can be said to spell itself" {

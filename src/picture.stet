@@ -3,7 +3,6 @@ import markup
 import ./clue { Clue, Span }
 import ./explanation { Explanation, Source }
 import ./layout { Band, Extent, Indicator, Layout, Point, Track, clue_baseline, clue_font, pitch }
-import ./letters
 import ./palette { Palette, Shade }
 import ./search { Solution }
 
@@ -42,7 +41,7 @@ pub fn draw(explanation: Explanation, solution: Solution) -> Text {
 
   parts.push(grid(explanation, page))
 
-  answer = explanation.answer.words.map(word => letters.text(word)).join(" ")
+  answer = explanation.answer.words().join(" ")
   summary = page.bands.map(band => "{band.caption.title}.").join(" ")
   (left, width, height) = (page.bounds.left, page.bounds.width(), page.height)
   svg: Html = """
@@ -205,10 +204,9 @@ fn square(letter: Char, at: Point, shade: Shade) -> Html {
 // The frame around the squares, with a heavy bar after each word, and the definition below.
 fn grid(explanation: Explanation, page: Layout) -> Html {
   (left, top) = (page.squares[0].x - pitch / 2, page.squares[0].y - pitch / 2)
-  words = explanation.answer.words
-  var bars = List<Html>(), x = left
-  for word in words[..words.size - 1] {
-    x += word.size * pitch
+  var bars = List<Html>()
+  for letters_before in explanation.answer.breaks {
+    x = left + letters_before * pitch
     bars.push("<path class='bar' d='M{x} {top}v{pitch}' stroke='{ink}' stroke-width='5'/>\n")
   }
 

@@ -32,7 +32,7 @@ pub spec fn Solution.is_truly_captioned(self) -> Bool {
 // the way that has the fewest wrong letters, at the first of them.
 pub fn solve(explanation: Explanation) -> Solution {
   claim if succeeds {
-    result.weave.squares.map(thread => result.weave.letters[thread]) == explanation.answer.letters()
+    result.weave.squares.map(thread => result.weave.letters[thread]) == explanation.answer.letters
   }
 
   // The threads start from the letters that the author gave, and from no others.
@@ -47,7 +47,7 @@ pub fn solve(explanation: Explanation) -> Solution {
   }
 
   var search = Search {}
-  answer = explanation.answer.letters()
+  answer = explanation.answer.letters
   wordplay = explanation.wordplay
   reading = search.closest(wordplay, wanting(answer, wordplay.size))
   woven(wordplay, reading, answer)
