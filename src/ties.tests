@@ -1,4 +1,5 @@
 // What a quote names in the clue, from the explanation's text to the stretches that are marked.
+import ./clue { Span }
 import ./letters
 import ./notation
 import ./search
@@ -37,4 +38,144 @@ test "a symbol is refused as words are" {
   dessert = `synonym "diamonds" ICE + anagram "," ("Race") + abbreviation "male" M`
   expect sources("Race off after diamonds with male dessert (3,5)", "ICE CREAM", dessert)
     == `"," isn't in the clue`
+}
+
+test "any symbol can be a definition, an indicator or a source, touching a word or not" {
+  ascii = `!#$%&'()*+,-./:;<=>?@[\]^_{|}~`.char_list().map(char => "{char}")
+  symbol = each(ascii + ["`", "£", "€", "½", "…", "—", "’", "“", "ʼ", "©", "≠", "🇬🇧", "👩‍🔬", "?!"])
+  (gap, kind) = (each("", " "), each("synonym", "abbreviation", "homophone"))
+  explanation = notation.parse("""
+    clue: a{gap}{symbol}{gap}b (1,1)
+    answer: YX
+    definition: "{symbol}"
+    wordplay: reverse "{symbol}" ({kind} "{symbol}"#1 XY)
+    """)
+
+  start = 1 + gap.size
+  span = Span { start, end: start + symbol.size }
+  solution = search.solve(explanation)
+  expect explanation.definitions == [span] and solution.moves[0].operation.indicators == [span]
+  expect solution.sources.map(source => source.span) == [span]
+}
+
+// Returns where the first source is, in a clue whose enumeration has symbols of its own.
+fn first_span(body: Str, wordplay: Str) -> Span {
+  notation.parse("clue: {body} (1,1)\nanswer: XY\nwordplay: {wordplay}").wordplay.sources()[0].span
+}
+
+// Returns the clue with brackets around what a quote marks, or else the refusal.
+fn marked(body: Str, quote: Str) -> Text {
+  span = first_span(body, "synonym {quote} XY") catch refusal { return refusal.message }
+  "{body[..span.start]}[{body[span.start..span.end]}]{body[span.end..]}"
+}
+
+table Piece | text: Str {
+  letter    | "a"
+  digit     | "5"
+  space     | " "
+  pound     | "£"
+  euro      | "€"
+  ampersand | "&"
+  comma     | ","
+  bracket   | ")"
+}
+
+fn typed(pieces: [Piece]) -> Text { pieces.map(piece => piece.text).join("") }
+
+// Returns the pieces as a clue has them, with single spaces between its words.
+fn tidied(pieces: [Piece]) -> List<Piece> {
+  words = pieces.split_where(piece => piece is :space).filter(word => not word.is_empty())
+  words.flat_map(word => [Piece.space] + word).list()[min(1, words.size)..]
+}
+
+fn unspaced(pieces: [Piece]) -> List<Piece> { pieces.filter(piece => piece is not :space) }
+
+fn bracketed(clue: [Piece], start: Int, end: Int) -> Text {
+  "{typed(clue[..start])}[{typed(clue[start..end])}]{typed(clue[end..])}"
+}
+
+// Tries every stretch of the clue.
+fn symbol_places(clue: [Piece], quote: [Piece]) -> List<Text> {
+  var places = List<Text>()
+  for start in 0..clue.size {
+    for end in start + 1..=clue.size {
+      if clue[start] is not :space
+          and clue[end - 1] is not :space
+          and unspaced(clue[start..end]) == unspaced(quote) {
+        places.push(bracketed(clue, start, end))
+      }
+    }
+  }
+
+  places
+}
+
+// Says what's wrong, unless the quote names just these places, in this order.
+fn mistied(clue: [Piece], quote: [Piece], places: [Text]) -> Text? {
+  (body, quoted) = (typed(clue), "\"{typed(quote)}\"")
+  unnumbered = match places {
+    [] => "{quoted} isn't in the clue"
+    [only] => only
+    else => "{quoted} is in the clue {places.size} times, so say which, as in {quoted}#1"
+  }
+
+  wanted = [unnumbered] + places
+  got = List.filled_by(wanted.size, n => marked(body, if n == 0 { quoted } else { "{quoted}#{n}" }))
+  if got == wanted { none } else { "{quoted} gave {got}, and not {wanted}" }
+}
+
+fn is_letter(piece: Piece) -> Bool { piece is :letter | :digit }
+
+test "symbols are tied wherever the clue has them, and nowhere else" (pieces: [Piece; 12]) {
+  clue = tidied(pieces)
+  for size in 1..=3 {
+    for run in pieces.filter(piece => not is_letter(piece)).chunks(size) {
+      if unspaced(run).is_empty() { continue }
+      expect mistied(clue, run, symbol_places(clue, run)) == none
+    }
+  }
+}
+
+// Returns each way to tie a few neighbouring pieces, with the bytes that it marks.
+fn ties_to(pieces: [Piece]) -> Map<Text, Span> {
+  var ties = Map<Text, Span>()
+  for quote in pieces.chunks(1).list() + pieces.chunks(3).list() {
+    for number in 1..=2 {
+      tie = "\"{typed(quote)}\"#{number}"
+      ties[tie] = first_span(typed(pieces), "synonym {tie} XY") catch _ { continue }
+    }
+  }
+
+  ties
+}
+
+test "two sources are refused just when they share a character" (pieces: [Piece; 6]) {
+  ties = ties_to(pieces)
+  for left, a in ties {
+    for right, b in ties {
+      outcome = sources("{typed(pieces)} (1,1)", "XY", "synonym {left} X + synonym {right} Y")
+      if any at in a.start..a.end { b.start <= at < b.end } {
+        expect outcome.ends_with("another source already uses")
+      } else {
+        expect outcome.contains("]X") and outcome.contains("]Y")
+      }
+    }
+  }
+}
+
+test "a symbol is only itself, and never a part of what's printed as one character" {
+  (body, quote) = each(("it’s", "'"), ("so…", "..."), ("e\u{301}", "\u{301}"), ("👩‍🔬", "👩"))
+  expect marked(body, "\"{quote}\"") == "\"{quote}\" isn't in the clue"
+}
+
+test "what can't be seen makes no difference to a symbol" {
+  expect marked("I ❤\u{fe0f} it", `"❤"`) == "I [❤\u{fe0f}] it"
+  expect marked("So?!", "\"?\u{a0}\u{ad}!\"") == "So[?!]"
+}
+
+test "a quote has to have something in it, and a bare one has to have letters" {
+  blank = each("", " ", "\t\u{a0}", "\u{200b}")
+  expect marked("a \u{200b} b", "\"{blank}\"") == "these quotes are empty"
+  expect sources("£ on cat", "CAT", each(`"£" + "cat"`, `literal "£" + "cat"`))
+    == `"£" has no letters, so say what it stands for, with synonym, abbreviation or homophone`
 }
