@@ -6,8 +6,8 @@
   fewest crossings is drawn.
 - It doesn't say whether the letters that one word deletes from another may be scattered. Here they
   have to be a run. Scattered ones take a `delete` each, or an anagram that brings them together.
-- Should a symbol be tied, as in £ for L, & for AND, or ? as an indicator? Here a tie needs a letter or
-  a digit, so such a clue has to be reworded.
+- Should a double quotation mark be tied, as for inches or ditto? `"` and `”` end a quote, and the
+  notation is to stay, so they're the two symbols that can't be.
 - Is (1'4) one length? It's one word, so here it's taken as (5) is, and D ETAT is drawn under it with
   a bar, as it always was.
 - Should an explanation that's too costly be refused? SPEC.md gives no limit, so there's none. Five open
@@ -24,7 +24,8 @@
 5. Threads cross as little as possible, however the repeated letters of an anagram could be matched.
 6. Each step does to its letters just what its caption says, and is tied to words that are really in
    the clue.
-7. The squares never contradict the clue's enumeration.
+7. Whatever is marked in the clue is really there, and no character of it belongs to two sources.
+8. The squares never contradict the clue's enumeration.
 
 ## Other rules
 - Letters are compared without case or accents. Ø is O, and Æ, ß and ﬁ are two letters each, which a
@@ -34,9 +35,11 @@
   very end, with any punctuation between them, and perhaps ", two words" or ", hyphenated" after.
 - In an enumeration, any mark but an apostrophe parts words, and so does a space, even beside an
   apostrophe. A length of 0 is no word.
-- Words that are in the clue more than once have to be numbered. Two sources can't share words, but
-  indicators and definitions can share any, and a word needn't be tied at all.
+- Words or symbols that are in the clue more than once have to be numbered. Indicators and definitions
+  can share any of them, with each other or with a source, and a word needn't be tied at all.
 - A tie ignores the spaces inside it, so `"into"` names "in to" too.
+- A symbol is only itself, so `"'"` doesn't name ’, nor `"..."` an ellipsis that's one character. It can't
+  be a part of what's printed as one character, and characters that print nothing are ignored.
 - An insertion goes strictly inside, never at an end.
 - A deletion, a kept part or a hidden word has to keep a letter and delete a letter.
 - `middle` with no count is one letter of an odd number, and two of an even number.

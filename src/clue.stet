@@ -11,6 +11,9 @@ pub fn Span.overlaps(self, other: Span) -> Bool { @start < other.end and other.s
 // the same span.
 type Glyph { span: Span, letter: Char }
 
+// What a reader sees as one character, be it a letter or a symbol, and where the text has it.
+type Character { span: Span, shown: List<Char> }
+
 const soft_hyphen = "\u{ad}"
 
 // The lengths in brackets at a clue's end. `breaks` has how many letters come before each word but
@@ -20,26 +23,45 @@ pub data Enumeration { printed: Text, total: Int, breaks: List<Int> }
 pub type Clue {
   pub readonly text: Text,
   pub readonly enumeration: Enumeration?,
+  body_size: Size,  // How much of the text comes before the enumeration.
   glyphs: List<Glyph>,
 }
 
 pub fn Clue.new(written: Str) -> Clue {
   text = unicode.words(written.replace(soft_hyphen, "")).join(" ")
   if split_enumeration(text) is some((body, enumeration)) {
-    return Clue { text, enumeration, glyphs: glyphs_in(body) }
+    return Clue { text, enumeration, body_size: body.size, glyphs: glyphs_in(body) }
   }
 
-  Clue { text, enumeration: none, glyphs: glyphs_in(text) }
+  Clue { text, enumeration: none, body_size: text.size, glyphs: glyphs_in(text) }
 }
 
-// Returns each place where the phrase stands in the clue, whatever its case, accents and
-// punctuation. It has to start and end where a word does, except on a side where it has a hyphen:
-// "mid-" and "-night" are both in "midnight".
+// Returns each place where the phrase stands in the clue. The enumeration is never searched.
 pub fn Clue.find(self, phrase: Str) -> List<Span> {
-  wanted = letters.of(phrase)
+  if letters.of(phrase).is_empty() { @find_symbols(phrase) } else { @find_words(phrase) }
+}
+
+// Symbols have to be the very same characters, but for spaces. They may touch a word.
+fn Clue.find_symbols(self, phrase: Str) -> List<Span> {
+  (wanted, printed) = (characters_in(phrase), characters_in(@text[..@body_size]))
   var places = List<Span>()
   if wanted.is_empty() { return places }
 
+  for start in 0..=printed.size - wanted.size {
+    run = printed[start..start + wanted.size]
+    if every at, character in wanted { character.shown == run[at].shown } {
+      places.push(Span { start: run[0].span.start, end: run[run.size - 1].span.end })
+    }
+  }
+
+  places
+}
+
+// Words are found whatever their case, accents and punctuation. They have to start and end where a
+// word does, except on a side with a hyphen: "mid-" and "-night" are both in "midnight".
+fn Clue.find_words(self, phrase: Str) -> List<Span> {
+  wanted = letters.of(phrase)
+  var places = List<Span>()
   for start in 0..=@glyphs.size - wanted.size {
     end = start + wanted.size
     if @can_part(start, phrase.starts_with("-"))
@@ -71,6 +93,17 @@ fn glyphs_in(text: Str) -> List<Glyph> {
   }
 
   glyphs
+}
+
+fn characters_in(text: Str) -> List<Character> {
+  var characters = List<Character>(), start = 0
+  for grapheme in unicode.graphemes(text) {
+    (span, shown) = (Span { start, end: start + grapheme.size }, letters.visible(grapheme))
+    if not shown.is_empty() { characters.push(Character { span, shown }) }
+    start = span.end
+  }
+
+  characters
 }
 
 // Takes "(3,5)", "(4,1'4)" or "(8, two words)" off the end of a clue.

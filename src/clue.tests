@@ -83,6 +83,7 @@ test "a phrase is found wherever the clue has it, and nowhere else" (tiles: [Til
   for phrase in tiles.chunks(1).list() + tiles.chunks(3).list() {
     written = phrase.map(tile => tile.written).join("")
     word = phrase.map(tile => tile.letter).join("")
+    if word.is_empty() { continue }  // ties.tests has the model for symbols.
     for (left, right) in [("", ""), ("-", ""), ("", "-"), ("-", "-")] {
       expect clue.find("{left}{written}{right}")
         == stretches(clue.text, word, left == "-", right == "-")

@@ -17,6 +17,11 @@ pub fn is_dash(char: Char) -> Bool { unicode.category(char) is :dash_punctuation
 // However it's typeset.
 pub fn is_apostrophe(char: Char) -> Bool { text_search.fold("{char}") == "'" }
 
+// Leaves out spaces, and characters such as a soft hyphen that print nothing.
+pub fn visible(text: Str) -> List<Char> {
+  text.char_list().filter(char => not char.is_space() and not unicode.is_default_ignorable(char))
+}
+
 // Returns the letters of the text as they'd be written in the grid.
 pub fn of(text: Str) -> List<Char> {
   folded = text_search.fold(unicode.nfd(unicode.fold_full(text)))

@@ -118,6 +118,11 @@ fn Parser.source(edit self, at: Size, kind: SourceKind) -> Node {
 
   @spent.push(span)
   given = if kind is :literal { letters.of(@clue.at(span)) } else { @capitals() }
+  if given.is_empty() {
+    advice = "so say what it stands for, with synonym, abbreviation or homophone"
+    fail @input.error_at(at, "\"{@clue.at(span)}\" has no letters, {advice}")
+  }
+
   Node { at, size: given.size, form: :source(Source { at, kind, span, letters: given }) }
 }
 
@@ -262,8 +267,8 @@ fn Parser.hiding_place(edit self) -> (Action, List<Node>) {
   (:hidden(word), [operand])
 }
 
-// Reads words in quotes, and returns where they are in the clue. #2 straight after the quotes picks
-// their second appearance.
+// Reads words or symbols in quotes, and returns where they are in the clue. #2 straight after the
+// quotes picks their second appearance.
 fn Parser.tie(edit self) -> Span {
   at = @here()
   if not @input.eat("\"") and not @input.eat("“") {
@@ -275,13 +280,12 @@ fn Parser.tie(edit self) -> Span {
     fail @input.error_at(at, "these quotes aren't closed")
   }
 
-  if letters.of(phrase).is_empty() {
-    advice = "so quote a word with it, or write it out in the clue"
-    fail @input.error_at(at, "\"{phrase}\" has no letters, {advice}")
+  places = @clue.find(phrase)
+  if places.is_empty() {
+    if letters.visible(phrase).is_empty() { fail @input.error_at(at, "these quotes are empty") }
+    fail @input.error_at(at, "\"{phrase}\" isn't in the clue")
   }
 
-  places = @clue.find(phrase)
-  if places.is_empty() { fail @input.error_at(at, "\"{phrase}\" isn't in the clue") }
   if @eat_number_sign() { return places[@number(places.size) - 1] }
   if places.size > 1 {
     advice = "so say which, as in \"{phrase}\"#1"

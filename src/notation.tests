@@ -143,11 +143,6 @@ test "a comment after any token changes nothing" {
   expect parsed(commented) == parsed(tokens.join(" "))
 }
 
-test "a symbol is refused for having no letters" {
-  expect refusal_of("clue: £ on cat\nanswer: LCAT\nwordplay: abbreviation \"£\" L + \"cat\"")
-    .ends_with(`<- "£" has no letters, so quote a word with it, or write it out in the clue`)
-}
-
 test "no word that's copied from the clue is said not to be in it" (text: Text) {
   clue = Clue("{text} & end")
   for word in clue.text.split(' ') {
