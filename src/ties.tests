@@ -179,3 +179,10 @@ test "a quote has to have something in it, and a bare one has to have letters" {
   expect sources("£ on cat", "CAT", each(`"£" + "cat"`, `literal "£" + "cat"`))
     == `"£" has no letters, so say what it stands for, with synonym, abbreviation or homophone`
 }
+
+test "a currency sign is marked with its number" {
+  expect marked("Got £5 back", `"£5"`) == "Got [£5] back"
+  expect marked("Got 5 € back", `"5 €"`) == "Got [5 €] back"
+  expect sources("£5 (2)", "L5", `abbreviation "£" L + "£5"`)
+    == `"£5" has words that another source already uses`
+}
