@@ -1,4 +1,5 @@
 // What a quote names in the clue, from the explanation's text to the stretches that are marked.
+import unicode
 import ./clue { Span }
 import ./letters
 import ./notation
@@ -185,4 +186,62 @@ test "a currency sign is marked with its number" {
   expect marked("Got 5 € back", `"5 €"`) == "Got [5 €] back"
   expect sources("£5 (2)", "L5", `abbreviation "£" L + "£5"`)
     == `"£5" has words that another source already uses`
+}
+
+fn is_currency(piece: Piece) -> Bool { piece is :pound | :euro }
+
+// Tries every stretch of whole words, and widens each to the furthest currency signs that the quote
+// has in the same places.
+fn word_places(clue: [Piece], quote: [Piece]) -> List<Text> {
+  first = quote.find_where(is_letter) else panic("it has a letter")
+  last = quote.find_last_where(is_letter) else panic("it has a letter")
+  (lead, trail) = (unspaced(quote[..first]), unspaced(quote[last + 1..]))
+
+  var places = List<Text>()
+  for start in 0..clue.size {
+    if not is_letter(clue[start]) or start > 0 and is_letter(clue[start - 1]) { continue }
+    for end in start + 1..=clue.size {
+      if not is_letter(clue[end - 1]) or end < clue.size and is_letter(clue[end]) { continue }
+      if clue[start..end].filter(is_letter) != quote.filter(is_letter) { continue }
+
+      var left = start, right = end
+      for at in reverse 0..start {
+        if is_currency(clue[at]) and lead.ends_with(unspaced(clue[at..start])) { left = at }
+      }
+
+      for at in end..clue.size {
+        if is_currency(clue[at]) and trail.starts_with(unspaced(clue[end..=at])) { right = at + 1 }
+      }
+
+      places.push(bracketed(clue, left, right))
+    }
+  }
+
+  places
+}
+
+test "words are marked with just the currency signs that the quote and the clue both have" (
+  pieces: [Piece; 8],
+  stray: Piece,
+) {
+  clue = tidied(pieces)
+  for start in 0..pieces.size {
+    for end in start + 1..=pieces.size {
+      run = copy pieces[start..end]
+      if not run.any(is_letter) { continue }
+      for quote in [run, unspaced(run), [stray] + run, run + [stray]] {
+        expect mistied(clue, quote, word_places(clue, quote)) == none
+      }
+    }
+  }
+}
+
+test "every currency's sign is marked, and no other symbol is" {
+  for code in 0x23..0x20000 {
+    char = Char.of(u32(code)) else continue
+    is_sign = unicode.category(char) is :currency_symbol
+    if not is_sign and (code > 0x7e or letters.is_letter(char)) { continue }
+    sum = "{char}5{char}"
+    expect marked(sum, "\"{sum}\"") == if is_sign { "[{sum}]" } else { "{char}[5]{char}" }
+  }
 }
