@@ -38,6 +38,9 @@
 - Words or symbols that are in the clue more than once have to be numbered. Indicators and definitions
   can share any of them, with each other or with a source, and a word needn't be tied at all.
 - A tie ignores the spaces inside it, so `"into"` names "in to" too.
+- A currency sign doesn't change where words are found, so `"£5"` is in "5 or £5" twice. It's marked across
+  spaces, and across punctuation that both the quote and the clue have, as in `"$.50"`. Punctuation outside
+  it, as in `"(£5)"`, is ignored. Two sources can't both quote the $ of 5$6.
 - A symbol is only itself, so `"'"` doesn't name ’, nor `"..."` an ellipsis that's one character. It can't
   be a part of what's printed as one character, and characters that print nothing are ignored.
 - An insertion goes strictly inside, never at an end.

@@ -29,7 +29,8 @@ of 4 and 5 letters. With one word, as in (8) or (8, two words), only the total i
 answer's own spaces and dashes give the bars.
 
 Anything in quotes is words from the clue, whatever their case and punctuation. Write `"in"#2` for the
-second "in", and `"mid-"` or `"-night"` for a part of a word.
+second "in", and `"mid-"` or `"-night"` for a part of a word. A currency sign at either end, as in
+`"£5"`, is marked too if the clue has it there.
 
 A quote with no letter or digit names those very characters, ignoring spaces, as in `synonym "&" AND`
 or `anagram "?" (…)`. They may touch a word, as in £5, but are never in the enumeration. Two sources

@@ -14,6 +14,8 @@ type Glyph { span: Span, letter: Char }
 // What a reader sees as one character, be it a letter or a symbol, and where the text has it.
 type Character { span: Span, shown: List<Char> }
 
+fn Character.has_letters(self) -> Bool { not letters.of(letters.text(@shown)).is_empty() }
+
 const soft_hyphen = "\u{ad}"
 
 // The lengths in brackets at a clue's end. `breaks` has how many letters come before each word but
@@ -38,12 +40,14 @@ pub fn Clue.new(written: Str) -> Clue {
 
 // Returns each place where the phrase stands in the clue. The enumeration is never searched.
 pub fn Clue.find(self, phrase: Str) -> List<Span> {
-  if letters.of(phrase).is_empty() { @find_symbols(phrase) } else { @find_words(phrase) }
+  if letters.of(phrase).is_empty() { return @find_symbols(phrase) }
+  places = @find_words(phrase)
+  if phrase.char_list().any(letters.is_currency) { @with_signs(places, phrase) } else { places }
 }
 
 // Symbols have to be the very same characters, but for spaces. They may touch a word.
 fn Clue.find_symbols(self, phrase: Str) -> List<Span> {
-  (wanted, printed) = (characters_in(phrase), characters_in(@text[..@body_size]))
+  (wanted, printed) = (characters_in(phrase), @characters())
   var places = List<Span>()
   if wanted.is_empty() { return places }
 
@@ -73,6 +77,34 @@ fn Clue.find_words(self, phrase: Str) -> List<Span> {
 
   places
 }
+
+// Widens each place to the currency signs at the phrase's ends, where the clue has them too.
+fn Clue.with_signs(self, places: [Span], phrase: Str) -> List<Span> {
+  (quoted, printed) = (characters_in(phrase), @characters())
+  runs = quoted.split_where(character => character.has_letters())
+  (lead, trail) = (runs[0].reversed(), runs[runs.size - 1])
+  places.map(place => {
+    before = printed[..printed.partition_point(character => character.span.end <= place.start)]
+    after = printed[printed.partition_point(character => character.span.start < place.end)..]
+    Span {
+      start: furthest_sign(lead, before.last_items(lead.size).reversed())?.start else place.start,
+      end: furthest_sign(trail, after)?.end else place.end,
+    }
+  })
+}
+
+// Both lists lead away from the words. Returns the last currency sign before they differ.
+fn furthest_sign(quoted: [Character], printed: [Character]) -> Span? {
+  var sign: Span? = none
+  for at, character in printed.first_items(quoted.size) {
+    if character.shown != quoted[at].shown { break }
+    if character.shown.any(letters.is_currency) { sign = character.span }
+  }
+
+  sign
+}
+
+fn Clue.characters(self) -> List<Character> { characters_in(@text[..@body_size]) }
 
 pub fn Clue.at(self, span: Span) -> Str { @text[span.start..span.end] }
 

@@ -14,6 +14,8 @@ pub fn is_in_word(char: Char) -> Bool {
 // Hyphens count too, and so does the minus sign.
 pub fn is_dash(char: Char) -> Bool { unicode.category(char) is :dash_punctuation or char == '−' }
 
+pub fn is_currency(char: Char) -> Bool { unicode.category(char) is :currency_symbol }
+
 // However it's typeset.
 pub fn is_apostrophe(char: Char) -> Bool { text_search.fold("{char}") == "'" }
 
