@@ -249,3 +249,54 @@ assert [start_of(bar)[0] for bar in of_class(picture, "bar")] == [edges[2], edge
 [[_, underline, _]], [[word, _]] = of_class(picture, "definition"), of_class(picture, "clue")
 left, right = re.fullmatch(r"M(\S+) \S+H(\S+)", underline.get("d")).groups()
 assert (left, int(right) - int(left)) == (word.get("x"), int(word.get("textLength")))
+
+
+def marks(picture):
+    """Returns the left and right of what each ribbon shades, each outline holds, and each
+    definition underlines."""
+    def ends(path, padding):
+        left, right = map(int, re.match(r"M(\S+) \S+?H(-?\d+)", path.get("d")).groups())
+        return left + padding, right - padding
+
+    return ([ends(card[0], 2) for card in of_class(picture, "source")],
+            [(int(box.get("x")) + 2, int(box.get("x")) + int(box.get("width")) - 2)
+             for box in of_class(picture, "indicator")],
+            [ends(definition[1], 0) for definition in of_class(picture, "definition")])
+
+
+def words_of(picture):
+    [clue] = of_class(picture, "clue")
+    return {word.text: (int(word.get("x")), int(word.get("x")) + int(word.get("textLength")))
+            for word in clue}
+
+
+def is_near(mark, left, right):
+    return abs(mark[0] - left) <= 1 and abs(mark[1] - right) <= 1
+
+
+# A symbol that's tied is the very thing that's marked. In 28 px Times, £ and 5 are 14 px wide, and
+# ? is 12.
+picture, _ = drawn("Husband & worker (4)", "HAND", 'abbreviation "Husband" H + synonym "&" AND',
+                   "HAND")
+assert marks(picture)[0] == [words_of(picture)[word] for word in ("Husband", "&")]
+
+picture, _ = drawn("£5 pocketing old earl's affection (4)", "LOVE",
+                   'insert "pocketing" (abbreviation "£" L + abbreviation "5" V'
+                   ' around abbreviation "old" O) + abbreviation "earl" E', "LVOE")
+(left, right), (pound, five, *_) = words_of(picture)["£5"], marks(picture)[0]
+assert is_near(pound, left, left + 14) and is_near(five, right - 14, right)
+
+picture, _ = drawn("Listen? Not a sound (6)", "SILENT", 'anagram "?" ("Listen")', "LISTEN")
+(left, right), ([listen], [query], _) = words_of(picture)["Listen?"], marks(picture)
+assert is_near(listen, left, right - 12) and is_near(query, right - 12, right)
+
+picture = picture_of('clue: £5 % (1)\nanswer: V\ndefinition: "%"\nwordplay: synonym "£5" V')
+assert marks(picture) == ([words_of(picture)["£5"]], [], [words_of(picture)["%"]])
+
+# A long clue of nothing but sums and symbols, under an enumeration with a word for every letter.
+count = 2_000
+picture, _ = drawn(f"{'£5 & ' * count}({','.join('1' * count)})", "V" * count,
+                   f'synonym "£5"#{count} {"V" * (count - 1)} + synonym "&"#{count} V', "V" * count)
+assert len(of_class(picture, "bar")) == count - 1
+for mark, word in zip(marks(picture)[0], ("£5", "&")):
+    assert mark == words_of(picture)[word]
