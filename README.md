@@ -66,10 +66,23 @@ An explanation that doesn't spell the answer is refused at the source of the fir
       closest  START
                  ^
 
-Nothing limits the size of an explanation, but the search grows exponentially with the insertions and
-deletions that are left open. Five insertions nested in a word of 20 letters take a fifth of a second.
-Inside an anagram or a `delete` it's far worse, nested or not: four in that word take a second and
-700 MB, and five can take all of a machine's memory. `after` or `= LETTERS` cuts that short.
+## Limits
+
+No explanation is refused for its size or its cost, so a contrived one can run out of memory or stack:
+- The search grows exponentially with the insertions and deletions that are left open. Five insertions
+  nested in a word of 20 letters take a fifth of a second. Inside an anagram or a `delete` it's far
+  worse, nested or not: four in that word take a second or two and up to 1 GB, and five can take all of
+  24 GB. `after` or `= LETTERS` cuts that short.
+- Memory grows with the square of the nesting. 3,000 nested operations take 900 MB and 6,000 take
+  3.6 GB, so 24 GB would run out at about 15,000.
+- Between 80,000 and 90,000 nested operations, an 8 MB stack overflows first, and it exits with 101.
+
+Only scripts that are set like English are supported: from left to right, with a square for each letter.
+Hebrew and Arabic are laid out the wrong way, a Korean syllable takes a square for each of its parts, and
+Hindi's vowel signs are dropped as accents.
+
+`"` and `”` end a quote, so they can't be tied as symbols. The width of a rare symbol such as → or © is
+estimated, so its mark can be a few pixels out.
 
 ## What's proved, and what isn't
 
@@ -106,8 +119,11 @@ Only tested:
   a refusal shows a reading with the fewest wrong letters, and where it points. All of that is compared
   with a model that tries everything (src/model.tests). It has every operation and part, up to three
   deep and about eight letters long.
-- Reading the notation, parting a phrase into words, and tying it to the clue. Ties are compared with a
-  search of every stretch of a short clue, and with the same clue set with accents and ligatures.
+- Reading the notation, parting a phrase into words, and tying it to the clue, with no character in two
+  sources. Ties to words, symbols and currency signs are compared with a search of every stretch of a
+  short clue, and words also with the same clue set with accents and ligatures.
 - The drawing. test/threads.py follows each line on the page from its word in the clue, through each
   step, to its square or its cross, telling the copies of a letter apart. It does so for nine fixed
-  clues and 300 made-up ones, where it also reads each step's caption, number and indicator.
+  clues and 300 made-up ones, where it also reads each step's caption, number and indicator. It
+  checks what's marked for a few symbols. The bars are read back for every way to part four letters, in
+  the answer and in the enumeration.
