@@ -36,7 +36,7 @@ A quote with no letter or digit names those very characters, ignoring spaces, as
 or `anagram "?" (…)`. They may touch a word, as in £5, but are never in the enumeration. Two sources
 can't share a character, so the & in a source `"R&D"` is already used.
 
-Below, A and B are any wordplay.
+Below, A, B and C are any wordplay.
 
 | Write | For |
 |-|-|
@@ -51,12 +51,23 @@ Below, A and B are any wordplay.
 | `delete "endless" (last of A)` | A less a part |
 | `keep "oddly" (odd of A)` | just that part |
 | `hidden "some" (LAGER in A)` | a run of A's letters |
+| `replace "for" (A with B in C)` | C with B in place of a run that spells A |
+| `replace "for" (first with B in C)` | C with B in place of a part |
 
 - The parts are `first`, `last`, `middle`, `ends`, `odd` and `even`, and for words in quotes, `initials`
-  and `finals`. The first three can take a count, as in `first 2 of A`.
+  and `finals`. The first three can take a count, as in `first 2 of A`. Only those three can be
+  replaced.
 - An operation can have several indicators, as in `insert "put" "in" (…)`.
 - To say what an operation spells, follow its brackets with `= LETTERS`. That's checked too. An anagram
-  inside another anagram, or inside `delete`, `keep` or `hidden`, needs it.
+  inside another anagram, or inside `delete`, `keep`, `hidden` or `replace`, needs it.
+
+A replacement can be of any length, and has to leave a letter of C untouched:
+
+    clue: Daily with Conservative for parking is a horse (5)
+    answer: PACER
+    wordplay:
+      replace "for" (
+        abbreviation "parking" P with abbreviation "Conservative" C in synonym "Daily" PAPER)
 
 An explanation that doesn't spell the answer is refused at the source of the first wrong letter:
 

@@ -70,7 +70,9 @@ test "a refusal is at the first wrong letter of a reading that has the fewest" (
   }
 }
 
-test "a stated, hidden or deleted word that isn't there is refused where it is" (seed: u64) {
+test "a word that's stated, hidden or worked on but isn't there is refused where it is" (
+  seed: u64,
+) {
   var makers = model.makers(seed, wordplays_per_seed)
   for edit maker in makers {
     maker.is_careless = true
@@ -116,7 +118,7 @@ test "the model's wordplays have every operation and every part" {
   wanted = [
     "join", "reverse", "into", "around", "after 1", "after 3", "anagram", "from", "hidden", "keep",
     "first of", "first 2", "last of", "last 2", "middle of", "middle 1", "middle 2", "ends", "odd",
-    "even", "initials", "finals", " = ",
+    "even", "initials", "finals", " = ", "first with", "middle 2 with", "last 2 with", ") with",
   ]
   expect wanted.filter(phrase => not texts.contains(phrase)) == []
 }
@@ -129,6 +131,12 @@ test "the model's slips get every kind of refusal" {
     for complaint in maker.slip { messages.add(complaint.message) }
   }
 
-  wanted = ["is A, but the wordplay gives", "ends after", "has run out", "can't be deleted"]
+  wanted = [
+    "is A, but the wordplay gives",
+    "ends after",
+    "has run out",
+    "can't be deleted",
+    "can't be replaced",
+  ]
   expect wanted.filter(phrase => not messages.contains(phrase)) == []
 }

@@ -22,6 +22,9 @@ pub fn of(move: Move, clue: Clue) -> Caption {
     :remove => "Take {words[0]} out of {words[1]}"
     :select(selection) => selection_title(selection)
     :hidden(word) => "Find {shortened(word)} hidden"
+    :replace => "Replace {words[0]} with {words[1]} in {words[2]}"
+    :replace_part(part) =>
+      "Replace {shortened(move.words[1][part.start..part.end])} with {words[0]} in {words[1]}"
   }
 
   Caption { title, cue: quoted(clue, move.operation.indicators, " … ") }

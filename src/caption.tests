@@ -21,6 +21,13 @@ test "each operation is described, with the words that call for it" {
   expect captioned("CT", `keep "or" (ends of "cat")`) == "Keep the outer letters|“or”"
 }
 
+test "a replacement names its old letters, even if a part stood for them" {
+  expect captioned("CDOGT", `replace "or" ("a" with "dog" in "cat")`)
+    == "Replace A with DOG in CAT|“or”"
+  expect captioned("CDOG", `replace "or" (last 2 with "dog" in "cat")`)
+    == "Replace AT with DOG in CAT|“or”"
+}
+
 test "a long word is cut short" {
   expect captioned("CATORDOGINTHEBAG", `anagram "a" ("cat or dog in the bag")`)
     == "Rearrange CATORDOGINTHEB…|“a”"

@@ -2,7 +2,7 @@
 import ./clue { Clue, Span }
 import ./letters
 import ./route { picked }
-import ./selection { Selection }
+import ./selection { Selection, Stretch }
 
 pub data Explanation { clue: Clue, answer: Answer, definitions: List<Span>, wordplay: Node }
 
@@ -45,6 +45,8 @@ pub type Action =
   | remove  // Its operands are the letters to take out, and then those that hold them.
   | select(Selection)
   | hidden(word: List<Char>)
+  | replace  // Its operands are the old letters, the new ones, and those that hold the old.
+  | replace_part(Stretch)  // Its operands are the new letters, and then those that hold the part.
 
 // Whether the action can make `spelled` of these words, which is what its caption tells the reader.
 pub spec fn Action.gives(self, words: [List<Char>], spelled: [Char]) -> Bool {
@@ -70,7 +72,26 @@ pub spec fn Action.gives(self, words: [List<Char>], spelled: [Char]) -> Bool {
       )
     :hidden(word) => words is [cover]
       and any start in 0..=cover.size - word.size { spelled == cover[start..start + word.size] }
+    :replace => words is [piece, fresh, whole] and any start in 0..=whole.size - piece.size {
+      whole[start..start + piece.size] == piece
+        and is_replaced(whole, start, start + piece.size, fresh, spelled)
+    }
+    :replace_part(part) =>
+      words is [fresh, whole] and is_replaced(whole, part.start, part.end, fresh, spelled)
   }
+}
+
+// The fresh letters stand just where the old ones did, and some of the whole is left.
+pub spec fn is_replaced(
+  whole: [Char],
+  start: Int,
+  end: Int,
+  fresh: [Char],
+  spelled: [Char],
+) -> Bool {
+  0 <= start <= end <= whole.size
+    and end - start < whole.size
+    and spelled == whole[..start] + fresh + whole[end..]
 }
 
 pub spec fn joined(words: [List<Char>]) -> [Char] { words.flat_map(word => word) }

@@ -41,9 +41,9 @@ pub fn tangles(entries: [Int]) -> Int {
   total
 }
 
-type Kind = join | reverse | insert | anagram | remove | select | hidden
+type Kind = join | reverse | insert | anagram | remove | select | hidden | replace
 
-// The first operand is the one that's inserted into or deleted from.
+// The first operand is the one that's worked on, and the last is what's put in or taken out.
 type Operation =
   | join
   | reverse
@@ -52,6 +52,8 @@ type Operation =
   | remove
   | select(title: Text, kept: List<Int>)
   | hidden(size: Int)
+  | replace  // The old letters are the second operand.
+  | replace_part(List<Int>)
 
 fn outcomes(operation: Operation, rows: [List<Strand>]) -> List<List<Strand>> {
   (x, y) = (rows[0], rows[rows.size - 1])
@@ -66,8 +68,29 @@ fn outcomes(operation: Operation, rows: [List<Strand>]) -> List<List<Strand>> {
       .map(at => x[..at] + x[at + y.size..])
     :select(_, kept) => [kept.map(at => x[at])]
     :hidden(size) => indexes(x.size - size + 1).map(at => copy x[at..at + size])
+    :replace => runs(x, spelling(rows[1])).map(run => replaced(x, run, y))
+    :replace_part(part) => [replaced(x, part, y)]
   }
 }
+
+// Returns the indexes of each run that spells the word.
+fn runs(row: [Strand], word: Str) -> List<List<Int>> {
+  indexes(row.size - word.size + 1)
+    .map(start => indexes(word.size).map(at => start + at))
+    .filter(run => spelling(run.map(at => row[at])) == word)
+}
+
+fn replaced(row: [Strand], run: [Int], fresh: [Strand]) -> List<Strand> {
+  var result = List<Strand>()
+  for at, strand in row {
+    if at == run[0] { result.extend(fresh) }
+    if not run.has(at) { result.push(strand) }
+  }
+
+  result
+}
+
+fn letters_at(word: Str, part: [Int]) -> Text { part.map(at => "{Char(word[at])}").join("") }
 
 fn title(operation: Operation, words: [Text], outcome: Str) -> Text {
   match operation {
@@ -78,6 +101,8 @@ fn title(operation: Operation, words: [Text], outcome: Str) -> Text {
     :remove => "Take {words[1]} out of {words[0]}"
     :select(name, _) => name
     :hidden(_) => "Find {outcome} hidden"
+    :replace => "Replace {words[1]} with {words[2]} in {words[0]}"
+    :replace_part(part) => "Replace {letters_at(words[0], part)} with {words[1]} in {words[0]}"
   }
 }
 
@@ -118,7 +143,7 @@ fn readings_of(operation: Operation, operands: [Sample]) -> List<Reading> {
   best.values().flat_map(rivals => rivals)
 }
 
-const clue_words = 16
+const clue_words = 20
 const most_letters = 8
 const longest_anagram = 6
 const word_breaks = [" ", ", ", "-", "—", "/", ",", "...", "…"]
@@ -228,7 +253,7 @@ fn Maker.sample(edit self, depth: Int, room: Int, is_reworked: Bool) -> Sample {
   if kind is :select and room >= 6 and @one_in(4) { return @part_of_words() }
 
   is_stated = kind is :hidden or kind is :anagram and is_reworked or @one_in(8)
-  reworks = is_reworked and not is_stated or kind is :anagram | :remove | :select | :hidden
+  reworks = is_reworked and not is_stated or kind is not (:join | :reverse | :insert)
   a = @sample(depth - 1, room, reworks)
   size = a.size()
   if kind is :join | :insert and size == room
@@ -245,6 +270,7 @@ fn Maker.sample(edit self, depth: Int, room: Int, is_reworked: Bool) -> Sample {
     :remove => @removed(a, @sample(@rng.below(2), min(size - 1, 2), reworks)) else return a
     :select => @part_of(a)
     :hidden => return @hidden(a)
+    :replace => @replacing(a, room) else return a
   }
 
   if not is_stated { return made }
@@ -289,19 +315,52 @@ fn Maker.inserted(edit self, outer: Sample, inner: Sample) -> Sample {
 fn Maker.removed(edit self, whole: Sample, piece: Sample) -> Sample? {
   made = operated("delete \"so\" ({piece.text} from {whole.text})", :remove, [whole, piece])
   if not made.readings.is_empty() { return made }
+  stand_in: Operation = :hidden(whole.size() - piece.size())
+  @lacking(made.text, "can't be deleted, as it isn't in", stand_in, [whole, piece])
+}
+
+// Replaces a part of the whole, or the letters of another wordplay.
+fn Maker.replacing(edit self, whole: Sample, room: Int) -> Sample? {
+  spare = room - whole.size()
+  if @one_in(2) {
+    part = @unbroken_part(whole)
+    fresh = @sample(@rng.below(2), spare + part.letters.size, true)
+    text = "replace \"so\" ({part.text} with {fresh.text} in {whole.text})"
+    return operated(text, :replace_part(part.letters), [whole, fresh])
+  }
+
+  piece = @sample(@rng.below(2), min(whole.size() - 1, 2), true)
+  fresh = @sample(@rng.below(2), spare + piece.size(), true)
+  text = "replace \"so\" ({piece.text} with {fresh.text} in {whole.text})"
+  made = operated(text, :replace, [whole, piece, fresh])
+  if not made.readings.is_empty() { return made }
+  stand_in: Operation = :replace_part(indexes(piece.size()))
+  @lacking(text, "can't be replaced, as it isn't in", stand_in, [whole, piece, fresh])
+}
+
+// Makes a slip of an operation whose first operand hasn't the letters of its second, or else gives
+// the operation up.
+fn Maker.lacking(
+  edit self,
+  text: Str,
+  reason: Str,
+  stand_in: Operation,
+  operands: [Sample],
+) -> Sample? {
+  (whole, piece) = (operands[0], operands[1])
   if not @may_slip() {
-    // The piece is left out of the wordplay, along with any slip in it.
-    @slip.retain(complaint => not piece.text.contains(complaint.about))
+    // The other operands are left out of the wordplay, along with any slip in them.
+    @slip.retain(complaint => not operands[1..].any(other => other.text.contains(complaint.about)))
     return none
   }
 
   @slip = piece.readings.flat_map(a => whole.readings.map(b => Complaint {
     about: piece.text,
-    message: "{spelling(a.row)} can't be deleted, as it isn't in {spelling(b.row)}",
+    message: "{spelling(a.row)} {reason} {spelling(b.row)}",
   }))
 
   // The rest of the wordplay is built on any letters that are the right number.
-  operated(made.text, :hidden(whole.size() - piece.size()), [whole, piece])
+  operated(text, stand_in, operands)
 }
 
 fn Maker.hidden(edit self, cover: Sample) -> Sample {
@@ -314,9 +373,19 @@ fn Maker.hidden(edit self, cover: Sample) -> Sample {
 type Part { text: Text, name: Text, letters: List<Int> }
 
 fn Maker.part_of(edit self, word: Sample) -> Sample {
+  parts = @parts(word)
+  @selected(parts[@rng.below(parts.size)], word)
+}
+
+fn Maker.unbroken_part(edit self, word: Sample) -> Part {
+  parts = @parts(word).filter(part => not ["ends", "odd", "even"].has(part.text))
+  parts[@rng.below(parts.size)]
+}
+
+fn Maker.parts(edit self, word: Sample) -> List<Part> {
   all = indexes(word.size())
   count = 1 + @rng.below(all.size - 1)
-  parts = [
+  [
     counted("first", "", all.first_items(1)),
     counted("first", " {count}", all.first_items(count)),
     counted("last", "", all.last_items(1)),
@@ -327,8 +396,6 @@ fn Maker.part_of(edit self, word: Sample) -> Sample {
     Part { text: "odd", name: "odd", letters: all.chunks(2).map(pair => pair[0]) },
     Part { text: "even", name: "even", letters: all.chunks(2).filter_map(pair => pair.get(1)) },
   ].filter(part => 0 < part.letters.size < all.size)
-
-  @selected(parts[@rng.below(parts.size)], word)
 }
 
 fn counted(name: Str, count: Str, letters: [Int]) -> Part {

@@ -4,7 +4,8 @@ import unicode
 import ./clue { Clue, Enumeration, Span }
 import ./explanation { Action, Answer, Explanation, Node, Operation, Refusal, Source, SourceKind }
 import ./letters
-import ./selection { Part, Selection }
+import ./search
+import ./selection { Part, Selection, Stretch }
 
 const keyword_letters = ascii_set("abcdefghijklmnopqrstuvwxyz")
 const digits = ascii_set("0123456789")
@@ -96,6 +97,11 @@ fn Parser.sum(edit self) -> Node {
   operation_node(at, Operation { action: :join, indicators: [] }, operands)
 }
 
+fn Parser.sum_after(edit self, keyword: Str) -> Node {
+  if not @eat(keyword) { fail @input.error("expected {keyword}") }
+  @sum()
+}
+
 fn Parser.term(edit self) -> Node {
   at = @here()
   if @is_at_quote() { return @source(at, :literal) }
@@ -135,6 +141,7 @@ table Verb | reworks: Bool {
   delete   | true
   keep     | true
   hidden   | true
+  replace  | true
 }
 
 fn Parser.operation(edit self, at: Size, verb: Verb) -> Node {
@@ -151,6 +158,7 @@ fn Parser.operation(edit self, at: Size, verb: Verb) -> Node {
     :delete => if @part() is some(part) { @selection(part, false) } else { @removal() }
     :keep => @selection(@part() else fail @input.error(expected_part()), true)
     :hidden => @hiding_place()
+    :replace => @replacement()
   }
 
   @input.expect_token(")")
@@ -207,8 +215,7 @@ fn Parser.insertion(edit self) -> (Action, List<Node>) {
 // Reads "A from B".
 fn Parser.removal(edit self) -> (Action, List<Node>) {
   piece = @sum()
-  if not @eat("from") { fail @input.error("expected from") }
-  whole = @sum()
+  whole = @sum_after("from")
   if piece.size >= whole.size {
     fail @input.error_at(piece.at, "this would leave no letters")
   }
@@ -228,12 +235,30 @@ fn expected_part() -> Text {
   "expected one of: {Part.all.map(part => part.name).join(", ")}"
 }
 
+// A part with the digits of its count, which can't be checked until its word has been read. `at` is
+// where the count is, or would be.
+type Counted { part: Part, at: Size, written: Text }
+
+fn Parser.counted(edit self, part: Part) -> Counted {
+  at = @here()
+  Counted { part, at, written: if part.takes_count() { copy @input.eat_while(digits) } else { "" } }
+}
+
 // Reads what follows a part's name: perhaps a count, and then "of A".
 fn Parser.selection(edit self, part: Part, keeps_part: Bool) -> (Action, List<Node>) {
-  at = @here()
-  written = if part.takes_count() { copy @input.eat_while(digits) } else { "" }
-  if not @eat("of") { fail @input.error("expected of") }
-  operand = @sum()
+  counted = @counted(part)
+  operand = @sum_after("of")
+  marked = @marks(counted, operand)
+  if not marked.has(true) or not marked.has(false) {
+    fail @input.error_at(operand.at, "this has too few letters to keep some and delete others")
+  }
+
+  (:select(Selection { part, marked, keeps_part }), [operand])
+}
+
+// Returns which of the operand's letters are in the part.
+fn Parser.marks(self, counted: Counted, operand: Node) -> List<Bool> {
+  Counted { part, at, written } = counted
   count: Size? = if written.is_empty() { none } else { @in_range(at, written, operand.size) }
 
   word_sizes: List<Size> = if not part.needs_words() {
@@ -244,22 +269,56 @@ fn Parser.selection(edit self, part: Part, keeps_part: Bool) -> (Action, List<No
     fail @input.error_at(operand.at, "{part.name} can only be taken from words in quotes")
   }
 
-  marked = part.marks(count, word_sizes)
+  part.marks(count, word_sizes)
     else fail @input.error_at(at, "that many letters can't be the middle of {operand.size}")
+}
 
-  if not marked.has(true) or not marked.has(false) {
-    fail @input.error_at(operand.at, "this has too few letters to keep some and delete others")
+// Reads "A with B in C", where a part can stand instead of A.
+fn Parser.replacement(edit self) -> (Action, List<Node>) {
+  if @unbroken_part() is some(counted) {
+    (fresh, whole) = (@sum_after("with"), @sum_after("in"))
+    return (:replace_part(@stretch(counted, whole)), [fresh, whole])
   }
 
-  (:select(Selection { part, marked, keeps_part }), [operand])
+  (piece, fresh, whole) = (@sum(), @sum_after("with"), @sum_after("in"))
+  if piece.size >= whole.size {
+    fail too_long(piece.at, search.any_spelling(piece), "replaced", whole)
+  }
+
+  (:replace, [piece, fresh, whole])
+}
+
+// Reads first, middle or last and perhaps a count, if a part comes next.
+fn Parser.unbroken_part(edit self) -> Counted? {
+  at = @here()
+  part = try @part()
+  if not part.takes_count() {
+    fail @input.error_at(at, "only first, middle or last can be used here")
+  }
+
+  @counted(part)
+}
+
+fn Parser.stretch(self, counted: Counted, operand: Node) -> Stretch {
+  marked = @marks(counted, operand)
+  if not marked.has(false) {
+    fail @input.error_at(operand.at, "this has too few letters to leave one untouched")
+  }
+
+  start = marked.find(true) else panic("the part has a letter")
+  Stretch { start, end: start + marked.count(is_marked => is_marked) }
+}
+
+fn too_long(at: Size, piece: [Char], done: Str, whole: Node) -> Refusal {
+  (named, holder) = (letters.text(piece), letters.text(search.any_spelling(whole)))
+  Refusal { at, message: "{named} can't be {done}, as it has to be shorter than {holder}" }
 }
 
 // Reads "WORD in A".
 fn Parser.hiding_place(edit self) -> (Action, List<Node>) {
   at = @here()
   word = @capitals()
-  if not @eat("in") { fail @input.error("expected in") }
-  operand = @sum()
+  operand = @sum_after("in")
   if word.size >= operand.size {
     fail @input.error_at(at, "this is too long to be hidden there")
   }
@@ -335,6 +394,8 @@ fn operation_node(at: Size, take operation: Operation, take operands: List<Node>
     :remove => operands[1].size - operands[0].size
     :select(selection) => selection.kept().count(is_kept => is_kept)
     :hidden(word) => word.size
+    :replace => operands[2].size - operands[0].size + operands[1].size
+    :replace_part(part) => operands[1].size - (part.end - part.start) + operands[0].size
   }
 
   stated: List<Char>? = if operation.action is :hidden(word) { word } else { none }

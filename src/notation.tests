@@ -150,3 +150,30 @@ test "no word that's copied from the clue is said not to be in it" (text: Text) 
     expect word.contains("\"") or word.contains("”") or not refusal.ends_with("isn't in the clue")
   }
 }
+
+test "a replacement has to leave a letter untouched" {
+  expect refused(`replace "or" (reverse "the" ("dog") with "a" in "cat")`)
+    == "reverse  <- GOD can't be replaced, as it has to be shorter than CAT"
+  expect refused(`replace "or" (first 3 with "a" in "cat")`)
+    == `"cat") <- this has too few letters to leave one untouched`
+}
+
+test "a replacement's other mistakes are refused where they are" {
+  expect refused(`replace "or" ("a" by "dog" in "cat")`) == `by "dog" <- expected with`
+  expect refused(`replace "or" ("a" with "dog")`) == ") <- expected in"
+  expect refused(`replace "or" (ends with "a" in "cat")`)
+    == "ends wit <- only first, middle or last can be used here"
+  expect refused(`replace "or" (last 4 with "a" in "cat")`).ends_with("a number from 1 to 3")
+  expect refused(`replace "or" (middle 2 with "a" in "cat")`).ends_with("the middle of 3")
+}
+
+test "an anagram in any operand of a device that names letters has to say what it spells" {
+  wordplay = each(
+    `replace "or" (@ with "a" in "arts")`,
+    `replace "or" ("a" with @ in "arts")`,
+    `replace "or" ("a" with "dog" in @)`,
+    `replace "or" (first with @ in "arts")`,
+  )
+  expect refused(wordplay.replace("@", `anagram "the" ("cat")`)).ends_with("add = LETTERS")
+  expect refused(wordplay.replace("@", `anagram "the" ("cat") = ACT`)) == "accepted"
+}

@@ -51,6 +51,22 @@ pub fn insertion(inner: Size, outer: Size, after: Size) -> Route {
   places[after..after + inner] + places[..after] + places[after + inner..]
 }
 
+// Takes the letters that name the old ones, then the fresh ones, and then the whole, whose letters
+// from `start` up to `end` give way.
+pub fn replacement(named: Size, fresh: Size, whole: Size, start: Size, end: Size) -> Route {
+  require start <= end <= whole
+  claim is_sound(result) and kept_count(result) == whole - (end - start) + fresh
+
+  places = straight(whole - (end - start) + fresh)
+  ending(named)
+    + places[start..start + fresh]
+    + places[..start]
+    + ending(end - start)
+    + places[start + fresh..]
+}
+
+fn ending(size: Size) -> Route { List.filled(size, none) }
+
 // Keeps the marked letters in their order, and deletes the rest.
 pub fn keeping(marks: [Bool]) -> Route {
   claim is_sound(result) and closes_up(marks, result)
@@ -168,6 +184,7 @@ pub spec fn crossed_pairs(places: [Size]) -> Int {
 
 expect follow([2, none, 0, 1], [10, 11, 12, 13]) == ([12, 13, 10], [11])
 expect reversal(3) == [2, 1, 0] and insertion(2, 3, 1) == [1, 2, 0, 3, 4]
+expect replacement(1, 2, 3, 1, 2) == [none, 1, 2, 0, none, 3]
 expect keeping([true, false, true]) == [0, none, 1]
 expect crossings([]) == 0 and crossings([0, 1, 2]) == 0
 expect crossings([1, 2, 0]) == 2 and crossings([3, 2, 1, 0]) == 6

@@ -1,7 +1,7 @@
 // Makes the choices that an explanation leaves open. The search only proposes steps, and a Weave
 // then checks what they spell.
 import ./anagram
-import ./explanation { Explanation, Node, Operation, Refusal, Source, in_clue_order }
+import ./explanation { Action, Explanation, Node, Operation, Refusal, Source, in_clue_order }
 import ./letters
 import ./mismatch
 import ./route { Route }
@@ -51,6 +51,12 @@ pub fn solve(explanation: Explanation) -> Solution {
   wordplay = explanation.wordplay
   reading = search.closest(wordplay, wanting(answer, wordplay.size))
   woven(wordplay, reading, answer)
+}
+
+// Returns one of the words that the node can spell, for a message.
+pub fn any_spelling(node: Node) -> List<Char> {
+  var search = Search {}
+  search.closest(node, wanting([], node.size)).letters
 }
 
 // One way to make all the choices in a node. Its steps count from the node's leftmost thread.
@@ -105,7 +111,7 @@ fn Search.closest(edit self, node: Node, wanted: Wanted) -> Reading {
 
       candidates = match operation.action {
         :anagram => @shuffled(operation, operands, goal)
-        :remove => @open_spellings(operation, operands)
+        :remove | :replace | :replace_part(_) => @open_spellings(operation, operands)
         :join | :reverse | :insert(_) | :select(_) | :hidden(_) => @aimed(operation, operands, goal)
       }
 
@@ -173,28 +179,43 @@ fn Search.open_spellings(edit self, operation: Operation, operands: [Node]) -> L
   }
 
   var best = Map<List<Char>, Reading>()
-  for way in ways.of(operation.action, sizes(operands)) {
+  if ways.goes_by_words(operation.action) {
     for parts in choices {
-      if operation.action is :remove and not ways.cancels(way, parts[0].letters, parts[1].letters) {
-        continue
+      for way in ways.for_words(operation.action, parts.map(part => part.letters)) {
+        keep_least_tangled(edit best, combined(operation, operands, parts, way))
       }
-
-      reading = combined(operation, operands, parts, way)
-      if best.get(reading.letters) is some(other) and other.crossings <= reading.crossings {
-        continue
+    }
+  } else {
+    for way in ways.of(operation.action, sizes(operands)) {
+      for parts in choices {
+        if operation.action is not :remove
+            or ways.cancels(way, parts[0].letters, parts[1].letters) {
+          keep_least_tangled(edit best, combined(operation, operands, parts, way))
+        }
       }
-
-      best[copy reading.letters] = reading
     }
   }
 
-  // Only a removal can be left with no reading.
-  if best.is_empty() {
-    (piece, whole) = (letters.text(choices[0][0].letters), letters.text(choices[0][1].letters))
-    fail Refusal { at: operands[0].at, message: "{piece} can't be deleted, as it isn't in {whole}" }
+  if best.is_empty() { fail impossible(operation.action, operands, choices) }
+  best.values()
+}
+
+fn keep_least_tangled(edit best: Map<List<Char>, Reading>, take reading: Reading) {
+  if best.get(reading.letters) is some(other) and other.crossings <= reading.crossings { return }
+  best[copy reading.letters] = reading
+}
+
+// Says why an action can't be carried out on any of these readings of its operands.
+fn impossible(action: Action, operands: [Node], choices: [List<Reading>]) -> Refusal {
+  words = choices[0].map(part => letters.text(part.letters))
+  message = match action {
+    :remove => "{words[0]} can't be deleted, as it isn't in {words[1]}"
+    :replace => "{words[0]} can't be replaced, as it isn't in {words[2]}"
+    :join | :reverse | :insert(_) | :anagram | :select(_) | :hidden(_) | :replace_part(_) =>
+      panic("these can be done to any letters")
   }
 
-  best.values()
+  Refusal { at: operands[0].at, message }
 }
 
 fn sizes(operands: [Node]) -> List<Size> { operands.map(operand => operand.size) }

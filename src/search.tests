@@ -171,10 +171,50 @@ test "every operation can say what it spells, and is refused if that's wrong" {
     (`delete "or" (last of "cat")`, "CA"),
     (`keep "or" (ends of "dog")`, "DG"),
     (`hidden "or" (NEAR in "fine arts")`, "NEAR"),
+    (`replace "or" ("a" with "dog" in "cat")`, "CDOGT"),
   )
   expect solve(notation.parse(written(word, "{wordplay} = {word}"))) succeeds
 
   // EART is hidden there too, but it isn't the word that was named.
   wrong = each("EART", "{word}S", "{word[1..]}")
   expect solved(each(word, wrong), "{wordplay} = {wrong}").contains(" <- ")
+}
+
+// Shows the thread in each square, or else the refusal, for a clue of its own.
+fn explained(clue: Str, answer: Str, wordplay: Str) -> Text {
+  text = "clue: {clue}\nanswer: {answer}\nwordplay: {wordplay}"
+  "{solve(notation.parse(text)).weave.squares}" catch refusal { refusal.message }
+}
+
+test "a replacement takes the place of the run that yields the answer, and of no other" {
+  clue = "Daily with Conservative for parking is a horse (5)"
+  swap = `abbreviation "parking" P with abbreviation "Conservative" C`
+  wordplay = "replace \"for\" ({swap} in synonym \"Daily\" PAPER)"
+  expect explained(clue, "PACER", wordplay) == "[0, 1, 5, 3, 4]"
+  expect explained(clue, "CAPER", wordplay) == "[5, 1, 2, 3, 4]"
+  expect explained(clue, "APCER", wordplay).contains("closest  PACER")
+}
+
+test "a replacement can be longer or shorter than its run, and at either end" {
+  (swap, answer) = each(
+    (`first with "dog"`, "DOGINE"),
+    (`last 3 with "a"`, "FA"),
+    (`middle with "a"`, "FAE"),
+    (`"in"#1 with "cat"`, "FCATE"),
+  )
+  expect solved(answer, "replace \"or\" \"the\" ({swap} in \"fine\")").ends_with(">{answer}")
+}
+
+test "of two runs that yield the answer, the one with fewer crossings is replaced" {
+  expect squares("AAAA", `replace "or" ("a" with synonym "cat" AA in synonym "dog" AAA)`)
+    == [1, 2, 4, 5]
+  expect squares(
+    "AAAA",
+    `replace "or" (synonym "bag" A with synonym "dog" AA in synonym "cat" AAA)`,
+  ) == [0, 1, 3, 4]
+}
+
+test "letters that aren't there in a run can't be replaced" {
+  expect solved("AA", `replace "or" (synonym "dog" CT with "a" in "cat")`)
+    == "synonym  <- CT can't be replaced, as it isn't in CAT"
 }

@@ -16,6 +16,9 @@ pub data Selection { part: Part, marked: List<Bool>, keeps_part: Bool }
 
 pub fn Selection.kept(self) -> List<Bool> { @marked.map(is_marked => is_marked == @keeps_part) }
 
+// The letters of a word from `start` up to `end`, which `first`, `middle` or `last` can name.
+pub data Stretch { start: Size, end: Size }
+
 pub fn Part.takes_count(self) -> Bool { self is :first | :last | :middle }
 
 pub fn Part.needs_words(self) -> Bool { self is :initials | :finals }

@@ -3,7 +3,7 @@
 import ./anagram
 import ./explanation { Action, joined }
 import ./route { Route, is_sound, picked, sends }
-import ./selection { Selection }
+import ./selection { Selection, Stretch }
 
 // Whether following the route makes of these words something that the action can give.
 pub spec fn carries_out(way: [Size?], action: Action, words: [List<Char>]) -> Bool {
@@ -44,9 +44,42 @@ pub fn of(action: Action, sizes: [Size]) -> List<Route> {
     (:hidden(word), [size]) =>
       List.filled_by(size - word.size + 1, start => uncovering(word, size, start))
     (:anagram, _) => panic("the notation has every anagram aimed at a word")
+    (:replace | :replace_part(_), _) => panic("these are routed by their words")
     (:reverse | :insert(_) | :remove | :select(_) | :hidden(_), _) =>
       panic("the notation gives each action its operands")
   }
+}
+
+// Whether the action's routes come from `for_words`, and not from `of`.
+pub fn goes_by_words(action: Action) -> Bool {
+  match action {
+    :replace | :replace_part(_) => true
+    :join | :reverse | :insert(_) | :anagram | :remove | :select(_) | :hidden(_) => false
+  }
+}
+
+// Returns the routes for operands that spell these words. There are none if the letters that the
+// action names aren't there.
+pub fn for_words(action: Action, words: [List<Char>]) -> List<Route> {
+  claim every way in result { carries_out(way, action, words) }
+
+  match (action, words) {
+    (:replace, [piece, fresh, whole]) =>
+      runs_of(piece, whole).map(run => replacing(piece, fresh, whole, run))
+    (:replace_part(part), [fresh, whole]) => [replacing([], fresh, whole, part)]
+    else => panic("the action goes by its words, and the notation gives it its operands")
+  }
+}
+
+// Returns each place where the whole has the piece. They may overlap.
+pub fn runs_of(piece: [Char], whole: [Char]) -> List<Stretch> {
+  var runs = List<Stretch>()
+  for start in 0..=whole.size - piece.size {
+    end = start + piece.size
+    if whole[start..end] == piece { runs.push(Stretch { start, end }) }
+  }
+
+  runs
 }
 
 // An anagram has too many routes to list, so it's given the one that leads to a word.
@@ -127,4 +160,11 @@ fn uncovering(word: List<Char>, size: Size, start: Size) -> Route {
   }
 
   route.keeping(List.filled_by(size, at => start <= at < start + word.size))
+}
+
+// `named` has the letters of the operand that names the run, if one does.
+fn replacing(named: [Char], fresh: [Char], whole: [Char], run: Stretch) -> Route {
+  require run.end - run.start < whole.size
+
+  route.replacement(named.size, fresh.size, whole.size, run.start, run.end)
 }

@@ -165,6 +165,9 @@ check("O in bot", "BOOT", 'insert "in" ("O" into "bot")', "OBOT", "", "bot1 O1 b
 check("bot has O", "BOOT", 'insert "has" ("O" into "bot")', "BOTO", "", "bot1 bot2 O1 bot3")
 check("a off banana", "BANNA", 'delete "off" ("a" from "banana")', "ABANANA", "AA",
       "banana1 banana2 banana3 banana5 banana6")
+check("Daily with Conservative for parking", "PACER",
+      'replace "for" (abbreviation "parking" P with abbreviation "Conservative" C'
+      ' in synonym "Daily" PAPER)', "PAPERCP", "PP", "Daily1 Daily2 Conservative1 Daily4 Daily5")
 
 # There's no limit on size, so these are far larger than any real clue.
 random.seed(1)
@@ -217,7 +220,9 @@ def made_up(depth, words, indicators):
             ("delete", f"(first {at} of {a.text})",
              "Delete the first " + ("letter" if at == 1 else f"{at} letters"), [a], a.row[at:]),
             ("keep", f"(even of {a.text})",
-             "Keep the even " + ("letter" if len(x) < 4 else "letters"), [a], a.row[1::2])]
+             "Keep the even " + ("letter" if len(x) < 4 else "letters"), [a], a.row[1::2]),
+            ("replace", f"(last {at} with {b.text} in {a.text})",
+             f"Replace {x[-at:]} with {y} in {x}", [a, b], a.row[:-at] + b.row)]
     if len(x) <= 6:
         word = "".join(random.sample(x, len(x)))
         options.append(
