@@ -53,13 +53,15 @@ Below, A, B and C are any wordplay.
 | `hidden "some" (LAGER in A)` | a run of A's letters |
 | `replace "for" (A with B in C)` | C with B in place of a run that spells A |
 | `replace "for" (first with B in C)` | C with B in place of a part |
+| `move "advancing" (R in A)`, or `(last of A)` | A with a run or a part moved, to wherever yields the answer |
+| `move "first" (R in A to start)`, or `to end` | A with it moved to that end |
 
 - The parts are `first`, `last`, `middle`, `ends`, `odd` and `even`, and for words in quotes, `initials`
   and `finals`. The first three can take a count, as in `first 2 of A`. Only those three can be
-  replaced.
+  replaced or moved.
 - An operation can have several indicators, as in `insert "put" "in" (…)`.
 - To say what an operation spells, follow its brackets with `= LETTERS`. That's checked too. An anagram
-  inside another anagram, or inside `delete`, `keep`, `hidden` or `replace`, needs it.
+  inside another anagram, or inside `delete`, `keep`, `hidden`, `replace` or `move`, needs it.
 
 A replacement can be of any length, and has to leave a letter of C untouched:
 
@@ -68,6 +70,12 @@ A replacement can be of any length, and has to leave a letter of C untouched:
     wordplay:
       replace "for" (
         abbreviation "parking" P with abbreviation "Conservative" C in synonym "Daily" PAPER)
+
+What's moved goes in one piece, past at least one other letter:
+
+    clue: Old stories, last to first (5)
+    answer: STALE
+    wordplay: move "last to first" (last of synonym "stories" TALES to start)
 
 An explanation that doesn't spell the answer is refused at the source of the first wrong letter:
 

@@ -119,7 +119,9 @@ test "the model's wordplays have every operation and every part" {
     "join", "reverse", "into", "around", "after 1", "after 3", "anagram", "from", "hidden", "keep",
     "first of", "first 2", "last of", "last 2", "middle of", "middle 1", "middle 2", "ends", "odd",
     "even", "initials", "finals", " = ", "first with", "middle 2 with", "last 2 with", ") with",
+    "to start", "to end",
   ]
+  expect texts.contains(`move "so" (AB in`) and texts.contains(`move "so" (last 2 of`)
   expect wanted.filter(phrase => not texts.contains(phrase)) == []
 }
 
@@ -137,6 +139,9 @@ test "the model's slips get every kind of refusal" {
     "has run out",
     "can't be deleted",
     "can't be replaced",
+    "can't be moved, as it isn't",
+    "already at the start",
+    "already at the end",
   ]
   expect wanted.filter(phrase => not messages.contains(phrase)) == []
 }

@@ -25,6 +25,10 @@ pub fn of(move: Move, clue: Clue) -> Caption {
     :replace => "Replace {words[0]} with {words[1]} in {words[2]}"
     :replace_part(part) =>
       "Replace {shortened(move.words[1][part.start..part.end])} with {words[0]} in {words[1]}"
+    :move(shift) => {
+      destination = if shift.to is :anywhere { "" } else { " to the {shift.to.name}" }
+      "Move {shortened(shift.run.letters(move.words[0]))} in {words[0]}{destination}"
+    }
   }
 
   Caption { title, cue: quoted(clue, move.operation.indicators, " … ") }

@@ -28,6 +28,12 @@ test "a replacement names its old letters, even if a part stood for them" {
     == "Replace AT with DOG in CAT|“or”"
 }
 
+test "a move names its letters, and the end that it was sent to" {
+  expect captioned("ACT", `move "or" (A in "cat")`) == "Move A in CAT|“or”"
+  expect captioned("TCA", `move "or" (last of "cat" to start)`) == "Move T in CAT to the start|“or”"
+  expect captioned("TCA", `move "or" (CA in "cat" to end)`) == "Move CA in CAT to the end|“or”"
+}
+
 test "a long word is cut short" {
   expect captioned("CATORDOGINTHEBAG", `anagram "a" ("cat or dog in the bag")`)
     == "Rearrange CATORDOGINTHEB…|“a”"

@@ -47,6 +47,19 @@ pub type Action =
   | hidden(word: List<Char>)
   | replace  // Its operands are the old letters, the new ones, and those that hold the old.
   | replace_part(Stretch)  // Its operands are the new letters, and then those that hold the part.
+  | move(Shift)
+
+// Which letters move, and where to. `at` is where the explanation names them.
+pub data Shift { at: Size, run: Run, to: Destination }
+pub type Run = spelling(List<Char>) | part(Stretch)
+pub type Destination = anywhere | start | end
+
+pub fn Run.letters(self, word: [Char]) -> List<Char> {
+  match self {
+    :spelling(piece) => piece
+    :part(part) => word[part.start..part.end]
+  }
+}
 
 // Whether the action can make `spelled` of these words, which is what its caption tells the reader.
 pub spec fn Action.gives(self, words: [List<Char>], spelled: [Char]) -> Bool {
@@ -78,6 +91,25 @@ pub spec fn Action.gives(self, words: [List<Char>], spelled: [Char]) -> Bool {
     }
     :replace_part(part) =>
       words is [fresh, whole] and is_replaced(whole, part.start, part.end, fresh, spelled)
+    :move(shift) => words is [word] and match shift.run {
+      :spelling(piece) => any start in 0..=word.size - piece.size {
+        word[start..start + piece.size] == piece
+          and is_moved(word, start, start + piece.size, shift.to, spelled)
+      }
+      :part(part) => is_moved(word, part.start, part.end, shift.to, spelled)
+    }
+  }
+}
+
+// The run stands in one piece at another place among the rest, which keep their order.
+pub spec fn is_moved(word: [Char], start: Int, end: Int, to: Destination, spelled: [Char]) -> Bool {
+  if not (0 <= start <= end <= word.size) { return false }
+  rest = word[..start] + word[end..]
+  any place in 0..=rest.size {
+    place != start
+      and (to is not :start or place == 0)
+      and (to is not :end or place == rest.size)
+      and spelled == rest[..place] + word[start..end] + rest[place..]
   }
 }
 

@@ -41,7 +41,7 @@ pub fn tangles(entries: [Int]) -> Int {
   total
 }
 
-type Kind = join | reverse | insert | anagram | remove | select | hidden | replace
+type Kind = join | reverse | insert | anagram | remove | select | hidden | replace | move
 
 // The first operand is the one that's worked on, and the last is what's put in or taken out.
 type Operation =
@@ -54,6 +54,8 @@ type Operation =
   | hidden(size: Int)
   | replace  // The old letters are the second operand.
   | replace_part(List<Int>)
+  | move(word: Text, to: Text)
+  | move_part(List<Int>, to: Text)
 
 fn outcomes(operation: Operation, rows: [List<Strand>]) -> List<List<Strand>> {
   (x, y) = (rows[0], rows[rows.size - 1])
@@ -70,6 +72,8 @@ fn outcomes(operation: Operation, rows: [List<Strand>]) -> List<List<Strand>> {
     :hidden(size) => indexes(x.size - size + 1).map(at => copy x[at..at + size])
     :replace => runs(x, spelling(rows[1])).map(run => replaced(x, run, y))
     :replace_part(part) => [replaced(x, part, y)]
+    :move(word, to) => runs(x, word).flat_map(run => moved(x, run, to))
+    :move_part(part, to) => moved(x, part, to)
   }
 }
 
@@ -90,6 +94,21 @@ fn replaced(row: [Strand], run: [Int], fresh: [Strand]) -> List<Strand> {
   result
 }
 
+// `to` is "start", "end" or empty.
+fn moved(row: [Strand], run: [Int], to: Str) -> List<List<Strand>> {
+  piece = run.map(at => row[at])
+  rest = row.filter(strand => not piece.has(strand))
+  indexes(rest.size + 1).map(at => rest[..at] + piece + rest[at..]).filter(result => {
+    result != row
+      and (to != "start" or result.starts_with(piece))
+      and (to != "end" or result.ends_with(piece))
+  })
+}
+
+fn prefixed(prefix: Str, to: Str) -> Text {
+  if to.is_empty() { "" } else { "{prefix}{to}" }
+}
+
 fn letters_at(word: Str, part: [Int]) -> Text { part.map(at => "{Char(word[at])}").join("") }
 
 fn title(operation: Operation, words: [Text], outcome: Str) -> Text {
@@ -103,6 +122,8 @@ fn title(operation: Operation, words: [Text], outcome: Str) -> Text {
     :hidden(_) => "Find {outcome} hidden"
     :replace => "Replace {words[1]} with {words[2]} in {words[0]}"
     :replace_part(part) => "Replace {letters_at(words[0], part)} with {words[1]} in {words[0]}"
+    :move(word, to) => "Move {word} in {words[0]}{prefixed(" to the ", to)}"
+    :move_part(part, to) => title(:move(letters_at(words[0], part), to), words, outcome)
   }
 }
 
@@ -271,6 +292,7 @@ fn Maker.sample(edit self, depth: Int, room: Int, is_reworked: Bool) -> Sample {
     :select => @part_of(a)
     :hidden => return @hidden(a)
     :replace => @replacing(a, room) else return a
+    :move => @moving(a) else return a
   }
 
   if not is_stated { return made }
@@ -336,6 +358,37 @@ fn Maker.replacing(edit self, whole: Sample, room: Int) -> Sample? {
   if not made.readings.is_empty() { return made }
   stand_in: Operation = :replace_part(indexes(piece.size()))
   @lacking(text, "can't be replaced, as it isn't in", stand_in, [whole, piece, fresh])
+}
+
+// Moves a part of the whole, or some letters that it may not have.
+fn Maker.moving(edit self, whole: Sample) -> Sample? {
+  to = ["", "", "start", "end"][@rng.below(4)]
+  part: Part? = if @one_in(2) { @unbroken_part(whole) } else { none }
+  word = @word(1 + @rng.below(min(whole.size() - 1, 3)))
+  named = if part is some(named_part) { "{named_part.text} of" } else { "{word} in" }
+  inside = "{named} {whole.text}{prefixed(" to ", to)}"
+  text = "move \"so\" ({inside})"
+  made = operated(
+    text,
+    part.map(run => Operation.move_part(run.letters, to)) else :move(word, to),
+    [whole],
+  )
+  if not made.readings.is_empty() { return made }
+  if not @may_slip() { return none }
+
+  spellings = whole.readings.map(reading => spelling(reading.row))
+  holders = spellings.filter(held => part is not none or held.contains(word))
+  messages = if holders.is_empty() {
+    spellings.map(held => "{word} can't be moved, as it isn't in {held}")
+  } else {
+    holders.map(held => {
+      piece = part.map(run => letters_at(held, run.letters)) else word
+      "{piece} can't be moved, as it's already at the {to} of {held}"
+    })
+  }
+
+  @slip = messages.map(message => Complaint { about: inside, message })
+  Sample { ..whole, text }
 }
 
 // Makes a slip of an operation whose first operand hasn't the letters of its second, or else gives

@@ -2,7 +2,9 @@
 import scan
 import unicode
 import ./clue { Clue, Enumeration, Span }
-import ./explanation { Action, Answer, Explanation, Node, Operation, Refusal, Source, SourceKind }
+import ./explanation {
+  Action, Answer, Destination, Explanation, Node, Operation, Refusal, Shift, Source, SourceKind,
+}
 import ./letters
 import ./search
 import ./selection { Part, Selection, Stretch }
@@ -142,6 +144,7 @@ table Verb | reworks: Bool {
   keep     | true
   hidden   | true
   replace  | true
+  move     | true
 }
 
 fn Parser.operation(edit self, at: Size, verb: Verb) -> Node {
@@ -159,6 +162,7 @@ fn Parser.operation(edit self, at: Size, verb: Verb) -> Node {
     :keep => @selection(@part() else fail @input.error(expected_part()), true)
     :hidden => @hiding_place()
     :replace => @replacement()
+    :move => @movement()
   }
 
   @input.expect_token(")")
@@ -288,6 +292,27 @@ fn Parser.replacement(edit self) -> (Action, List<Node>) {
   (:replace, [piece, fresh, whole])
 }
 
+// Reads "WORD in A" or a part "of A", and then perhaps "to start" or "to end".
+fn Parser.movement(edit self) -> (Action, List<Node>) {
+  at = @here()
+  if @unbroken_part() is some(counted) {
+    whole = @sum_after("of")
+    part = @stretch(counted, whole)
+    return (:move(Shift { at, run: :part(part), to: @destination() }), [whole])
+  }
+
+  (piece, whole) = (@capitals(), @sum_after("in"))
+  if piece.size >= whole.size { fail too_long(at, piece, "moved", whole) }
+  (:move(Shift { at, run: :spelling(piece), to: @destination() }), [whole])
+}
+
+fn Parser.destination(edit self) -> Destination {
+  if not @eat("to") { return :anywhere }
+  if @eat("start") { return :start }
+  if @eat("end") { return :end }
+  fail @input.error("expected start or end")
+}
+
 // Reads first, middle or last and perhaps a count, if a part comes next.
 fn Parser.unbroken_part(edit self) -> Counted? {
   at = @here()
@@ -390,7 +415,7 @@ fn Parser.capitals(edit self) -> List<Char> {
 
 fn operation_node(at: Size, take operation: Operation, take operands: List<Node>) -> Node {
   size = match operation.action {
-    :join | :reverse | :insert(_) | :anagram => operands.sum(operand => operand.size)
+    :join | :reverse | :insert(_) | :anagram | :move(_) => operands.sum(operand => operand.size)
     :remove => operands[1].size - operands[0].size
     :select(selection) => selection.kept().count(is_kept => is_kept)
     :hidden(word) => word.size

@@ -167,12 +167,28 @@ test "a replacement's other mistakes are refused where they are" {
   expect refused(`replace "or" (middle 2 with "a" in "cat")`).ends_with("the middle of 3")
 }
 
+test "a move has to leave a letter untouched" {
+  expect refused(`move "or" (CAT in "cat")`)
+    == `CAT in " <- CAT can't be moved, as it has to be shorter than CAT`
+  expect refused(each(`move "or" (first of "a")`, `move "or" (middle of "in"#1)`))
+    .ends_with("this has too few letters to leave one untouched")
+}
+
+test "a move's other mistakes are refused where they are" {
+  expect refused(`move "or" ("a" in "cat")`) == `"a" in " <- expected letters in capitals`
+  expect refused(`move "or" (A of "cat")`) == `of "cat" <- expected in`
+  expect refused(`move "or" (A in "cat" to middle)`) == "middle) <- expected start or end"
+  expect refused(`move "or" (odd of "cat")`).ends_with("first, middle or last can be used here")
+}
+
 test "an anagram in any operand of a device that names letters has to say what it spells" {
   wordplay = each(
     `replace "or" (@ with "a" in "arts")`,
     `replace "or" ("a" with @ in "arts")`,
     `replace "or" ("a" with "dog" in @)`,
     `replace "or" (first with @ in "arts")`,
+    `move "or" (A in @)`,
+    `move "or" (first of @ to end)`,
   )
   expect refused(wordplay.replace("@", `anagram "the" ("cat")`)).ends_with("add = LETTERS")
   expect refused(wordplay.replace("@", `anagram "the" ("cat") = ACT`)) == "accepted"

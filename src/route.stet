@@ -67,6 +67,17 @@ pub fn replacement(named: Size, fresh: Size, whole: Size, start: Size, end: Size
 
 fn ending(size: Size) -> Route { List.filled(size, none) }
 
+// Moves the letters from `start` up to `end`, so that `place` of the others come before them.
+pub fn shift(size: Size, start: Size, end: Size, place: Size) -> Route {
+  require start <= end <= size, place + (end - start) <= size
+  claim is_sound(result) and kept_count(result) == size
+
+  places = straight(size)
+  after = place + (end - start)
+  others = places[..place] + places[after..]
+  others[..start] + places[place..after] + others[start..]
+}
+
 // Keeps the marked letters in their order, and deletes the rest.
 pub fn keeping(marks: [Bool]) -> Route {
   claim is_sound(result) and closes_up(marks, result)
@@ -185,6 +196,7 @@ pub spec fn crossed_pairs(places: [Size]) -> Int {
 expect follow([2, none, 0, 1], [10, 11, 12, 13]) == ([12, 13, 10], [11])
 expect reversal(3) == [2, 1, 0] and insertion(2, 3, 1) == [1, 2, 0, 3, 4]
 expect replacement(1, 2, 3, 1, 2) == [none, 1, 2, 0, none, 3]
+expect shift(4, 1, 3, 0) == [2, 0, 1, 3] and shift(4, 0, 1, 2) == [2, 0, 1, 3]
 expect keeping([true, false, true]) == [0, none, 1]
 expect crossings([]) == 0 and crossings([0, 1, 2]) == 0
 expect crossings([1, 2, 0]) == 2 and crossings([3, 2, 1, 0]) == 6

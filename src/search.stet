@@ -1,7 +1,7 @@
 // Makes the choices that an explanation leaves open. The search only proposes steps, and a Weave
 // then checks what they spell.
 import ./anagram
-import ./explanation { Action, Explanation, Node, Operation, Refusal, Source, in_clue_order }
+import ./explanation { Action, Explanation, Node, Operation, Refusal, Shift, Source, in_clue_order }
 import ./letters
 import ./mismatch
 import ./route { Route }
@@ -111,7 +111,7 @@ fn Search.closest(edit self, node: Node, wanted: Wanted) -> Reading {
 
       candidates = match operation.action {
         :anagram => @shuffled(operation, operands, goal)
-        :remove | :replace | :replace_part(_) => @open_spellings(operation, operands)
+        :remove | :replace | :replace_part(_) | :move(_) => @open_spellings(operation, operands)
         :join | :reverse | :insert(_) | :select(_) | :hidden(_) => @aimed(operation, operands, goal)
       }
 
@@ -211,11 +211,21 @@ fn impossible(action: Action, operands: [Node], choices: [List<Reading>]) -> Ref
   message = match action {
     :remove => "{words[0]} can't be deleted, as it isn't in {words[1]}"
     :replace => "{words[0]} can't be replaced, as it isn't in {words[2]}"
+    :move(shift) => return immovable(shift, choices.map(parts => parts[0].letters))
     :join | :reverse | :insert(_) | :anagram | :select(_) | :hidden(_) | :replace_part(_) =>
       panic("these can be done to any letters")
   }
 
   Refusal { at: operands[0].at, message }
+}
+
+// If any of the words has the run, it can only be at the end that it's sent to.
+fn immovable(shift: Shift, words: [List<Char>]) -> Refusal {
+  holder = words.find_where(word => not ways.stretches(shift.run, word).is_empty())
+  word = words[holder else 0]
+  (piece, whole) = (letters.text(shift.run.letters(word)), letters.text(word))
+  reason = if holder is none { "it isn't in" } else { "it's already at the {shift.to.name} of" }
+  Refusal { at: shift.at, message: "{piece} can't be moved, as {reason} {whole}" }
 }
 
 fn sizes(operands: [Node]) -> List<Size> { operands.map(operand => operand.size) }

@@ -172,6 +172,7 @@ test "every operation can say what it spells, and is refused if that's wrong" {
     (`keep "or" (ends of "dog")`, "DG"),
     (`hidden "or" (NEAR in "fine arts")`, "NEAR"),
     (`replace "or" ("a" with "dog" in "cat")`, "CDOGT"),
+    (`move "or" (T in "cat")`, "CTA"),
   )
   expect solve(notation.parse(written(word, "{wordplay} = {word}"))) succeeds
 
@@ -217,4 +218,41 @@ test "of two runs that yield the answer, the one with fewer crossings is replace
 test "letters that aren't there in a run can't be replaced" {
   expect solved("AA", `replace "or" (synonym "dog" CT with "a" in "cat")`)
     == "synonym  <- CT can't be replaced, as it isn't in CAT"
+}
+
+test "a run moves in one piece, to the place that yields the answer" {
+  clue = "Class with Republican advancing, starting at (4)"
+  wordplay = `move "Republican" "advancing" (R in synonym "Class" FORM)`
+  expect explained(clue, "FROM", wordplay) == "[0, 2, 1, 3]"
+  expect explained(clue, "FOMR", wordplay) == "[0, 1, 3, 2]"
+  expect explained(clue, "MRFO", wordplay).contains("of MRFO is")
+  expect solved("FIARTNES", `move "or" (ART in "fine arts")`) == "FINEARTS>FIARTNES"
+  expect solved("FEAINRTS", `move "or" (middle of "fine arts")`) == "FINEARTS>FEAINRTS"
+}
+
+test "a move goes to the end that's given, and nowhere else" {
+  clue = "Old stories, last to first (5)"
+  wordplay = `move "last to first" (last of synonym "stories" TALES to start)`
+  expect explained(clue, "STALE", wordplay) == "[4, 0, 1, 2, 3]"
+  expect explained(clue, each("LEAST", "TSALE"), wordplay).contains("closest  STALE")
+  expect solved("NEFI", `move "or" (first 2 of "fine" to end)`) == "FINE>NEFI"
+}
+
+test "a move has to pass a letter, even if that's a copy of its own" {
+  expect solved("CAT", `move "or" (A in "cat")`).contains("of CAT is")
+  expect squares("BOOT", `move "or" (O in synonym "cat" BOOT)`) == [0, 2, 1, 3]
+}
+
+test "the copy that moves is the one that crosses least" {
+  expect squares("AABC", `move "or" (A in synonym "cat" ABCA)`) == [0, 3, 1, 2]
+  expect squares("AACB", `move "or" (A in synonym "cat" ACAB to start)`) == [2, 0, 1, 3]
+}
+
+test "a move is refused if its letters aren't there, or have nowhere to go" {
+  expect solved("ACT", `move "or" (CT in "cat")`)
+    == `CT in "c <- CT can't be moved, as it isn't in CAT`
+  expect solved("CAT", `move "or" (CA in "cat" to start)`)
+    == `CA in "c <- CA can't be moved, as it's already at the start of CAT`
+  expect solved("CAT", `move "or" (last of "cat" to end)`)
+    == "last of  <- T can't be moved, as it's already at the end of CAT"
 }

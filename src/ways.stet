@@ -1,7 +1,7 @@
 // The routes that an action may take, for its operands in their written order. Each is proved to do
 // just what the action says.
 import ./anagram
-import ./explanation { Action, joined }
+import ./explanation { Action, Destination, Run, joined }
 import ./route { Route, is_sound, picked, sends }
 import ./selection { Selection, Stretch }
 
@@ -44,7 +44,7 @@ pub fn of(action: Action, sizes: [Size]) -> List<Route> {
     (:hidden(word), [size]) =>
       List.filled_by(size - word.size + 1, start => uncovering(word, size, start))
     (:anagram, _) => panic("the notation has every anagram aimed at a word")
-    (:replace | :replace_part(_), _) => panic("these are routed by their words")
+    (:replace | :replace_part(_) | :move(_), _) => panic("these are routed by their words")
     (:reverse | :insert(_) | :remove | :select(_) | :hidden(_), _) =>
       panic("the notation gives each action its operands")
   }
@@ -53,13 +53,13 @@ pub fn of(action: Action, sizes: [Size]) -> List<Route> {
 // Whether the action's routes come from `for_words`, and not from `of`.
 pub fn goes_by_words(action: Action) -> Bool {
   match action {
-    :replace | :replace_part(_) => true
+    :replace | :replace_part(_) | :move(_) => true
     :join | :reverse | :insert(_) | :anagram | :remove | :select(_) | :hidden(_) => false
   }
 }
 
 // Returns the routes for operands that spell these words. There are none if the letters that the
-// action names aren't there.
+// action names aren't there, or have nowhere to go.
 pub fn for_words(action: Action, words: [List<Char>]) -> List<Route> {
   claim every way in result { carries_out(way, action, words) }
 
@@ -67,12 +67,22 @@ pub fn for_words(action: Action, words: [List<Char>]) -> List<Route> {
     (:replace, [piece, fresh, whole]) =>
       runs_of(piece, whole).map(run => replacing(piece, fresh, whole, run))
     (:replace_part(part), [fresh, whole]) => [replacing([], fresh, whole, part)]
+    (:move(shift), [word]) =>
+      stretches(shift.run, word).flat_map(run => moving(word, run, shift.to))
     else => panic("the action goes by its words, and the notation gives it its operands")
   }
 }
 
+// Returns each place where the word has the run.
+pub fn stretches(run: Run, word: [Char]) -> List<Stretch> {
+  match run {
+    :spelling(piece) => runs_of(piece, word)
+    :part(part) => [part]
+  }
+}
+
 // Returns each place where the whole has the piece. They may overlap.
-pub fn runs_of(piece: [Char], whole: [Char]) -> List<Stretch> {
+fn runs_of(piece: [Char], whole: [Char]) -> List<Stretch> {
   var runs = List<Stretch>()
   for start in 0..=whole.size - piece.size {
     end = start + piece.size
@@ -167,4 +177,23 @@ fn replacing(named: [Char], fresh: [Char], whole: [Char], run: Stretch) -> Route
   require run.end - run.start < whole.size
 
   route.replacement(named.size, fresh.size, whole.size, run.start, run.end)
+}
+
+// Returns a route for each place that the run can go to, other than its own.
+fn moving(word: [Char], run: Stretch, to: Destination) -> List<Route> {
+  others = word.size - (run.end - run.start)
+  (first, last) = match to {
+    :anywhere => (0, others)
+    :start => (0, 0)
+    :end => (others, others)
+  }
+
+  var routes = List<Route>()
+  for place in first..last + 1 {
+    if place != run.start {
+      routes.push(route.shift(word.size, run.start, run.end, place))
+    }
+  }
+
+  routes
 }

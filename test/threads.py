@@ -168,6 +168,9 @@ check("a off banana", "BANNA", 'delete "off" ("a" from "banana")', "ABANANA", "A
 check("Daily with Conservative for parking", "PACER",
       'replace "for" (abbreviation "parking" P with abbreviation "Conservative" C'
       ' in synonym "Daily" PAPER)', "PAPERCP", "PP", "Daily1 Daily2 Conservative1 Daily4 Daily5")
+check("Class with Republican advancing", "FROM",
+      'move "Republican" "advancing" (R in synonym "Class" FORM)', "FORM", "",
+      "Class1 Class3 Class2 Class4")
 
 # There's no limit on size, so these are far larger than any real clue.
 random.seed(1)
@@ -222,7 +225,9 @@ def made_up(depth, words, indicators):
             ("keep", f"(even of {a.text})",
              "Keep the even " + ("letter" if len(x) < 4 else "letters"), [a], a.row[1::2]),
             ("replace", f"(last {at} with {b.text} in {a.text})",
-             f"Replace {x[-at:]} with {y} in {x}", [a, b], a.row[:-at] + b.row)]
+             f"Replace {x[-at:]} with {y} in {x}", [a, b], a.row[:-at] + b.row),
+            ("move", f"(first {at} of {a.text} to end)", f"Move {x[:at]} in {x} to the end", [a],
+             a.row[at:] + a.row[:at])]
     if len(x) <= 6:
         word = "".join(random.sample(x, len(x)))
         options.append(
