@@ -55,13 +55,15 @@ Below, A, B and C are any wordplay.
 | `replace "for" (first with B in C)` | C with B in place of a part |
 | `move "advancing" (R in A)`, or `(last of A)` | A with a run or a part moved, to wherever yields the answer |
 | `move "first" (R in A to start)`, or `to end` | A with it moved to that end |
+| `subtract "not" (A from B)` | B less one letter for each of A's, in any order and wherever they lie |
 
 - The parts are `first`, `last`, `middle`, `ends`, `odd` and `even`, and for words in quotes, `initials`
   and `finals`. The first three can take a count, as in `first 2 of A`. Only those three can be
   replaced or moved.
 - An operation can have several indicators, as in `insert "put" "in" (…)`.
 - To say what an operation spells, follow its brackets with `= LETTERS`. That's checked too. An anagram
-  inside another anagram, or inside `delete`, `keep`, `hidden`, `replace` or `move`, needs it.
+  inside another anagram, or inside `delete`, `keep`, `hidden`, `replace`, `move` or `subtract`,
+  needs it.
 
 A replacement can be of any length, and has to leave a letter of C untouched:
 
@@ -76,6 +78,15 @@ What's moved goes in one piece, past at least one other letter:
     clue: Old stories, last to first (5)
     answer: STALE
     wordplay: move "last to first" (last of synonym "stories" TALES to start)
+
+A subtraction leaves the other letters in their order, so a subtractive anagram takes two steps:
+
+    clue: Tailors, not so upset, make a track (5)
+    answer: TRAIL
+    wordplay: anagram "upset" (subtract "not" ("so" from "Tailors"))
+
+Which run, which copy of a letter and which place are left open, as an insertion point is. Of the
+choices that yield the answer, those with the fewest crossings in the whole picture are drawn.
 
 An explanation that doesn't spell the answer is refused at the source of the first wrong letter:
 

@@ -119,7 +119,7 @@ test "the model's wordplays have every operation and every part" {
     "join", "reverse", "into", "around", "after 1", "after 3", "anagram", "from", "hidden", "keep",
     "first of", "first 2", "last of", "last 2", "middle of", "middle 1", "middle 2", "ends", "odd",
     "even", "initials", "finals", " = ", "first with", "middle 2 with", "last 2 with", ") with",
-    "to start", "to end",
+    "to start", "to end", "subtract",
   ]
   expect texts.contains(`move "so" (AB in`) and texts.contains(`move "so" (last 2 of`)
   expect wanted.filter(phrase => not texts.contains(phrase)) == []
@@ -142,6 +142,7 @@ test "the model's slips get every kind of refusal" {
     "can't be moved, as it isn't",
     "already at the start",
     "already at the end",
+    "can't be subtracted",
   ]
   expect wanted.filter(phrase => not messages.contains(phrase)) == []
 }

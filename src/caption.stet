@@ -29,6 +29,7 @@ pub fn of(move: Move, clue: Clue) -> Caption {
       destination = if shift.to is :anywhere { "" } else { " to the {shift.to.name}" }
       "Move {shortened(shift.run.letters(move.words[0]))} in {words[0]}{destination}"
     }
+    :subtract => "Take the letters of {words[0]} out of {words[1]}"
   }
 
   Caption { title, cue: quoted(clue, move.operation.indicators, " … ") }

@@ -15,6 +15,8 @@ test "each operation is described, with the words that call for it" {
   expect captioned("DAOG", `insert "or" ("dog" around "a")`) == "Put A inside DOG|“or”"
   expect captioned("ACT", `anagram "or" ("cat")`) == "Rearrange CAT|“or”"
   expect captioned("CT", `delete "or" ("a" from "cat")`) == "Take A out of CAT|“or”"
+  expect captioned("FINERS", `subtract "or" (synonym "cat" TA from "fine arts")`)
+    == "Take the letters of TA out of FINEARTS|“or”"
   expect captioned("NEAR", `hidden "or" (NEAR in "fine arts")`) == "Find NEAR hidden|“or”"
   expect captioned("AT", `delete "or" (first of "cat")`) == "Delete the first letter|“or”"
   expect captioned("AT", `keep "or" (last 2 of "cat")`) == "Keep the last 2 letters|“or”"

@@ -48,6 +48,7 @@ pub type Action =
   | replace  // Its operands are the old letters, the new ones, and those that hold the old.
   | replace_part(Stretch)  // Its operands are the new letters, and then those that hold the part.
   | move(Shift)
+  | subtract  // Its operands are the letters to take out, and then those that hold them.
 
 // Which letters move, and where to. `at` is where the explanation names them.
 pub data Shift { at: Size, run: Run, to: Destination }
@@ -98,6 +99,10 @@ pub spec fn Action.gives(self, words: [List<Char>], spelled: [Char]) -> Bool {
       }
       :part(part) => is_moved(word, part.start, part.end, shift.to, spelled)
     }
+    :subtract => words is [piece, whole]
+      and piece.size < whole.size
+      and is_permutation(spelled + piece, whole)
+      and any marks: List<Bool> { spelled == picked(marks, whole) }
   }
 }
 

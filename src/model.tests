@@ -41,7 +41,7 @@ pub fn tangles(entries: [Int]) -> Int {
   total
 }
 
-type Kind = join | reverse | insert | anagram | remove | select | hidden | replace | move
+type Kind = join | reverse | insert | anagram | remove | select | hidden | replace | move | subtract
 
 // The first operand is the one that's worked on, and the last is what's put in or taken out.
 type Operation =
@@ -56,6 +56,7 @@ type Operation =
   | replace_part(List<Int>)
   | move(word: Text, to: Text)
   | move_part(List<Int>, to: Text)
+  | subtract
 
 fn outcomes(operation: Operation, rows: [List<Strand>]) -> List<List<Strand>> {
   (x, y) = (rows[0], rows[rows.size - 1])
@@ -74,6 +75,7 @@ fn outcomes(operation: Operation, rows: [List<Strand>]) -> List<List<Strand>> {
     :replace_part(part) => [replaced(x, part, y)]
     :move(word, to) => runs(x, word).flat_map(run => moved(x, run, to))
     :move_part(part, to) => moved(x, part, to)
+    :subtract => subtracted(x, y)
   }
 }
 
@@ -105,6 +107,15 @@ fn moved(row: [Strand], run: [Int], to: Str) -> List<List<Strand>> {
   })
 }
 
+// Takes out any copy of the piece's first letter, and then does the same for the rest.
+fn subtracted(row: [Strand], piece: [Strand]) -> List<List<Strand>> {
+  if piece.is_empty() { return [copy row] }
+  rows = row
+    .filter(strand => strand.letter == piece[0].letter)
+    .flat_map(lost => subtracted(row.filter(strand => strand != lost), piece[1..]))
+  Set.of(rows).keys()
+}
+
 fn prefixed(prefix: Str, to: Str) -> Text {
   if to.is_empty() { "" } else { "{prefix}{to}" }
 }
@@ -124,6 +135,7 @@ fn title(operation: Operation, words: [Text], outcome: Str) -> Text {
     :replace_part(part) => "Replace {letters_at(words[0], part)} with {words[1]} in {words[0]}"
     :move(word, to) => "Move {word} in {words[0]}{prefixed(" to the ", to)}"
     :move_part(part, to) => title(:move(letters_at(words[0], part), to), words, outcome)
+    :subtract => "Take the letters of {words[1]} out of {words[0]}"
   }
 }
 
@@ -293,6 +305,7 @@ fn Maker.sample(edit self, depth: Int, room: Int, is_reworked: Bool) -> Sample {
     :hidden => return @hidden(a)
     :replace => @replacing(a, room) else return a
     :move => @moving(a) else return a
+    :subtract => @subtracting(a, @sample(@rng.below(2), min(size - 1, 4), reworks)) else return a
   }
 
   if not is_stated { return made }
@@ -339,6 +352,13 @@ fn Maker.removed(edit self, whole: Sample, piece: Sample) -> Sample? {
   if not made.readings.is_empty() { return made }
   stand_in: Operation = :hidden(whole.size() - piece.size())
   @lacking(made.text, "can't be deleted, as it isn't in", stand_in, [whole, piece])
+}
+
+fn Maker.subtracting(edit self, whole: Sample, piece: Sample) -> Sample? {
+  made = operated("subtract \"so\" ({piece.text} from {whole.text})", :subtract, [whole, piece])
+  if not made.readings.is_empty() { return made }
+  stand_in: Operation = :hidden(whole.size() - piece.size())
+  @lacking(made.text, "can't be subtracted, as its letters aren't all in", stand_in, [whole, piece])
 }
 
 // Replaces a part of the whole, or the letters of another wordplay.

@@ -145,6 +145,7 @@ table Verb | reworks: Bool {
   hidden   | true
   replace  | true
   move     | true
+  subtract | true
 }
 
 fn Parser.operation(edit self, at: Size, verb: Verb) -> Node {
@@ -163,6 +164,7 @@ fn Parser.operation(edit self, at: Size, verb: Verb) -> Node {
     :hidden => @hiding_place()
     :replace => @replacement()
     :move => @movement()
+    :subtract => @subtraction()
   }
 
   @input.expect_token(")")
@@ -225,6 +227,16 @@ fn Parser.removal(edit self) -> (Action, List<Node>) {
   }
 
   (:remove, [piece, whole])
+}
+
+// Reads "A from B".
+fn Parser.subtraction(edit self) -> (Action, List<Node>) {
+  (piece, whole) = (@sum(), @sum_after("from"))
+  if piece.size >= whole.size {
+    fail too_long(piece.at, search.any_spelling(piece), "subtracted", whole)
+  }
+
+  (:subtract, [piece, whole])
 }
 
 fn Parser.part(edit self) -> Part? {
@@ -416,7 +428,7 @@ fn Parser.capitals(edit self) -> List<Char> {
 fn operation_node(at: Size, take operation: Operation, take operands: List<Node>) -> Node {
   size = match operation.action {
     :join | :reverse | :insert(_) | :anagram | :move(_) => operands.sum(operand => operand.size)
-    :remove => operands[1].size - operands[0].size
+    :remove | :subtract => operands[1].size - operands[0].size
     :select(selection) => selection.kept().count(is_kept => is_kept)
     :hidden(word) => word.size
     :replace => operands[2].size - operands[0].size + operands[1].size

@@ -181,6 +181,12 @@ test "a move's other mistakes are refused where they are" {
   expect refused(`move "or" (odd of "cat")`).ends_with("first, middle or last can be used here")
 }
 
+test "a subtraction has to leave a letter" {
+  expect refused(`subtract "or" ("fine" + "arts" from "cat")`)
+    == `+ "arts" <- FINEARTS can't be subtracted, as it has to be shorter than CAT`
+  expect refused(`subtract "or" (synonym "dog" ACT from "cat")`).ends_with("shorter than CAT")
+}
+
 test "an anagram in any operand of a device that names letters has to say what it spells" {
   wordplay = each(
     `replace "or" (@ with "a" in "arts")`,
@@ -189,6 +195,8 @@ test "an anagram in any operand of a device that names letters has to say what i
     `replace "or" (first with @ in "arts")`,
     `move "or" (A in @)`,
     `move "or" (first of @ to end)`,
+    `subtract "or" (@ from "arts")`,
+    `subtract "or" ("a" from @)`,
   )
   expect refused(wordplay.replace("@", `anagram "the" ("cat")`)).ends_with("add = LETTERS")
   expect refused(wordplay.replace("@", `anagram "the" ("cat") = ACT`)) == "accepted"

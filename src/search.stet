@@ -111,7 +111,8 @@ fn Search.closest(edit self, node: Node, wanted: Wanted) -> Reading {
 
       candidates = match operation.action {
         :anagram => @shuffled(operation, operands, goal)
-        :remove | :replace | :replace_part(_) | :move(_) => @open_spellings(operation, operands)
+        :remove | :replace | :replace_part(_) | :move(_) | :subtract =>
+          @open_spellings(operation, operands)
         :join | :reverse | :insert(_) | :select(_) | :hidden(_) => @aimed(operation, operands, goal)
       }
 
@@ -211,6 +212,7 @@ fn impossible(action: Action, operands: [Node], choices: [List<Reading>]) -> Ref
   message = match action {
     :remove => "{words[0]} can't be deleted, as it isn't in {words[1]}"
     :replace => "{words[0]} can't be replaced, as it isn't in {words[2]}"
+    :subtract => "{words[0]} can't be subtracted, as its letters aren't all in {words[1]}"
     :move(shift) => return immovable(shift, choices.map(parts => parts[0].letters))
     :join | :reverse | :insert(_) | :anagram | :select(_) | :hidden(_) | :replace_part(_) =>
       panic("these can be done to any letters")

@@ -173,6 +173,7 @@ test "every operation can say what it spells, and is refused if that's wrong" {
     (`hidden "or" (NEAR in "fine arts")`, "NEAR"),
     (`replace "or" ("a" with "dog" in "cat")`, "CDOGT"),
     (`move "or" (T in "cat")`, "CTA"),
+    (`subtract "or" ("a" from "cat")`, "CT"),
   )
   expect solve(notation.parse(written(word, "{wordplay} = {word}"))) succeeds
 
@@ -255,4 +256,30 @@ test "a move is refused if its letters aren't there, or have nowhere to go" {
     == `CA in "c <- CA can't be moved, as it's already at the start of CAT`
   expect solved("CAT", `move "or" (last of "cat" to end)`)
     == "last of  <- T can't be moved, as it's already at the end of CAT"
+}
+
+test "a subtraction takes its letters in any order and wherever they lie, and the rest stay in order" {
+  wordplay = `subtract "or" (synonym "cat" SO from synonym "dog" TAILORS)`
+  expect solved("TAILR", wordplay) == "SOTAILORS>TAILR"
+  expect solved("TRAIL", wordplay).contains("closest  TAILR")
+  expect solved("TRAIL", "anagram \"the\" ({wordplay})") == "SOTAILORS>TAILR TAILR>TRAIL"
+}
+
+test "a subtraction takes the copies that yield the answer, with the fewest crossings" {
+  wordplay = `subtract "or" (synonym "cat" AN from synonym "dog" BANANA)`
+  expect squares("BAAN", wordplay) == [2, 3, 5, 6]
+  expect squares("BNAA", wordplay) == [2, 4, 5, 7]
+  expect solved("AANB", "anagram \"the\" ({wordplay})") == "ANBANANA>BAAN BAAN>AANB"
+}
+
+test "a subtraction counts its repeats" {
+  clue = "Tailors, not too upset, make bars (5)"
+  expect explained(clue, "RAILS", `anagram "upset" (subtract "not" ("too" from "Tailors"))`)
+    == "TOO can't be subtracted, as its letters aren't all in TAILORS"
+}
+
+test "a long subtractive anagram is drawn" {
+  clue = "These ten sisters entertain wildly, without the eastern stein, for hobbies (9)"
+  fodder = `subtract "without" ("the eastern stein" from "These ten sisters entertain")`
+  expect explained(clue, "INTERESTS", "anagram \"wildly\" ({fodder})").starts_with("[")
 }

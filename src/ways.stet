@@ -4,6 +4,7 @@ import ./anagram
 import ./explanation { Action, Destination, Run, joined }
 import ./route { Route, is_sound, picked, sends }
 import ./selection { Selection, Stretch }
+import ./subtraction
 
 // Whether following the route makes of these words something that the action can give.
 pub spec fn carries_out(way: [Size?], action: Action, words: [List<Char>]) -> Bool {
@@ -44,7 +45,8 @@ pub fn of(action: Action, sizes: [Size]) -> List<Route> {
     (:hidden(word), [size]) =>
       List.filled_by(size - word.size + 1, start => uncovering(word, size, start))
     (:anagram, _) => panic("the notation has every anagram aimed at a word")
-    (:replace | :replace_part(_) | :move(_), _) => panic("these are routed by their words")
+    (:replace | :replace_part(_) | :move(_) | :subtract, _) =>
+      panic("these are routed by their words")
     (:reverse | :insert(_) | :remove | :select(_) | :hidden(_), _) =>
       panic("the notation gives each action its operands")
   }
@@ -53,7 +55,7 @@ pub fn of(action: Action, sizes: [Size]) -> List<Route> {
 // Whether the action's routes come from `for_words`, and not from `of`.
 pub fn goes_by_words(action: Action) -> Bool {
   match action {
-    :replace | :replace_part(_) | :move(_) => true
+    :replace | :replace_part(_) | :move(_) | :subtract => true
     :join | :reverse | :insert(_) | :anagram | :remove | :select(_) | :hidden(_) => false
   }
 }
@@ -69,6 +71,8 @@ pub fn for_words(action: Action, words: [List<Char>]) -> List<Route> {
     (:replace_part(part), [fresh, whole]) => [replacing([], fresh, whole, part)]
     (:move(shift), [word]) =>
       stretches(shift.run, word).flat_map(run => moving(word, run, shift.to))
+    (:subtract, [piece, whole]) =>
+      subtraction.choices(piece, whole).map(marks => subtracting(piece, whole, marks))
     else => panic("the action goes by its words, and the notation gives it its operands")
   }
 }
@@ -196,4 +200,15 @@ fn moving(word: [Char], run: Stretch, to: Destination) -> List<Route> {
   }
 
   routes
+}
+
+// Keeps the whole's marked letters. The piece's threads end, with those that they cancel.
+fn subtracting(piece: [Char], whole: [Char], marks: [Bool]) -> Route {
+  require piece.size < whole.size
+
+  if route.follow(route.keeping(marks), whole).1.sorted() != piece.sorted() {
+    panic("a subtraction takes out just the letters of its piece")
+  }
+
+  route.keeping(List.filled(piece.size, false) + marks)
 }

@@ -171,6 +171,8 @@ check("Daily with Conservative for parking", "PACER",
 check("Class with Republican advancing", "FROM",
       'move "Republican" "advancing" (R in synonym "Class" FORM)', "FORM", "",
       "Class1 Class3 Class2 Class4")
+check("an off banana mixed", "AANB", 'anagram "mixed" (subtract "off" ("an" from "banana"))',
+      "ANBANANA", "ANNA", "banana2 banana4 banana5 banana1")
 
 # There's no limit on size, so these are far larger than any real clue.
 random.seed(1)
@@ -228,6 +230,10 @@ def made_up(depth, words, indicators):
              f"Replace {x[-at:]} with {y} in {x}", [a, b], a.row[:-at] + b.row),
             ("move", f"(first {at} of {a.text} to end)", f"Move {x[:at]} in {x} to the end", [a],
              a.row[at:] + a.row[:at])]
+    if len(y) < len(x) and all(y.count(letter) in (0, x.count(letter)) for letter in "AB"):
+        options.append(("subtract", f"({b.text} from {a.text})",
+                        f"Take the letters of {y} out of {x}", [a, b],
+                        [thread for thread in a.row if thread.letter not in y]))
     if len(x) <= 6:
         word = "".join(random.sample(x, len(x)))
         options.append(
