@@ -102,7 +102,12 @@ No explanation is refused for its size or its cost, so a contrived one can run o
 - The search grows exponentially with the insertions and deletions that are left open. Five insertions
   nested in a word of 20 letters take a fifth of a second. Inside an anagram or a `delete` it's far
   worse, nested or not: four in that word take a second or two and up to 1 GB, and five can take all of
-  24 GB. `after` or `= LETTERS` cuts that short.
+  24 GB. `after` or `= LETTERS` cuts that short. Open moves multiply the choices as insertions do, and
+  `replace`, `move` and `subtract` try every word that's inside them, as `delete` does.
+- A subtractive anagram of 25 letters takes a few hundredths of a second, even with other letters
+  joined to it, or inside an insertion. One of 60 letters takes a few tenths. But if another operation
+  works on the subtraction first, every word that it can leave is tried: from 25 letters with many
+  repeats, an open move or insertion then takes up to four seconds and 1.5 GB.
 - Memory grows with the square of the nesting. 3,000 nested operations take 900 MB and 6,000 take
   3.6 GB, so 24 GB would run out at about 15,000.
 - Between 80,000 and 90,000 nested operations, an 8 MB stack overflows first, and it exits with 101.

@@ -5,6 +5,7 @@ import ./explanation { Action, Explanation, Node, Operation, Refusal, Shift, Sou
 import ./letters
 import ./mismatch
 import ./route { Route }
+import ./subtraction { Aim }
 import ./ways
 import ./weave { Step, Weave }
 
@@ -112,7 +113,7 @@ fn Search.closest(edit self, node: Node, wanted: Wanted) -> Reading {
       candidates = match operation.action {
         :anagram => @shuffled(operation, operands, goal)
         :remove | :replace | :replace_part(_) | :move(_) | :subtract =>
-          @open_spellings(operation, operands)
+          @open_spellings(operation, operands, :spelled(goal))
         :join | :reverse | :insert(_) | :select(_) | :hidden(_) => @aimed(operation, operands, goal)
       }
 
@@ -157,32 +158,33 @@ fn Search.shuffled(
 ) -> List<Reading> {
   proved require operation.action is :anagram
 
-  @spellings(operands[0]).map(fodder => {
+  @spellings(operands[0], :rearranged(goal.filter_map(letter => letter))).map(fodder => {
     way = ways.rearranging(fodder.letters, anagram.nearest_word(fodder.letters, goal))
     combined(operation, operands, [fodder], way)
   })
 }
 
-// Returns the least tangled reading for each word that the node could spell.
-fn Search.spellings(edit self, node: Node) -> List<Reading> {
+// Returns the least tangled reading for each word that the node could spell. A subtraction leaves
+// out those that suit the aim less.
+fn Search.spellings(edit self, node: Node, aim: Aim) -> List<Reading> {
   if node.stated is none and node.form is :operation(operation, operands) {
-    return @open_spellings(operation, operands)
+    return @open_spellings(operation, operands, aim)
   }
 
   [@closest(node, wanting([], node.size))]
 }
 
-fn Search.open_spellings(edit self, operation: Operation, operands: [Node]) -> List<Reading> {
-  var choices: List<List<Reading>> = [[]]
-  for operand in operands {
-    options = @spellings(operand)
-    choices = choices.flat_map(parts => options.map(option => parts + [option]))
-  }
-
+fn Search.open_spellings(
+  edit self,
+  operation: Operation,
+  operands: [Node],
+  aim: Aim,
+) -> List<Reading> {
+  choices = @operand_choices(operands, if operation.action is :join { aim } else { :unknown })
   var best = Map<List<Char>, Reading>()
   if ways.goes_by_words(operation.action) {
     for parts in choices {
-      for way in ways.for_words(operation.action, parts.map(part => part.letters)) {
+      for way in ways.for_words(operation.action, parts.map(part => part.letters), aim) {
         keep_least_tangled(edit best, combined(operation, operands, parts, way))
       }
     }
@@ -199,6 +201,26 @@ fn Search.open_spellings(edit self, operation: Operation, operands: [Node]) -> L
 
   if best.is_empty() { fail impossible(operation.action, operands, choices) }
   best.values()
+}
+
+// Returns each way to pick a reading of every operand. The aim is for all their letters in a row.
+fn Search.operand_choices(edit self, operands: [Node], aim: Aim) -> List<List<Reading>> {
+  var choices: List<List<Reading>> = [[]]
+  for operand in operands {
+    if aim is :rearranged(word)
+        and operand.form is :operation(Operation { action: :subtract, .. }, _) {
+      // The letters before it take the first copies in the word.
+      choices = choices.flat_map(parts => {
+        free = subtraction.without(word, parts.flat_map(part => part.letters))
+        @spellings(operand, :rearranged(free)).map(option => parts + [option])
+      })
+    } else {
+      options = @spellings(operand, :unknown)
+      choices = choices.flat_map(parts => options.map(option => parts + [option]))
+    }
+  }
+
+  choices
 }
 
 fn keep_least_tangled(edit best: Map<List<Char>, Reading>, take reading: Reading) {

@@ -283,3 +283,26 @@ test "a long subtractive anagram is drawn" {
   fodder = `subtract "without" ("the eastern stein" from "These ten sisters entertain")`
   expect explained(clue, "INTERESTS", "anagram \"wildly\" ({fodder})").starts_with("[")
 }
+
+fn crossings_of(answer: Str, wordplay: Str) -> Int {
+  moves = solve(notation.parse(written(answer, wordplay))).moves
+  moves.sum(move => route.crossings(move.step.route.filter_map(place => place)))
+}
+
+type Tile = a | b | c
+
+// Two reversals hide the anagram from the subtraction, so that every word it can leave is tried.
+test "a subtraction that's joined into an anagram crosses as little as if every word were tried" (
+  tiles: [(Tile, u8); 11],
+) {
+  word = tiles.map(tile => tile.0.name).join("").upper_ascii()
+  piece = tiles[2..9].sorted_by(tile => tile.1)[..3].map(tile => tile.0.name).join("").upper_ascii()
+  mixed = letters.of(tiles.sorted_by(tile => tile.1 *% 37).map(tile => tile.0.name).join(""))
+  answer = letters.text(subtraction.without(mixed, letters.of(piece)))
+
+  wordplay = "anagram \"or\" (synonym \"a\" {word[..2]} + @ + synonym \"bag\" {word[9..]})"
+  open = "subtract \"or\" (synonym \"cat\" {piece} from synonym \"dog\" {word[2..9]})"
+  hidden = "reverse \"or\" (reverse \"or\" ({open}))"
+  expect crossings_of(answer, wordplay.replace("@", open))
+    == crossings_of(answer, wordplay.replace("@", hidden)) - 2 * route.crossings([3, 2, 1, 0])
+}

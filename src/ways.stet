@@ -4,7 +4,7 @@ import ./anagram
 import ./explanation { Action, Destination, Run, joined }
 import ./route { Route, is_sound, picked, sends }
 import ./selection { Selection, Stretch }
-import ./subtraction
+import ./subtraction { Aim }
 
 // Whether following the route makes of these words something that the action can give.
 pub spec fn carries_out(way: [Size?], action: Action, words: [List<Char>]) -> Bool {
@@ -61,8 +61,8 @@ pub fn goes_by_words(action: Action) -> Bool {
 }
 
 // Returns the routes for operands that spell these words. There are none if the letters that the
-// action names aren't there, or have nowhere to go.
-pub fn for_words(action: Action, words: [List<Char>]) -> List<Route> {
+// action names aren't there, or have nowhere to go. A subtraction only offers what suits the aim.
+pub fn for_words(action: Action, words: [List<Char>], aim: Aim) -> List<Route> {
   claim every way in result { carries_out(way, action, words) }
 
   match (action, words) {
@@ -72,7 +72,7 @@ pub fn for_words(action: Action, words: [List<Char>]) -> List<Route> {
     (:move(shift), [word]) =>
       stretches(shift.run, word).flat_map(run => moving(word, run, shift.to))
     (:subtract, [piece, whole]) =>
-      subtraction.choices(piece, whole).map(marks => subtracting(piece, whole, marks))
+      subtraction.choices(piece, whole, aim).map(marks => subtracting(piece, whole, marks))
     else => panic("the action goes by its words, and the notation gives it its operands")
   }
 }

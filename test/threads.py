@@ -4,6 +4,7 @@ import itertools
 import os
 import random
 import re
+import resource
 import subprocess
 from collections import namedtuple
 from xml.etree import ElementTree
@@ -191,6 +192,46 @@ for letter in "ABCDEFGHIJKLM":
 check("w in A B C D E F G H I J K L M", answer, wordplay, "YZABCDEFGHIJKLM", "",
       " ".join({"Y": "w1", "Z": "w2"}.get(letter, f"{letter}1") for letter in answer))
 
+
+def crossings(order):
+    return sum(a > b for a, b in itertools.combinations(order, 2))
+
+
+# The ticket's subtractive anagram crosses as little as any choice of copies could.
+fodder, piece, answer = "THESETENSISTERSENTERTAIN", "THEEASTERNSTEIN", "INTERESTS"
+picture, _ = drawn("These ten sisters entertain wildly, without the eastern stein", answer,
+                   'anagram "wildly" (subtract "without" ("the eastern stein"'
+                   ' from "These ten sisters entertain"))', fodder + piece)
+copies = [itertools.combinations([at for at, held in enumerate(fodder) if held == letter],
+                                 answer.count(letter)) for letter in sorted(set(answer))]
+by_letter = sorted(range(len(answer)), key=answer.__getitem__)
+fewest = min(crossings([at for _, at in sorted(zip(by_letter, sum(choice, ())))])
+             for choice in itertools.product(*copies))
+assert crossings([thread.index for thread in traced(picture)[0]]) == fewest
+
+
+def seconds_used():
+    return sum(resource.getrusage(resource.RUSAGE_CHILDREN)[:2])
+
+
+# Taking half the copies of each letter leaves the most choices. The first phrase has 25 letters,
+# and the second leaves 26.
+for phrase in "Tennessee sent ten sets tests", "These ten sisters entertain the eastern relations too":
+    fodder = phrase.upper().replace(" ", "")
+    piece = "".join(letter * (fodder.count(letter) // 2) for letter in sorted(set(fodder)))
+    rest = "".join(letter * ((fodder.count(letter) + 1) // 2) for letter in sorted(set(fodder)))
+    mixed = "".join(random.sample(rest, len(rest)))
+    taken = f'subtract "off" (synonym "some" {piece} from "{phrase}")'
+    for answer, wordplay, sources in [
+        (mixed, f'anagram "mixed" ({taken})', fodder + piece),
+        ("X" + mixed, f'anagram "mixed" ({taken} + "x")', fodder + piece + "X"),
+        (f"{mixed[:5]}X{mixed[5:]}", f'insert "in" ("x" into anagram "mixed" ({taken}))',
+         fodder + piece + "X"),
+    ]:
+        before = seconds_used()
+        drawn(f"{phrase} mixed, some off, x in", answer, wordplay, sources)
+        assert seconds_used() - before < 2, wordplay
+
 # The rest are made up, with no choice that two threads could tie on. `sources` has the threads as
 # they start, and `steps` has each indicator's step, both in the order that they're drawn.
 Wordplay = namedtuple("Wordplay", "text row sources steps")
@@ -203,7 +244,7 @@ def spelling(row):
 def least_tangled(row, word):
     orders = [order for order in itertools.permutations(range(len(row)))
               if spelling(row[at] for at in order) == word]
-    best = min(orders, key=lambda order: sum(a > b for a, b in itertools.combinations(order, 2)))
+    best = min(orders, key=crossings)
     return [row[at] for at in best]
 
 
