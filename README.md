@@ -42,6 +42,8 @@ Below, A, B and C are any wordplay.
 |-|-|
 | `"race"` | those very letters |
 | `synonym "rodent" RAT` | letters that the words stand for. `abbreviation` and `homophone` work alike |
+| `homophone "the dark" NIGHT "we hear" KNIGHT` | KNIGHT, which sounds like what the words stand for |
+| `homophone "air" "we hear" HEIR` | HEIR, which sounds like the words themselves |
 | `A + B`, or `join "after" (A + B)` | one and then the other |
 | `reverse "back" (A)` | A backwards |
 | `anagram "off" (A)` | A in whichever order the answer needs |
@@ -60,7 +62,7 @@ Below, A, B and C are any wordplay.
 - The parts are `first`, `last`, `middle`, `ends`, `odd` and `even`, and for words in quotes, `initials`
   and `finals`. The first three can take a count, as in `first 2 of A`. Only those three can be
   replaced or moved.
-- An operation can have several indicators, as in `insert "put" "in" (…)`.
+- An operation or a homophone can have several indicators, as in `insert "put" "in" (…)`.
 - To say what an operation spells, follow its brackets with `= LETTERS`. That's checked too. An anagram
   inside another anagram, or inside `delete`, `keep`, `hidden`, `replace`, `move` or `subtract`,
   needs it.
@@ -87,6 +89,13 @@ A subtraction leaves the other letters in their order, so a subtractive anagram 
 
 Which run, which copy of a letter and which place are left open, as an insertion point is. Of the
 choices that yield the answer, those with the fewest crossings in the whole picture are drawn.
+
+What's heard in a homophone is shown above its letters, with its indicators beside it, and has no
+threads:
+
+    clue: Gloom, we hear, on criminal gets a title (10)
+    answer: KNIGHTHOOD
+    wordplay: homophone "Gloom" NIGHT "we hear" KNIGHT + synonym "criminal" HOOD
 
 An explanation that doesn't spell the answer is refused at the source of the first wrong letter:
 

@@ -1,6 +1,7 @@
 // Says in words what each step does.
 import unicode
 import ./clue { Clue, Span }
+import ./explanation { Heard }
 import ./letters
 import ./search { Move }
 import ./selection { Selection }
@@ -11,6 +12,8 @@ pub data Caption { title: Text, cue: Text }
 // The picture shows every letter, so a caption can cut a long word short.
 const word_columns = 15
 const title_columns = 44
+
+const cue_separator = " … "
 
 pub fn of(move: Move, clue: Clue) -> Caption {
   words = move.words.map(word => shortened(word))
@@ -32,7 +35,12 @@ pub fn of(move: Move, clue: Clue) -> Caption {
     :subtract => "Take the letters of {words[0]} out of {words[1]}"
   }
 
-  Caption { title, cue: quoted(clue, move.operation.indicators, " … ") }
+  Caption { title, cue: quoted(clue, move.operation.indicators, cue_separator) }
+}
+
+// What's heard has no threads to show its letters, so it's never cut short.
+pub fn of_heard(heard: Heard, clue: Clue) -> Caption {
+  Caption { title: heard.word, cue: quoted(clue, heard.indicators, cue_separator) }
 }
 
 pub fn quoted(clue: Clue, spans: [Span], separator: Str) -> Text {

@@ -35,7 +35,16 @@ pub table SourceKind | label: Str {
 }
 
 // Letters that some words of the clue stand for. `at` is where the explanation says so.
-pub data Source { at: Size, kind: SourceKind, span: Span, letters: List<Char> }
+pub data Source {
+  at: Size,
+  kind: SourceKind,
+  span: Span,
+  letters: List<Char>,
+  heard: Heard? = none,
+}
+
+// What a homophone's letters sound like, and the words of the clue that say to listen.
+pub data Heard { word: Text, indicators: List<Span> }
 
 pub type Action =
   | join

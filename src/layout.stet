@@ -25,7 +25,11 @@ pub const caption_indent = 32
 pub const badge_radius = 10
 pub const definition_label = "definition"
 
+// What a homophone sounds like is written at the top of its card, with this gap before its cue.
+pub const heard_gap = 8
+
 const source_row = 202
+const heard_height = 24
 const card_gap = 12
 const mark_gap = 2
 const panel_gap = 6
@@ -52,7 +56,8 @@ pub type Fate = square(Size) | deleted(step: Size)
 
 pub data Band { top: Int, bottom: Int, panel: Extent, caption: Caption }
 
-// Words of the clue that call for some steps, with each step's number above them.
+// Words of the clue that call for some steps, with each step's number above them. A homophone isn't
+// a step, so it has no number.
 pub data Indicator { words: Extent, badges: List<Badge> }
 pub data Badge { step: Size, x: Int }
 
@@ -82,7 +87,9 @@ fn clue_width(text: Str) -> Int { metrics.width(text, clue_font) + 4 * text.coun
 pub fn Layout.new(explanation: Explanation, solution: Solution) -> Layout {
   clue = explanation.clue
   cards = place_cards(clue, solution.sources)
-  var loom = Loom { row: source_row }, bands = List<Band>()
+  has_heard = solution.sources.any(source => source.heard is not none)
+  var loom = Loom { row: source_row + if has_heard { heard_height } else { 0 } }
+  var bands = List<Band>()
   for index, source in solution.sources { loom.start(cards[index].middle(), source.letters.size) }
   for index, stage in solution.weave.stages {
     bands.push(loom.pass(index, stage, caption.of(solution.moves[index], clue)))
@@ -98,7 +105,7 @@ pub fn Layout.new(explanation: Explanation, solution: Solution) -> Layout {
   clue_right = clue_width(clue.text)
   right = max(max(clue_right, defined.right), cards[cards.size - 1].right)
 
-  indicators = place_indicators(clue, solution.moves)
+  indicators = place_indicators(clue, solution.moves, solution.sources)
   label_width = metrics.width(definition_label, label_font)
   definition_labels = place_marks(clue, explanation.definitions, label_width)
   badges = indicators.flat_map(indicator => indicator.badges)
@@ -127,7 +134,7 @@ fn caption_width(caption: Caption) -> Int {
   caption_indent + widest
 }
 
-fn place_indicators(clue: Clue, moves: [Move]) -> List<Indicator> {
+fn place_indicators(clue: Clue, moves: [Move], sources: [Source]) -> List<Indicator> {
   var calls = Set<(Span, Size)>()
   for step, move in moves {
     for span in move.operation.indicators { calls.add((span, step)) }
@@ -139,6 +146,12 @@ fn place_indicators(clue: Clue, moves: [Move]) -> List<Indicator> {
     edit indicator =
       indicators.get_or_insert(span, Indicator { words: in_clue(clue, span), badges: [] })
     indicator.badges.push(Badge { step, x: places[at].middle() })
+  }
+
+  for span in sources.flat_map(source => source.heard?.indicators else []) {
+    if not indicators.has(span) {
+      indicators[span] = Indicator { words: in_clue(clue, span), badges: [] }
+    }
   }
 
   indicators.values()
@@ -155,11 +168,26 @@ fn place_marks(clue: Clue, spans: [Span], width: Int) -> List<Extent> {
 // Puts each card as near as it can to its words.
 fn place_cards(clue: Clue, sources: [Source]) -> List<Extent> {
   ideal = sources.map(source => {
-    width = max(source.letters.size * pitch, metrics.width(source.kind.label, label_font) + 8)
+    var width = max(source.letters.size * pitch, metrics.width(source.kind.label, label_font) + 8)
+    if source.heard is some(heard) {
+      width = max(width, heard_width(caption.of_heard(heard, clue)) + 16)
+    }
+
     around(in_clue(clue, source.span).middle(), width + 8)
   })
 
   set_apart(ideal, card_gap)
+}
+
+// The cue is in italics, whose quotation marks are wider.
+fn heard_width(heard: Caption) -> Int {
+  cue = metrics.width(heard.cue, caption_font) + 4 * heard.cue.count("“")
+  metrics.width(heard.title, caption_font) + heard_gap + cue
+}
+
+// Returns where what's heard ends, when it and its cue are centred on the card.
+pub fn heard_end(card: Extent, heard: Caption) -> Int {
+  around(card.middle(), heard_width(heard)).left + metrics.width(heard.title, caption_font)
 }
 
 // Keeps the extents in their order. Pushing them apart to the right leaves no overlap, and nor does

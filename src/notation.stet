@@ -3,7 +3,8 @@ import scan
 import unicode
 import ./clue { Clue, Enumeration, Span }
 import ./explanation {
-  Action, Answer, Destination, Explanation, Node, Operation, Refusal, Shift, Source, SourceKind,
+  Action, Answer, Destination, Explanation, Heard, Node, Operation, Refusal, Shift, Source,
+  SourceKind,
 }
 import ./letters
 import ./search
@@ -125,13 +126,35 @@ fn Parser.source(edit self, at: Size, kind: SourceKind) -> Node {
   }
 
   @spent.push(span)
-  given = if kind is :literal { letters.of(@clue.at(span)) } else { @capitals() }
+  (given, heard): (List<Char>, Heard?) = if kind is :literal {
+    (letters.of(@clue.at(span)), none)
+  } else if kind is :homophone {
+    @homophone(span)
+  } else {
+    (@capitals(), none)
+  }
+
   if given.is_empty() {
     advice = "so say what it stands for, with synonym, abbreviation or homophone"
     fail @input.error_at(at, "\"{@clue.at(span)}\" has no letters, {advice}")
   }
 
-  Node { at, size: given.size, form: :source(Source { at, kind, span, letters: given }) }
+  Node { at, size: given.size, form: :source(Source { at, kind, span, letters: given, heard }) }
+}
+
+// Reads what's heard, its indicators and then the letters. What's heard can be left out if it's the
+// clue's own words. With no indicators, there are just the letters.
+fn Parser.homophone(edit self, span: Span) -> (List<Char>, Heard?) {
+  var word = unicode.upper(@clue.at(span))
+  if not @is_at_quote() {
+    given = @capitals()
+    if not @is_at_quote() { return (given, none) }
+    word = letters.text(given)
+  }
+
+  var indicators = List<Span>()
+  while @is_at_quote() { indicators.push(@tie()) }
+  (@capitals(), Heard { word, indicators })
 }
 
 // An operation that reworks its letters hides their order from the answer.

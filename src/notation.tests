@@ -201,3 +201,28 @@ test "an anagram in any operand of a device that names letters has to say what i
   expect refused(wordplay.replace("@", `anagram "the" ("cat")`)).ends_with("add = LETTERS")
   expect refused(wordplay.replace("@", `anagram "the" ("cat") = ACT`)) == "accepted"
 }
+
+// Shows what's heard, its indicators and the letters that it gives.
+fn hearing(wordplay: Str) -> Text {
+  explanation = parse("clue: The dark, we hear, I scream & say\nanswer: X\nwordplay: {wordplay}")
+  source = explanation.wordplay.sources()[0]
+  heard = source.heard else return letters.text(source.letters)
+  cues = heard.indicators.map(span => "[{explanation.clue.at(span)}]").join("")
+  "{heard.word}{cues}{letters.text(source.letters)}"
+}
+
+test hearing {
+  `homophone "the dark" NIGHT "we hear" KNIGHT`                  => "NIGHT[we hear]KNIGHT"
+  `homophone "the dark" NIGHT "we hear" "say" KNIGHT + "scream"` => "NIGHT[we hear][say]KNIGHT"
+  `homophone "I scream" "we hear" ICE-CREAM`                     => "I SCREAM[we hear]ICECREAM"
+  `homophone "&" "say" "we hear" HAND`                           => "&[say][we hear]HAND"
+  `homophone "the dark" KNIGHT + "say"`                          => "KNIGHT"
+}
+
+test "a homophone's indicators have to be in the clue, and its letters have to follow them" {
+  expect refused(`homophone "cat" PUSS "aloud" PUS`) == `"aloud"  <- "aloud" isn't in the clue`
+  expect refused(each(`homophone "cat" PUSS "or"`, `homophone "cat" "or"`))
+    == " <- expected letters in capitals"
+  expect refused(`homophone "cat" "or" KAT + "cat"`).ends_with("another source already uses")
+  expect refused(`homophone "cat" "or" KAT + "or"`) == "accepted"
+}

@@ -1,5 +1,6 @@
 // Draws a solved explanation as SVG.
 import markup
+import ./caption { Caption }
 import ./clue { Clue, Span }
 import ./explanation { Explanation, Source }
 import ./layout { Band, Extent, Indicator, Layout, Point, Track, clue_baseline, clue_font, pitch }
@@ -77,7 +78,8 @@ fn clue_words(clue: Clue) -> Html {
 fn card(source: Source, clue: Clue, page: Layout, place: Extent, shade: Shade) -> Html {
   words = layout.in_clue(clue, source.span)
   (left, right) = (words.left - 2, words.right + 2)
-  (top, bottom) = (layout.card_top, page.tracks[0].points[0].y + layout.overhang)
+  row = page.tracks[0].points[0].y
+  (top, bottom) = (layout.card_top, row + layout.overhang)
   bend = (words_bottom + top) / 2
   outline = [
     "M{left} {words_top}H{right}V{words_bottom}",
@@ -86,10 +88,23 @@ fn card(source: Source, clue: Clue, page: Layout, place: Extent, shade: Shade) -
     "C{place.left} {bend} {left} {bend} {left} {words_bottom}Z",
   ].join("")
 
+  heard: Html = source.heard.map(sound => heard_words(caption.of_heard(sound, clue), place)) else ""
   """
     <g class="source"><path d="{outline}" fill="{shade.wash}" stroke="{shade.ink}" stroke-opacity="0.4"/>
-    <text x="{place.middle()}" y="{top + 16}" font-family="{serif}" font-size="{layout.label_font}"
+    {heard}<text x="{place.middle()}" y="{row - 28}" font-family="{serif}" font-size="{layout.label_font}"
       font-style="italic" fill="{muted}">{source.kind.label}</text></g>
+
+    """
+}
+
+// The two are set away from the gap between them, so that they can't meet in any font.
+fn heard_words(heard: Caption, place: Extent) -> Html {
+  (x, y) = (layout.heard_end(place, heard), layout.card_top + 18)
+  """
+    <g class="heard" font-family="{serif}" font-size="{layout.caption_font}">
+    <text x="{x}" y="{y}" text-anchor="end">{heard.title}</text>
+    <text x="{x + layout.heard_gap}" y="{y}" text-anchor="start" font-style="italic"
+      fill="{muted}">{heard.cue}</text></g>
 
     """
 }

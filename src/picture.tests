@@ -189,3 +189,10 @@ test "a length of 0 is no word" {
   expect under(each("(0,3,5)", "(3,0,5)", "(3,5,0)"), "ICECREAM") == "ICE|CREAM"
   expect under("(8,0)", "ICE CREAM") == "ICE|CREAM"
 }
+
+test "only a homophone's own letters have threads, and its indicator is outlined once" {
+  svg = drawn(written("SUP", `reverse "or" (homophone "cat" PUSS "or" "hint" PUS)`))
+  expect fates(svg) == ["P fills square 3", "U fills square 2", "S fills square 1"]
+  expect svg.contains(">PUSS</text>") and svg.contains(">“or” … “Hint”</text>")
+  expect svg.count(`class="indicator"`) == 2 and numbers_over_clue(svg).size == 1
+}

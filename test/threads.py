@@ -350,6 +350,25 @@ assert is_near(listen, left, right - 12) and is_near(query, right - 12, right)
 picture = picture_of('clue: £5 % (1)\nanswer: V\ndefinition: "%"\nwordplay: synonym "£5" V')
 assert marks(picture) == ([words_of(picture)["£5"]], [], [words_of(picture)["%"]])
 
+# What's heard is on the card, above its label and its letters, and has its indicators beside it.
+for said, heard in ("NIGHT", "NIGHT"), ("", "GLOOM"), ("W" * 30, "W" * 30):
+    picture, _ = drawn("Gloom, we hear, on criminal (10)", "KNIGHTHOOD",
+                       f'homophone "Gloom" {said} "we" "on" KNIGHT + synonym "criminal" HOOD',
+                       "KNIGHTHOOD")
+    assert marks(picture)[1] == [words_of(picture)[word] for word in ("we", "on")]
+    [outline, (word, cue), label], other = of_class(picture, "source")
+    assert (word.text, cue.text, label.text) == (heard, "“we” … “on”", "sounds like")
+    assert not of_class(other, "heard")
+    assert word.get("y") == cue.get("y") and int(word.get("x")) < int(cue.get("x"))
+    [clue] = of_class(picture, "clue")
+    _, row = centre(of_class(picture, "thread")[0].find(SVG + "circle"))
+    assert int(clue[0].get("y")) + 17 < int(word.get("y")) < int(label.get("y")) - 17 < row - 34
+
+    # In 17 px Times, W is 16 px wide, these words' letters average 11 or more, and the cue is 95.
+    right, left = map(int, re.match(r".*?C\S+ \S+ (\S+).*C(\S+)", outline.get("d")).groups())
+    assert left < int(word.get("x")) - len(heard) * (16 if "W" in heard else 11)
+    assert int(cue.get("x")) + 95 < right
+
 # A long clue of nothing but sums and symbols, under an enumeration with a word for every letter.
 count = 2_000
 picture, _ = drawn(f"{'£5 & ' * count}({','.join('1' * count)})", "V" * count,
