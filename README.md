@@ -97,6 +97,15 @@ threads:
     answer: KNIGHTHOOD
     wordplay: homophone "Gloom" NIGHT "we hear" KNIGHT + synonym "criminal" HOOD
 
+A cryptic, double or multiple definition has `wordplay: none`. The letters are drawn from the first
+definition that's written. There has to be one, and no two can share a character:
+
+    clue: Put up with an animal (4)
+    answer: BEAR
+    definition: "Put up with"
+    definition: "an animal"
+    wordplay: none
+
 An explanation that doesn't spell the answer is refused at the source of the first wrong letter:
 
     $ sed s/START/STORT/ examples/start.clue | tmp/main

@@ -27,11 +27,15 @@ pub fn Answer.words(self) -> List<Text> {
 // Why an explanation can't be drawn. `at` is the byte offset in its text that's at fault.
 pub data Refusal { at: Size, message: Text }
 
-pub table SourceKind | label: Str {
-  literal            | "as written"
-  synonym            | "synonym"
-  abbreviation       | "abbreviation"
-  homophone          | "sounds like"
+// A clue with no wordplay has a definition as its source, and that kind isn't written.
+pub table SourceKind  | label: Str            | is_keyword: Bool {
+  literal             | "as written"          | true
+  synonym             | "synonym"             | true
+  abbreviation        | "abbreviation"        | true
+  homophone           | "sounds like"         | true
+  cryptic_definition  | "cryptic definition"  | false
+  double_definition   | "double definition"   | false
+  multiple_definition | "multiple definition" | false
 }
 
 // Letters that some words of the clue stand for. `at` is where the explanation says so.

@@ -38,12 +38,56 @@ fn parse_explanation(edit input: scan.Scanner) -> Explanation {
     if not enumeration.breaks.is_empty() { answer.breaks = enumeration.breaks }
   }
 
-  var parser = Parser { input, clue }, definitions = List<Span>()
-  while parser.input.eat_token("definition:") { definitions.push(parser.tie()) }
+  var parser = Parser { input, clue }, definitions = List<Definition>()
+  while parser.input.eat_token("definition:") {
+    definitions.push(Definition { at: parser.here(), span: parser.tie() })
+  }
+
   parser.input.expect_token("wordplay:")
-  wordplay = parser.sum()
+  at = parser.here()
+  wordplay = if parser.eat("none") {
+    parser.only_defined(at, definitions, answer)
+  } else {
+    parser.sum()
+  }
+
   parser.input.expect_end()
-  Explanation { clue, answer, definitions, wordplay }
+  Explanation {
+    clue,
+    answer,
+    definitions: definitions.map(definition => definition.span),
+    wordplay,
+  }
+}
+
+type Definition { at: Size, span: Span }
+
+// With no wordplay, the answer's letters come from the first definition.
+fn Parser.only_defined(self, at: Size, definitions: [Definition], answer: Answer) -> Node {
+  claim succeeds
+    == (not definitions.is_empty() and every i in 0..definitions.size {
+      every j in 0..i { not definitions[j].span.overlaps(definitions[i].span) }
+    })
+
+  kind: SourceKind = match definitions.size {
+    0 => fail @input.error_at(at, "a clue with no wordplay needs a definition")
+    1 => :cryptic_definition
+    2 => :double_definition
+    else => :multiple_definition
+  }
+
+  for index, definition in definitions {
+    if definitions[..index].any(other => other.span.overlaps(definition.span)) {
+      words = @clue.at(definition.span)
+      fail @input.error_at(
+        definition.at,
+        "\"{words}\" has words that another definition already uses",
+      )
+    }
+  }
+
+  source = Source { at, kind, span: definitions[0].span, letters: answer.letters }
+  Node { at, size: answer.letters.size, form: :source(source) }
 }
 
 // An answer may leave its breaks out, and an enumeration of one word says nothing about them.
@@ -110,9 +154,10 @@ fn Parser.term(edit self) -> Node {
   if @is_at_quote() { return @source(at, :literal) }
 
   name = copy @input.eat_word(keyword_letters)
-  if SourceKind.from_name(name) is some(kind) { return @source(at, kind) }
+  if SourceKind.from_name(name) is some(kind) and kind.is_keyword { return @source(at, kind) }
   verb = Verb.from_name(name) else {
-    names = SourceKind.all.map(kind => kind.name) + Verb.all.map(verb => verb.name)
+    kinds = SourceKind.all.filter(kind => kind.is_keyword)
+    names = kinds.map(kind => kind.name) + Verb.all.map(verb => verb.name)
     fail @input.error_at(at, "expected words in quotes, or one of: {names.join(", ")}")
   }
 

@@ -226,3 +226,38 @@ test "a homophone's indicators have to be in the clue, and its letters have to f
   expect refused(`homophone "cat" "or" KAT + "cat"`).ends_with("another source already uses")
   expect refused(`homophone "cat" "or" KAT + "or"`) == "accepted"
 }
+
+// Shows the source of a clue with these definitions and no wordplay, or else the refusal.
+fn defined(quotes: [Str]) -> Text {
+  definitions = quotes.map(quote => "definition: \"{quote}\"\n").join("")
+  text = "clue: Put up with an animal & carry (2,2)\nanswer: bear\n{definitions}wordplay: none"
+  explanation = parse(text) catch refusal { return pointed(text, refusal) }
+  [source] = explanation.wordplay.sources() else panic("there's one source")
+  words = explanation.clue.at(source.span)
+  "{source.kind.label} of {explanation.definitions.size}: [{words}]{letters.text(source.letters)}"
+}
+
+test "with no wordplay, the letters come from the first definition that's written" {
+  expect defined(["an animal"]) == "cryptic definition of 1: [an animal]BEAR"
+  expect defined(["an animal", "put up with"]) == "double definition of 2: [an animal]BEAR"
+  expect defined(["&", "carry", "put"]) == "multiple definition of 3: [&]BEAR"
+  expect defined(["ani-", "-mal", "up", "put"]) == "multiple definition of 4: [ani]BEAR"
+}
+
+test "with no wordplay, there has to be a definition, and no two can share a character" {
+  expect defined([]) == "none <- a clue with no wordplay needs a definition"
+  expect defined(["put up", "carry", "up with"])
+    == `"up with <- "up with" has words that another definition already uses`
+  for pair in [["carry", "carry"], ["anim-", "-mal"], ["&", "animal carry"]] {
+    expect defined(pair).ends_with("another definition already uses")
+  }
+}
+
+test "none can only be the whole wordplay, and isn't what leaving it out means" {
+  start = "clue: A cat\nanswer: PUSS\ndefinition: \"cat\"\n"
+  expect refusal_of("{start}wordplay: none # at all") == "accepted"
+  wordplay =
+    each("", "wordplay:", `wordplay: none + "a"`, `wordplay: "a" + none`, "wordplay: nonesuch")
+  expect refusal_of("{start}{wordplay}").contains(" <- expected")
+  expect not refused(`double_definition "cat" PUSS`).contains("definition")
+}

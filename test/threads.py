@@ -369,6 +369,17 @@ for said, heard in ("NIGHT", "NIGHT"), ("", "GLOOM"), ("W" * 30, "W" * 30):
     assert left < int(word.get("x")) - len(heard) * (16 if "W" in heard else 11)
     assert int(cue.get("x")) + 95 < right
 
+# With no wordplay, every definition is underlined, and the first that's written gives the letters.
+for count, label in enumerate(("cryptic", "double", "multiple"), 1):
+    quotes = ["animal", "Endure", "carry"][:count]
+    picture = picture_of("clue: Endure animal carry (2,2)\nanswer: BEAR\n"
+                         + "".join(f'definition: "{quote}"\n' for quote in quotes) + "wordplay: none")
+    words = words_of(picture)
+    assert marks(picture) == ([words["animal"]], [], [words[quote] for quote in quotes])
+    assert of_class(picture, "source")[0][1].text == f"{label} definition"
+    squares = sorted((centre(square[0]), square[1].text) for square in of_class(picture, "square"))
+    assert "".join(letter for _, letter in squares) == "BEAR" and len(of_class(picture, "bar")) == 1
+
 # A long clue of nothing but sums and symbols, under an enumeration with a word for every letter.
 count = 2_000
 picture, _ = drawn(f"{'£5 & ' * count}({','.join('1' * count)})", "V" * count,
