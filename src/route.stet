@@ -170,6 +170,28 @@ pub proof fn an_insertion_goes_inside(threads: [Size], inner: [Size], outer: [Si
   }
 }
 
+pub proof fn a_replacement_stands_in_place(
+  threads: [Size],
+  named: [Size],
+  fresh: [Size],
+  whole: [Size],
+  start: Size,
+  end: Size,
+) {
+  require threads == named + fresh + whole, start <= end <= whole.size
+  claim if replacement(named.size, fresh.size, whole.size, start, end) returns route {
+    follow(route, threads).0 == whole[..start] + fresh + whole[end..]
+  }
+}
+
+pub proof fn a_move_keeps_the_rest_in_order(threads: [Size], start: Size, end: Size, place: Size) {
+  require start <= end <= threads.size, place + (end - start) <= threads.size
+
+  spec rest = threads[..start] + threads[end..]
+  claim follow(shift(threads.size, start, end, place), threads).0
+    == rest[..place] + threads[start..end] + rest[place..]
+}
+
 pub proof fn a_deletion_keeps_the_rest_in_order(marks: [Bool], threads: [Size]) {
   require marks.size == threads.size
   claim follow(keeping(marks), threads).0 == picked(marks, threads)

@@ -1,7 +1,7 @@
 // The routes that an action may take, for its operands in their written order. Each is proved to do
 // just what the action says.
 import ./anagram
-import ./explanation { Action, Destination, Run, joined }
+import ./explanation { Action, Destination, Run, is_moved, is_replaced, joined }
 import ./route { Route, is_sound, picked, sends }
 import ./selection { Selection, Stretch }
 import ./subtraction { Aim }
@@ -87,6 +87,16 @@ pub fn stretches(run: Run, word: [Char]) -> List<Stretch> {
 
 // Returns each place where the whole has the piece. They may overlap.
 fn runs_of(piece: [Char], whole: [Char]) -> List<Stretch> {
+  claim every run in result {
+    run.end == run.start + piece.size
+      and run.end <= whole.size
+      and whole[run.start..run.end] == piece
+  }
+
+  claim every start in 0..=whole.size - piece.size {
+    if whole[start..start + piece.size] == piece { result.any(run => run.start == start) }
+  }
+
   var runs = List<Stretch>()
   for start in 0..=whole.size - piece.size {
     end = start + piece.size
@@ -179,12 +189,19 @@ fn uncovering(word: List<Char>, size: Size, start: Size) -> Route {
 // `named` has the letters of the operand that names the run, if one does.
 fn replacing(named: [Char], fresh: [Char], whole: [Char], run: Stretch) -> Route {
   require run.end - run.start < whole.size
+  claim is_sound(result) and every spelled: List<Char> {
+    if sends(result, named + fresh + whole, spelled) {
+      is_replaced(whole, run.start, run.end, fresh, spelled)
+    }
+  }
 
   route.replacement(named.size, fresh.size, whole.size, run.start, run.end)
 }
 
 // Returns a route for each place that the run can go to, other than its own.
 fn moving(word: [Char], run: Stretch, to: Destination) -> List<Route> {
+  claim every way in result { moves(way, word, run, to) }
+
   others = word.size - (run.end - run.start)
   (first, last) = match to {
     :anywhere => (0, others)
@@ -194,21 +211,50 @@ fn moving(word: [Char], run: Stretch, to: Destination) -> List<Route> {
 
   var routes = List<Route>()
   for place in first..last + 1 {
-    if place != run.start {
-      routes.push(route.shift(word.size, run.start, run.end, place))
-    }
+    invariant every way in routes { moves(way, word, run, to) }
+
+    if place != run.start { routes.push(shifting(word, run, place)) }
   }
 
   routes
 }
 
+spec fn moves(way: [Size?], word: [Char], run: Stretch, to: Destination) -> Bool {
+  is_sound(way) and every spelled: List<Char> {
+    if sends(way, word, spelled) { is_moved(word, run.start, run.end, to, spelled) }
+  }
+}
+
+fn shifting(word: [Char], run: Stretch, place: Size) -> Route {
+  require run.start <= run.end <= word.size, place + (run.end - run.start) <= word.size
+  spec rest = word[..run.start] + word[run.end..]
+  claim is_sound(result) and every spelled: List<Char> {
+    if sends(result, word, spelled) {
+      spelled == rest[..place] + word[run.start..run.end] + rest[place..]
+    }
+  }
+
+  route.shift(word.size, run.start, run.end, place)
+}
+
 // Keeps the whole's marked letters. The piece's threads end, with those that they cancel.
 fn subtracting(piece: [Char], whole: [Char], marks: [Bool]) -> Route {
   require piece.size < whole.size
+  claim is_sound(result) and every spelled: List<Char> {
+    if sends(result, piece + whole, spelled) {
+      spelled == picked(marks, whole) and is_permutation(spelled + piece, whole)
+    }
+  }
 
-  if route.follow(route.keeping(marks), whole).1.sorted() != piece.sorted() {
+  alone = route.keeping(marks)
+  if route.follow(alone, whole).1.sorted() != piece.sorted() {
     panic("a subtraction takes out just the letters of its piece")
   }
 
-  route.keeping(List.filled(piece.size, false) + marks)
+  all_marks = List.filled(piece.size, false) + marks
+  way = route.keeping(all_marks)
+  proof route.keeps_picked(marks, alone, whole)
+  proof route.keeps_picked(all_marks, way, piece + whole)
+  proof route.picking_none_first(all_marks, piece, marks, whole)
+  way
 }

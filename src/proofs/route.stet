@@ -32,6 +32,21 @@ pub proof fn picking_runs<T: Exact>(marks: [Bool], items: [T], from: Int, to: In
   }
 }
 
+// Marks that pick nothing from the first items pick the same as their rest does.
+pub proof fn picking_none_first<T: Exact>(all: [Bool], first: [T], marks: [Bool], items: [T]) {
+  require marks.size == items.size, all.size == first.size + marks.size
+  require all[first.size..] == marks, every at in 0..first.size { not all[at] }
+  decreases marks.size
+  claim identical(picked(all, first + items), picked(marks, items))
+
+  last = marks.size - 1
+  if last >= 0 {
+    picking_none_first(all[..all.size - 1], first, marks[..last], items[..last])
+  } else {
+    picking_runs(all, first + items, 0, 0, all.size)
+  }
+}
+
 proof fn closing_up_picks<T: Exact>(marks: [Bool], route: [Size?], items: [T]) {
   require closes_up(marks, route), marks.size == items.size
   claim sends(route, items, picked(marks, items))
