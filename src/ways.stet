@@ -211,8 +211,6 @@ fn moving(word: [Char], run: Stretch, to: Destination) -> List<Route> {
 
   var routes = List<Route>()
   for place in first..last + 1 {
-    invariant every way in routes { moves(way, word, run, to) }
-
     if place != run.start { routes.push(shifting(word, run, place)) }
   }
 

@@ -116,6 +116,8 @@ pub proof fn rearranged_shares(way: [Size?], shares: [Route], order: [Size], dra
   prove every place in drawn + way { drawn.count_of(place) == way.count_of(place) } by {
     counted_in_shares(moved, place)
     counted_in_shares(shares, place)
+
+    // Both counts are now sums over the same shares.
     permutation_sum(moved, shares, share => share.count_of(place))
   }
 
