@@ -1,4 +1,6 @@
 // These tests run the real main on a simulated machine.
+import codec
+import sha256
 import tasks
 import server/scenarios { CommandResult, check_all_or_nothing, read_file, run_command, write_file }
 
@@ -52,6 +54,27 @@ test "whatever fails, the saved picture is the old one or the new one" with scen
 
 test "every example is drawn" {
   for (_, bytes) in examples { expect illustrate(bytes.utf8_lossy()).starts_with("<svg") }
+}
+
+fn digest_of(text: Str) -> Text { codec.hex(sha256.sha256(illustrate(text))[..8]) }
+
+// The digests are of what was drawn before there were replacements, moves or heard words.
+test "an explanation in the first notation keeps its picture" {
+  digests = [
+    ("astronomer.clue", "d84bdf3fd530ce95"),
+    ("gown.clue", "ab160d8d73b7ba33"),
+    ("ice-cream.clue", "5c93874cc44e4c3d"),
+    ("listen.clue", "97d892626f741701"),
+    ("regal.clue", "d949e102dd659c38"),
+    ("start.clue", "c0ad47044f27b5ad"),
+  ]
+  for (name, digest) in digests {
+    example = examples.first_where(file => file.0 == name) else panic("it's an example")
+    expect digest_of(example.1.utf8_lossy()) == digest
+  }
+
+  expect digest_of("clue: The dark\nanswer: KNIGHT\nwordplay: homophone \"dark\" KNIGHT")
+    == "2e222bae4cd720c1"
 }
 
 // Changes one byte of an example, or truncates it there.
