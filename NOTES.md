@@ -36,8 +36,8 @@
   apostrophe. A length of 0 is no word. (1'4) is one word, as (5) is, so D ETAT is drawn under it with
   a bar.
 - Words or symbols that are in the clue more than once have to be numbered. Indicators and definitions
-  can share any of them, with each other or with a source, except under `wordplay: none`. A word needn't
-  be tied at all.
+  can share any of them, with each other or with a source, but for the definitions of `wordplay: none`.
+  A word needn't be tied at all.
 - A tie ignores the spaces inside it, so `"into"` names "in to" too.
 - A currency sign doesn't change where words are found, so `"£5"` is in "5 or £5" twice. It's marked
   across spaces, and across punctuation that both the quote and the clue have, as in `"$.50"`.

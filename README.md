@@ -120,12 +120,15 @@ No explanation is refused for its size or its cost, so a contrived one can run o
 - The search grows exponentially with the insertions and deletions that are left open. Five insertions
   nested in a word of 20 letters take a fifth of a second. Inside an anagram or a `delete` it's far
   worse, nested or not: four in that word take a second or two and up to 1 GB, and five can take all of
-  24 GB. `after` or `= LETTERS` cuts that short. Open moves multiply the choices as insertions do, and
-  `replace`, `move` and `subtract` try every word that's inside them, as `delete` does.
+  24 GB. `after` or `= LETTERS` cuts that short.
+- `replace`, `move` and `subtract` try every word that their operands can spell, as `delete` does. Four
+  open moves nested in a word of 20 letters take half a second and 500 MB, and one in a word of 1,000
+  letters takes four seconds and 1.3 GB. `to start` or `to end` cuts that short too.
 - A subtractive anagram of 25 letters takes a few hundredths of a second, even with other letters
-  joined to it, or inside an insertion. One of 60 letters takes a few tenths. But if another operation
-  works on the subtraction first, every word that it can leave is tried: from 25 letters with many
-  repeats, an open move or insertion then takes up to four seconds and 1.5 GB.
+  joined to it, or inside an insertion. One of 60 letters takes a few tenths. But every word that a
+  subtraction can leave is tried if it's inside a `delete`, `replace`, `move` or `subtract`, or if
+  anything but one join comes between it and its anagram. From 25 letters with many repeats, that took
+  up to half a second, or with an open move or insertion, four seconds and 1.5 GB.
 - Memory grows with the square of the nesting. 3,000 nested operations take 900 MB and 6,000 take
   3.6 GB, so 24 GB would run out at about 15,000.
 - Between 80,000 and 90,000 nested operations, an 8 MB stack overflows first, and it exits with 101.
@@ -148,6 +151,10 @@ Proved, for every input:
   is one, and an open one is offered every such point. One word deletes a run that spells it, a hidden
   word is a run of that length, and whatever isn't deleted stays in order. `Action.gives`, in
   src/explanation.stet, is the exact statement.
+- A replacement stands exactly where its part stood, or a run that spells the old letters. A move takes
+  its part, or a run that spells its letters, in one piece to another place, which is the end that's
+  given if there is one. The letters that a replace, a move or a subtract doesn't name keep their order,
+  and there's at least one.
 - Each of the eight parts is the letters that its name and count say, given the sizes of the words.
   That a step is handed the part that was written is only tested.
 - An anagram sends each letter to a place of its own that holds that letter, and no other way to match
@@ -159,11 +166,12 @@ Proved, for every input:
   the explanation itself. That check is only tested.
 
 Checked on every run, before anything is drawn:
-- That the squares spell the answer, so an insertion point that doesn't yield it is never used.
+- That the squares spell the answer, so an open choice that doesn't yield it is never used.
 - That each step's threads spell what its operation made of its words. The proof about operations is
   of their words as they're written, and this check carries it to the threads, which are drawn in the
   clue's order. These first two checks are proved.
 - That an operation spells its `= LETTERS`, and that a hidden run spells its word.
+- That a subtraction takes out one letter for each that it names, and no others.
 
 Only tested:
 - That an explanation is accepted whenever it can spell the answer, and that the steps are the
@@ -171,12 +179,15 @@ Only tested:
   crossings, which copy of a repeated letter each drawn step moves, and the captions' words. Also that
   a refusal shows a reading with the fewest wrong letters, and where it points. All of that is compared
   with a model that tries everything (src/model.tests). It has every operation and part, up to three
-  deep and about eight letters long.
+  deep and about eight letters long. A subtraction's choice of copies is also compared with every other,
+  for 11 letters and for one clue of 24.
 - Reading the notation, parting a phrase into words, and tying it to the clue, with no character in two
   sources. Ties to words, symbols and currency signs are compared with a search of every stretch of a
-  short clue, and words also with the same clue set with accents and ligatures.
+  short clue, and words also with the same clue set with accents and ligatures. What's heard in a
+  homophone, and the source and the refusals of a clue with no wordplay, are tested by examples.
 - The drawing. test/threads.py follows each line on the page from its word in the clue, through each
-  step, to its square or its cross, telling the copies of a letter apart. It does so for nine fixed
+  step, to its square or its cross, telling the copies of a letter apart. It does so for 13 fixed
   clues and 300 made-up ones, where it also reads each step's caption, number and indicator. It
-  checks what's marked for a few symbols. The bars are read back for every way to part four letters, in
-  the answer and in the enumeration.
+  checks what's marked for a few symbols, homophones and definitions. The bars are read back for every
+  way to part four letters, in the answer and in the enumeration. Seven explanations are held to the
+  very pictures that they had before `replace`, `move` and `subtract` were added.
