@@ -1,24 +1,28 @@
 # Notes
 
 ## Open questions
-- Is a move past a copy of the same letter a move? "One other letter" is taken as any that isn't in the
-  run, so `move "…" (O in "boot")` can spell BOOT, with its two Os crossed.
+- Which step is named if the open choices can make either of two steps change its word, but not both?
+  It's taken to be the first that's written, so `anagram "…" (move "…" (E in "eel"))` for ELE is refused
+  at the anagram.
 
 ## Rules that must always hold
 1. Every answer letter traces back to exactly one source letter, and no source letter is used twice.
 2. No letter just vanishes: one that doesn't reach the answer ends visibly, at the step that deletes it.
 3. An explanation that doesn't spell the answer gets no picture, and I'm shown where it goes wrong.
-4. An explanation that can spell the answer is drawn, and a choice that I left open (an insertion
-   point, a run, a copy of a letter, or where a run moves to) is only made so that it yields the answer.
+4. An explanation that can spell the answer within rule 11 is drawn, and a choice that I left open (an
+   insertion point, a run, a copy of a letter, or where a run moves to) is only made so that it yields
+   the answer.
 5. Threads cross as little as possible in the whole picture, however the open choices could be made
-   and the repeated letters of an anagram could be matched.
+   within rule 11 and the repeated letters of an anagram could be matched.
 6. Each step does to its letters just what its caption says, and is tied to words that are really in
    the clue.
 7. Whatever is marked in the clue is really there, and no character of it belongs to two sources.
 8. The squares never contradict the clue's enumeration.
 9. A replacement stands exactly where the old letters stood, and the letters that a replace, move or
    subtract doesn't name keep their order.
-10. An explanation that was drawn before a device was added keeps its picture.
+10. An explanation that was drawn before a device or a rule was added keeps its picture, unless that
+    picture breaks rule 11.
+11. No picture has an anagram or a move whose letters come out spelling what went in.
 
 ## Other rules
 - An explanation is written in the notation that README.md describes, and is never refused for its cost.
@@ -61,5 +65,7 @@
 - The mismatch that's shown is the first in the reading that has the fewest wrong letters. A stated,
   hidden, deleted, replaced, moved or subtracted word that isn't there is refused first, wherever else
   the answer differs, and so is a move with nowhere to go.
+- An anagram or a move that changes nothing is only refused if nothing else is wrong. The one that's
+  named is the first that's written, in the readings that spell the answer with the fewest such steps.
 - A refusal leaves the file named by `-o` as it was. `-o` can't name the explanation itself, or an
   exact copy of it.
