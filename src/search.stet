@@ -158,7 +158,7 @@ fn Search.shuffled(
 ) -> List<Reading> {
   proved require operation.action is :anagram
 
-  @spellings(operands[0], :rearranged(goal.filter_map(letter => letter))).map(fodder => {
+  @spellings(operands[0], :rearranged(goal.filter_map(letter => letter), false)).map(fodder => {
     way = ways.rearranging(fodder.letters, anagram.nearest_word(fodder.letters, goal))
     combined(operation, operands, [fodder], way)
   })
@@ -207,12 +207,12 @@ fn Search.open_spellings(
 fn Search.operand_choices(edit self, operands: [Node], aim: Aim) -> List<List<Reading>> {
   var choices: List<List<Reading>> = [[]]
   for operand in operands {
-    if aim is :rearranged(word)
+    if aim is :rearranged(word, _)
         and operand.form is :operation(Operation { action: :subtract, .. }, _) {
       // The letters before it take the first copies in the word.
       choices = choices.flat_map(parts => {
         free = subtraction.without(word, parts.flat_map(part => part.letters))
-        @spellings(operand, :rearranged(free)).map(option => parts + [option])
+        @spellings(operand, :rearranged(free, false)).map(option => parts + [option])
       })
     } else {
       options = @spellings(operand, :unknown)

@@ -35,7 +35,7 @@ test "with an aim, no word that can be left is better" (tiles: [(Tile, u8); 11],
   (piece, answer) = (shuffled[..4], copy shuffled[4..])
   words = every_word(piece, whole)
 
-  [fodder] = words_left(piece, whole, :rearranged(answer)) else panic("one is best")
+  [fodder] = words_left(piece, whole, :rearranged(answer, false)) else panic("one is best")
   expect words.has(fodder)
   expect words.map(word => route.crossings(anagram.matching(word, answer))).min()
     == route.crossings(anagram.matching(fodder, answer))
@@ -45,6 +45,26 @@ test "with an aim, no word that can be left is better" (tiles: [(Tile, u8); 11],
     words_left(piece, whole, :spelled(wanted.map(letter => some(letter)))) else panic("one is best")
   expect words.has(closest)
   expect words.map(word => differences(word, wanted)).min() == differences(closest, wanted)
+}
+
+test "an anagram that must change its word is also offered the best word that isn't its answer" (
+  tiles: [(Tile, u8); 11],
+  pick: u8,
+) {
+  whole = spelling(tiles.map(tile => tile.0))
+  piece = spelling(tiles.sorted_by(tile => tile.1).map(tile => tile.0)[..4])
+  words = every_word(piece, whole)
+  answer = words[Int(pick) % words.size]
+
+  offered = words_left(piece, whole, :rearranged(answer, true))
+  expect offered.has(answer) and offered.size == min(words.size, 2)
+  expect offered.all(word => words.has(word))
+  expect fewest_crossings_to_change(offered, answer) == fewest_crossings_to_change(words, answer)
+}
+
+fn fewest_crossings_to_change(words: [List<Char>], answer: [Char]) -> Int? {
+  others = words.filter(word => word != answer)
+  others.map(word => route.crossings(anagram.matching(word, answer))).min()
 }
 
 fn differences(a: [Char], b: [Char]) -> Int {
