@@ -70,6 +70,17 @@ test "a refusal is at the first wrong letter of a reading that has the fewest" (
   }
 }
 
+test "an idle anagram or move is avoided if it can be, and else the first is refused" (seed: u64) {
+  var makers = model.makers(seed, wordplays_per_seed)
+  for edit maker in makers {
+    sample = maker.wordplay()
+    answer = maker.idle_word(sample) else continue
+    text = maker.explanation(sample, answer)
+    expect misdrawn(text, sample.least_tangled(answer)) == none
+    expect misjudged(text, maker.complaints(sample, answer)) == none
+  }
+}
+
 test "a word that's stated, hidden or worked on but isn't there is refused where it is" (
   seed: u64,
 ) {
@@ -78,7 +89,8 @@ test "a word that's stated, hidden or worked on but isn't there is refused where
     maker.is_careless = true
     sample = maker.wordplay()
     answer = maker.possible_word(sample)
-    expect misjudged(maker.explanation(sample, answer), maker.slip) == none
+    complaints = if maker.slip.is_empty() { maker.complaints(sample, answer) } else { maker.slip }
+    expect misjudged(maker.explanation(sample, answer), complaints) == none
   }
 }
 
@@ -89,11 +101,19 @@ fn x_at(track: layout.Track, y: Int) -> Int? {
   if below.y == y or above.x == below.x { below.x } else { none }
 }
 
-test "on the page, threads keep apart at each row of letters and cross that few times" (seed: u64) {
+// Returns an explanation that has a picture, and how often its threads should cross.
+fn drawable(seed: u64) -> (Text, Int) {
   var maker = Maker(seed)
   sample = maker.wordplay()
   answer = maker.possible_word(sample)
-  explanation = notation.parse(maker.explanation(sample, answer))
+  readings = sample.least_tangled(answer)
+  if readings.is_empty() { return drawable(seed +% 1) }
+  (maker.explanation(sample, answer), readings[0].crossings)
+}
+
+test "on the page, threads keep apart at each row of letters and cross that few times" (seed: u64) {
+  (text, fewest) = drawable(seed)
+  explanation = notation.parse(text)
   page = Layout(explanation, search.solve(explanation))
 
   var above = page.tracks[0].points[0].y, crossings = 0
@@ -108,7 +128,7 @@ test "on the page, threads keep apart at each row of letters and cross that few 
     above = row
   }
 
-  expect sample.least_tangled(answer)[0].crossings == crossings
+  expect crossings == fewest
 }
 
 test "the model's wordplays have every operation and every part" {
@@ -123,6 +143,21 @@ test "the model's wordplays have every operation and every part" {
   ]
   expect texts.contains(`move "so" (AB in`) and texts.contains(`move "so" (last 2 of`)
   expect wanted.filter(phrase => not texts.contains(phrase)) == []
+}
+
+test "the model's idle steps are of both kinds, and some can be avoided" {
+  var messages = "", avoided = 0, makers = model.makers(0, 1000)
+  for edit maker in makers {
+    sample = maker.wordplay()
+    answer = maker.idle_word(sample) else continue
+    for complaint in maker.complaints(sample, answer) { messages.add(complaint.message) }
+    if sample.least_tangled(answer) is [best, ..] {
+      avoided += Int(sample.spellings_of(answer).any(other => other.crossings < best.crossings))
+    }
+  }
+
+  expect messages.contains("this anagram leaves") and messages.contains("this move leaves")
+  expect avoided > 0
 }
 
 test "the model's slips get every kind of refusal" {

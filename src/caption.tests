@@ -37,6 +37,6 @@ test "a move names its letters, and the end that it was sent to" {
 }
 
 test "a long word is cut short" {
-  expect captioned("CATORDOGINTHEBAG", `anagram "a" ("cat or dog in the bag")`)
+  expect captioned("DOGORCATINTHEBAG", `anagram "a" ("cat or dog in the bag")`)
     == "Rearrange CATORDOGINTHEB…|“a”"
 }

@@ -146,8 +146,9 @@ pub spec fn is_replaced(
 
 pub spec fn joined(words: [List<Char>]) -> [Char] { words.flat_map(word => word) }
 
-// The indicators are the words of the clue that call for the action.
-pub data Operation { action: Action, indicators: List<Span> }
+// `at` is where the explanation names the action, and the indicators are the words of the clue that
+// call for it.
+pub data Operation { at: Size, action: Action, indicators: List<Span> }
 
 pub type Form = source(Source) | operation(Operation, List<Node>)
 

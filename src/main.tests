@@ -36,6 +36,41 @@ test "a refused explanation is shown at its mismatch, and nothing is written" wi
   })
 }
 
+test "an anagram or a move that changes nothing gets no picture" with scenarios {
+  (heading, wordplay, message) = each(
+    (
+      "Diamonds with best off for dessert (3,5)\nanswer: ICE CREAM\ndefinition: \"dessert\"",
+      `synonym "Diamonds" ICE + anagram "off" (synonym "best" CREAM)`,
+      "4:36: this anagram leaves CREAM",
+    ),
+    (
+      "Boot with nothing shifted (4)\nanswer: BOOT",
+      `move "shifted" (O in "Boot")`,
+      "3:11: this move leaves BOOT",
+    ),
+    (
+      "Sweet, front half to the back (6)\nanswer: BONBON",
+      `move "to the back" (first 3 of synonym "Sweet" BONBON to end)`,
+      "3:11: this move leaves BONBON",
+    ),
+    (
+      "Endless broken cart is a vehicle (3)\nanswer: CAR\ndefinition: \"a vehicle\"",
+      `delete "Endless" (last of anagram "broken" ("cart") = CART)`,
+      "4:37: this anagram leaves CART",
+    ),
+    (
+      "Odd horse, wild race (9)\nanswer: HORSERACE",
+      `anagram "Odd" ("horse") + anagram "wild" ("race")`,
+      "3:11: this anagram leaves HORSE",
+    ),
+  )
+  with_tool(() => {
+    expect run_command(each("", "-o out"), input: "clue: {heading}\nwordplay: {wordplay}\n")
+      == CommandResult { exit_code: 1, stderr: "-:{message} as it is\n" }
+    expect read_file("out") == "old"
+  })
+}
+
 test "files that can't be used are reported" with scenarios {
   with_tool(() => {
     expect run_command("x")

@@ -8,11 +8,17 @@ pub data Strand { letter: Char, position: Int, index: Int }
 // What an operation is called, and the strands that it leaves.
 pub data Step { title: Text, row: List<Strand> }
 
-// One way to make all of a wordplay's choices.
-pub data Reading { row: List<Strand>, steps: List<Step> = [], crossings: Int = 0 }
+// One way to make all of a wordplay's choices. `idle` has a complaint for each anagram or move that
+// spells what it was given.
+pub data Reading {
+  row: List<Strand>,
+  steps: List<Step> = [],
+  crossings: Int = 0,
+  idle: List<Complaint> = [],
+}
 
-// A wordplay, with the least tangled readings for each row that it can give. `position` is that
-// of its first word in the clue.
+// A wordplay, with the least tangled readings for each row that it can give, and for each set of
+// idle steps that it can give it with. `position` is that of its first word in the clue.
 pub data Sample { text: Text, position: Int, readings: List<Reading> }
 
 // A refusal, with the part of the wordplay that it points to the start of.
@@ -20,10 +26,24 @@ pub data Complaint { about: Text, message: Text }
 
 pub fn Sample.size(self) -> Int { @readings[0].row.size }
 
+pub fn Sample.spellings_of(self, word: Str) -> List<Reading> {
+  @readings.filter(reading => spelling(reading.row) == word)
+}
+
+// Returns the readings that may be drawn.
 pub fn Sample.least_tangled(self, word: Str) -> List<Reading> {
-  readings = @readings.filter(reading => spelling(reading.row) == word)
+  readings = @spellings_of(word).filter(reading => reading.idle.is_empty())
   fewest = readings.map(reading => reading.crossings).min()
   readings.filter(reading => reading.crossings == fewest)
+}
+
+// Returns the first idle step that's written, in the readings of the word that have the fewest.
+fn Sample.first_idle(self, word: Str) -> List<Complaint> {
+  readings = @spellings_of(word)
+  fewest = readings.map(reading => reading.idle.size).min()
+  idle = readings.filter(reading => reading.idle.size == fewest).flat_map(reading => reading.idle)
+  first = idle.filter_map(complaint => @text.find_bytes(complaint.about)).min()
+  idle.filter(complaint => @text.find_bytes(complaint.about) == first)
 }
 
 pub fn spelling(row: [Strand]) -> Text {
@@ -151,8 +171,9 @@ fn orders(row: [Strand]) -> List<List<Strand>> {
   all
 }
 
-fn readings_of(operation: Operation, operands: [Sample]) -> List<Reading> {
-  var choices: List<List<Reading>> = [[]], best = Map<List<Strand>, List<Reading>>()
+fn readings_of(text: Str, operation: Operation, operands: [Sample]) -> List<Reading> {
+  var choices: List<List<Reading>> = [[]]
+  var best = Map<(List<Strand>, List<Complaint>), List<Reading>>()
   for operand in operands {
     choices = choices.flat_map(parts => operand.readings.map(reading => parts + [reading]))
   }
@@ -163,13 +184,20 @@ fn readings_of(operation: Operation, operands: [Sample]) -> List<Reading> {
     for row in outcomes(operation, parts.map(part => part.row)) {
       entries = row.map(strand => Int(entering.find(strand) else panic("it came from nowhere")))
       crossings = parts.sum(part => part.crossings) + tangles(entries)
-      edit rivals = best.get_or_insert(row, [])
+      words = parts.map(part => spelling(part.row))
+      var idle = parts.flat_map(part => part.idle)
+      verb = text.cut(' ').0
+      if (verb == "anagram" or verb == "move") and spelling(row) == words[0] {
+        idle.push(Complaint { about: text, message: "this {verb} leaves {words[0]} as it is" })
+      }
+
+      edit rivals = best.get_or_insert((row, idle), [])
       if rivals.any(rival => rival.crossings < crossings) { continue }
 
       rivals.retain(rival => rival.crossings == crossings)
-      words = parts.map(part => spelling(part.row))
       step = Step { title: title(operation, words, spelling(row)), row }
-      rivals.push(Reading { row, steps: drawn.flat_map(part => part.steps) + [step], crossings })
+      steps = drawn.flat_map(part => part.steps) + [step]
+      rivals.push(Reading { row, steps, crossings, idle })
     }
   }
 
@@ -211,6 +239,12 @@ pub fn Maker.possible_word(edit self, sample: Sample) -> Text {
   spelling(sample.readings[@rng.below(sample.readings.size)].row)
 }
 
+// Returns a word that the sample can spell with an idle step, whether or not it needs one.
+pub fn Maker.idle_word(edit self, sample: Sample) -> Text? {
+  @rng.choice(sample.readings.filter(reading => not reading.idle.is_empty()))
+    .map(reading => spelling(reading.row))
+}
+
 // Returns a word that the sample can spell, a near miss, a word of that size, and one of any size.
 pub fn Maker.answers(edit self, sample: Sample) -> List<Text> {
   word = @possible_word(sample)
@@ -220,8 +254,9 @@ pub fn Maker.answers(edit self, sample: Sample) -> List<Text> {
 }
 
 // Returns the refusal of each reading that's as near to the word as any. There are none if the
-// sample can spell it.
+// sample can spell it with no idle step.
 pub fn Maker.complaints(self, sample: Sample, word: Str) -> List<Complaint> {
+  if not sample.spellings_of(word).is_empty() { return sample.first_idle(word) }
   fewest = sample.readings.map(reading => wrong_squares(reading.row, word).size).min()
   sample.readings.filter_map(reading => {
     wrong = wrong_squares(reading.row, word)
@@ -315,7 +350,7 @@ fn Maker.sample(edit self, depth: Int, room: Int, is_reworked: Bool) -> Sample {
 
 fn operated(text: Str, operation: Operation, operands: [Sample]) -> Sample {
   position = operands.map(operand => operand.position).sorted()[0]
-  Sample { text, position, readings: readings_of(operation, operands) }
+  Sample { text, position, readings: readings_of(text, operation, operands) }
 }
 
 fn Maker.may_slip(self) -> Bool { @is_careless and @slip.is_empty() }
@@ -327,7 +362,7 @@ fn Maker.stated_word(edit self, open: Sample, careless_size: Int) -> Text {
 // After a slip, the rest of the wordplay is built as if nothing had been stated.
 fn Maker.stating(edit self, open: Sample, text: Str, word: Str) -> Sample {
   var stated = Sample { ..open, text }
-  readings = open.readings.filter(reading => spelling(reading.row) == word)
+  readings = open.spellings_of(word)
   if readings.is_empty() { @slip = @complaints(stated, word) } else { stated.readings = readings }
   stated
 }

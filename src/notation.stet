@@ -141,7 +141,7 @@ fn Parser.sum(edit self) -> Node {
   var operands: List<Node> = [first]
   while @input.eat_token("+") { operands.push(@term()) }
   if operands.size == 1 { return operands.remove(0) }
-  operation_node(at, Operation { action: :join, indicators: [] }, operands)
+  operation_node(Operation { at, action: :join, indicators: [] }, operands)
 }
 
 fn Parser.sum_after(edit self, keyword: Str) -> Node {
@@ -240,7 +240,7 @@ fn Parser.operation(edit self, at: Size, verb: Verb) -> Node {
     fail @input.error_at(open, "this anagram doesn't go straight to the answer, so add = LETTERS")
   }
 
-  var node = operation_node(at, Operation { action, indicators }, operands)
+  var node = operation_node(Operation { at, action, indicators }, operands)
   if not @input.eat_token("=") { return node }
 
   (stated_at, stated) = (@here(), @capitals())
@@ -493,7 +493,7 @@ fn Parser.capitals(edit self) -> List<Char> {
   given
 }
 
-fn operation_node(at: Size, take operation: Operation, take operands: List<Node>) -> Node {
+fn operation_node(take operation: Operation, take operands: List<Node>) -> Node {
   size = match operation.action {
     :join | :reverse | :insert(_) | :anagram | :move(_) => operands.sum(operand => operand.size)
     :remove | :subtract => operands[1].size - operands[0].size
@@ -504,5 +504,5 @@ fn operation_node(at: Size, take operation: Operation, take operands: List<Node>
   }
 
   stated: List<Char>? = if operation.action is :hidden(word) { word } else { none }
-  Node { at, size, form: :operation(operation, operands), stated }
+  Node { at: operation.at, size, form: :operation(operation, operands), stated }
 }

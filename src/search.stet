@@ -22,6 +22,11 @@ pub type Move {
   claim @operation.action.gives(@words, @spelled)
   claim route.is_sound(@step.route)
 
+// A move is idle if it has to change the spelling of its word, and doesn't.
+fn Move.is_idle(self) -> Bool {
+  @operation.action is :anagram | :move(_) and @spelled.value == @words[0]
+}
+
 // Each stage leaves letters that its move's action can make of the words that its caption names.
 pub spec fn Solution.is_truly_captioned(self) -> Bool {
   @weave.stages.size == @moves.size and every i, move in @moves {
@@ -29,8 +34,9 @@ pub spec fn Solution.is_truly_captioned(self) -> Bool {
   }
 }
 
-// Returns the way to spell the answer that has the fewest crossings. If there's none, it refuses
-// the way that has the fewest wrong letters, at the first of them.
+// Returns the way to spell the answer that has no idle move and the fewest crossings. If nothing
+// spells it, it refuses the way that has the fewest wrong letters, at the first of them. If each
+// way has idle moves, it refuses the one that has the fewest, at the first that's written.
 pub fn solve(explanation: Explanation) -> Solution {
   claim if succeeds {
     result.weave.squares.map(thread => result.weave.letters[thread]) == explanation.answer.letters
@@ -47,11 +53,30 @@ pub fn solve(explanation: Explanation) -> Solution {
     every i, move in result.moves { result.weave.stages[i].follows(move.step.route) }
   }
 
-  var search = Search {}
+  // The first search ignores idle moves, so that they don't sway which mismatch is shown, or which
+  // of two equally tangled pictures is drawn.
+  var solution = best_solution(explanation, Search {})
+  if solution.moves.any(move => move.is_idle()) {
+    solution = best_solution(explanation, Search { avoids_idle: true })
+  }
+
+  idle = solution.moves.filter(move => move.is_idle())
+  if idle.min_by(move => move.operation.at) is some(first) { fail unchanged(first) }
+  solution
+}
+
+fn best_solution(explanation: Explanation, take fresh: Search) -> Solution {
+  var search = fresh
   answer = explanation.answer.letters
   wordplay = explanation.wordplay
   reading = search.closest(wordplay, wanting(answer, wordplay.size))
   woven(wordplay, reading, answer)
+}
+
+fn unchanged(move: Move) -> Refusal {
+  verb = if move.operation.action is :anagram { "anagram" } else { "move" }
+  word = letters.text(move.words[0])
+  Refusal { at: move.operation.at, message: "this {verb} leaves {word} as it is" }
 }
 
 // Returns one of the words that the node can spell, for a message.
@@ -61,21 +86,27 @@ pub fn any_spelling(node: Node) -> List<Char> {
 }
 
 // One way to make all the choices in a node. Its steps count from the node's leftmost thread.
-type Reading { letters: List<Char>, moves: List<Move> = [], crossings: Int = 0 }
+// `first_idle` is where the first of its idle moves is written.
+type Reading {
+  letters: List<Char>,
+  moves: List<Move> = [],
+  crossings: Int = 0,
+  idle_moves: Int = 0,
+  first_idle: Size? = none,
+}
 
 // The letter that each place of a node's result should have, or none if any will do.
 type Wanted = List<Char?>
 
 fn wanting(word: [Char], size: Size) -> Wanted { List.filled_by(size, place => word.get(place)) }
 
-// Lower is better.
-fn Reading.cost(self, wanted: [Char?]) -> (Int, Int) {
+fn Reading.wrong_letters(self, wanted: [Char?]) -> Int {
   var wrong = 0
   for place, letter in @letters {
     if wanted[place] is some(right) and right != letter { wrong += 1 }
   }
 
-  (wrong, @crossings)
+  wrong
 }
 
 fn woven(node: Node, reading: Reading, word: [Char]) -> Solution {
@@ -99,9 +130,19 @@ fn woven(node: Node, reading: Reading, word: [Char]) -> Solution {
 }
 
 // Nested insertions ask the same of a node many times over, so its answers are kept.
-type Search { known: Map<(Size, Wanted), Reading> = Map() }
+type Search { avoids_idle: Bool = false, known: Map<(Size, Wanted), Reading> = Map() }
 
-// Returns the node's reading that costs least. What the author has stated overrides what's wanted.
+// Ranks readings that have equally many wrong letters. Lower is better.
+fn Search.cost(self, reading: Reading) -> (Int, Int, Int) {
+  if @avoids_idle and reading.first_idle is some(at) {
+    return (reading.idle_moves, at, reading.crossings)
+  }
+
+  (0, 0, reading.crossings)
+}
+
+// Returns the node's reading that has the fewest wrong letters, and then costs least. What the
+// author has stated overrides what's wanted.
 fn Search.closest(edit self, node: Node, wanted: Wanted) -> Reading {
   match node.form {
     :source(source) => Reading { letters: source.letters }
@@ -117,7 +158,8 @@ fn Search.closest(edit self, node: Node, wanted: Wanted) -> Reading {
         :join | :reverse | :insert(_) | :select(_) | :hidden(_) => @aimed(operation, operands, goal)
       }
 
-      best = candidates.min_by(reading => reading.cost(goal)) else panic("there's always a reading")
+      best = candidates.min_by(reading => (reading.wrong_letters(goal), @cost(reading)))
+        else panic("there's always a reading")
       if node.stated is some(word) { _ = woven(node, best, word) }
       @known[key] = best
       best
@@ -158,13 +200,14 @@ fn Search.shuffled(
 ) -> List<Reading> {
   proved require operation.action is :anagram
 
-  @spellings(operands[0], :rearranged(goal.filter_map(letter => letter), false)).map(fodder => {
+  aim: Aim = :rearranged(goal.filter_map(letter => letter), @avoids_idle)
+  @spellings(operands[0], aim).map(fodder => {
     way = ways.rearranging(fodder.letters, anagram.nearest_word(fodder.letters, goal))
     combined(operation, operands, [fodder], way)
   })
 }
 
-// Returns the least tangled reading for each word that the node could spell. A subtraction leaves
+// Returns the cheapest reading for each word that the node could spell. A subtraction leaves
 // out those that suit the aim less.
 fn Search.spellings(edit self, node: Node, aim: Aim) -> List<Reading> {
   if node.stated is none and node.form is :operation(operation, operands) {
@@ -185,7 +228,7 @@ fn Search.open_spellings(
   if ways.goes_by_words(operation.action) {
     for parts in choices {
       for way in ways.for_words(operation.action, parts.map(part => part.letters), aim) {
-        keep_least_tangled(edit best, combined(operation, operands, parts, way))
+        @keep_cheapest(edit best, combined(operation, operands, parts, way))
       }
     }
   } else {
@@ -193,7 +236,7 @@ fn Search.open_spellings(
       for parts in choices {
         if operation.action is not :remove
             or ways.cancels(way, parts[0].letters, parts[1].letters) {
-          keep_least_tangled(edit best, combined(operation, operands, parts, way))
+          @keep_cheapest(edit best, combined(operation, operands, parts, way))
         }
       }
     }
@@ -207,12 +250,15 @@ fn Search.open_spellings(
 fn Search.operand_choices(edit self, operands: [Node], aim: Aim) -> List<List<Reading>> {
   var choices: List<List<Reading>> = [[]]
   for operand in operands {
-    if aim is :rearranged(word, _)
+    if aim is :rearranged(word, must_change)
         and operand.form is :operation(Operation { action: :subtract, .. }, _) {
-      // The letters before it take the first copies in the word.
+      // The letters before it take the first copies in the word. If they're out of place, the
+      // anagram changes something whatever follows.
       choices = choices.flat_map(parts => {
-        free = subtraction.without(word, parts.flat_map(part => part.letters))
-        @spellings(operand, :rearranged(free, false)).map(option => parts + [option])
+        before = parts.flat_map(part => part.letters)
+        free = subtraction.without(word, before)
+        rest: Aim = :rearranged(free, must_change and word.starts_with(before))
+        @spellings(operand, rest).map(option => parts + [option])
       })
     } else {
       options = @spellings(operand, :unknown)
@@ -223,8 +269,8 @@ fn Search.operand_choices(edit self, operands: [Node], aim: Aim) -> List<List<Re
   choices
 }
 
-fn keep_least_tangled(edit best: Map<List<Char>, Reading>, take reading: Reading) {
-  if best.get(reading.letters) is some(other) and other.crossings <= reading.crossings { return }
+fn Search.keep_cheapest(self, edit best: Map<List<Char>, Reading>, take reading: Reading) {
+  if best.get(reading.letters) is some(other) and @cost(other) <= @cost(reading) { return }
   best[copy reading.letters] = reading
 }
 
@@ -295,6 +341,17 @@ fn combined(operation: Operation, operands: [Node], parts: [Reading], way: Route
   words = parts.map(part => part.letters)
   spelled = route.follow(way, words.flat_map(word => word)).0
   step = Step { start: 0, route: drawn }
-  moves.push(Move { operation, words, spelled: Frozen.of(spelled), step })
-  Reading { letters: spelled, moves, crossings }
+  last = Move { operation, words, spelled: Frozen.of(spelled), step }
+
+  // An anagram or a move is written before its operands.
+  is_idle = last.is_idle()
+  idle_moves = parts.sum(part => part.idle_moves) + Int(is_idle)
+  first_idle: Size? = if is_idle {
+    operation.at
+  } else {
+    parts.filter_map(part => part.first_idle).min()
+  }
+
+  moves.push(last)
+  Reading { letters: spelled, moves, crossings, idle_moves, first_idle }
 }

@@ -239,9 +239,10 @@ test "a move goes to the end that's given, and nowhere else" {
   expect solved("NEFI", `move "or" (first 2 of "fine" to end)`) == "FINE>NEFI"
 }
 
-test "a move has to pass a letter, even if that's a copy of its own" {
+test "a move has to pass a letter, and a copy of its own isn't enough" {
   expect solved("CAT", `move "or" (A in "cat")`).contains("of CAT is")
-  expect squares("BOOT", `move "or" (O in synonym "cat" BOOT)`) == [0, 2, 1, 3]
+  expect solved("BOOT", `move "or" (O in synonym "cat" BOOT)`)
+    == `move "or <- this move leaves BOOT as it is`
 }
 
 test "the copy that moves is the one that crosses least" {
@@ -284,9 +285,92 @@ test "a long subtractive anagram is drawn" {
   expect explained(clue, "INTERESTS", "anagram \"wildly\" ({fodder})").starts_with("[")
 }
 
-fn crossings_of(answer: Str, wordplay: Str) -> Int {
-  moves = solve(notation.parse(written(answer, wordplay))).moves
-  moves.sum(move => route.crossings(move.step.route.filter_map(place => place)))
+fn refusal_of(text: Str) -> Refusal? {
+  _ = solve(notation.parse(text)) catch refusal { return refusal }
+  none
+}
+
+test "an anagram that changes nothing is refused with its whole word, at any depth" {
+  (answer, wordplay, word) = each(
+    ("A", `anagram "or" ("a")`, "A"),
+    ("DOGCAT", `anagram "or" ("dog" + "cat")`, "DOGCAT"),
+    ("TAC", `anagram "or" (reverse "the" ("cat"))`, "TAC"),
+    ("TAC", `reverse "the" (anagram "or" ("cat"))`, "CAT"),
+    ("ACT", `anagram "the" (anagram "or" ("cat") = CAT)`, "CAT"),
+    ("C", `delete "the" (anagram "or" (synonym "dog" AT) = AT from "cat")`, "AT"),
+    (
+      "DOGINTHEBAGINFINEARTS",
+      `anagram "or" ("dog in the bag in fine arts")`,
+      "DOGINTHEBAGINFINEARTS",
+    ),
+  )
+  text = written(answer, wordplay)
+  at = text.find_bytes(`anagram "or"`) else panic("it's in the wordplay")
+  expect refusal_of(text) == Refusal { at, message: "this anagram leaves {word} as it is" }
+}
+
+test "an anagram changes the word in its caption, whatever the order of the clue" {
+  expect solved("CATDOG", `anagram "or" ("dog" + "cat")`) == "CATDOG>DOGCAT DOGCAT>CATDOG"
+  expect solved("CAT", `anagram "or" (anagram "the" ("cat") = ACT)`) == "CAT>ACT ACT>CAT"
+}
+
+test "an open choice is made so that each anagram and move changes its word" {
+  expect solved("FAINE", `anagram "or" (insert "the" ("a" into "fine"))`)
+    == "AFINE>FIANE FIANE>FAINE"
+  expect solved(
+    "BANA",
+    `anagram "or" (subtract "the" (synonym "cat" AN from synonym "dog" BANANA))`,
+  ) == "ANBANANA>BAAN BAAN>BANA"
+  expect solved("B", `keep "the" (first of move "or" (O in synonym "cat" BOOT))`)
+    == "BOOT>BOTO BOTO>B"
+  expect solved("BOOT", `move "the" (O in move "or" (O in synonym "cat" BOOT))`)
+    == "BOOT>OBOT OBOT>BOOT"
+}
+
+test "of several steps that change nothing, the first that's written is named" {
+  expect solved("DOGCAT", `anagram "or" ("dog") + anagram "the" ("cat")`).contains("leaves DOG")
+  expect solved("BOOT", `anagram "the" (move "or" (O in synonym "cat" BOOT) = BOOT)`)
+    == "anagram  <- this anagram leaves BOOT as it is"
+
+  // Either step can change its word, but not both.
+  expect solved("ELE", `anagram "the" (move "or" (E in synonym "cat" EEL))`)
+    == "anagram  <- this anagram leaves ELE as it is"
+}
+
+test "a step that an open choice can mend isn't named" {
+  wordplay = `anagram "or" (insert "the" ("a" into "fine")) + anagram "hint" ("arts")`
+  expect solved("FAINEARTS", wordplay) == "anagram  <- this anagram leaves ARTS as it is"
+}
+
+test "any other fault is shown first, in the same reading as if no step had to change its word" {
+  expect solved("CATDOT", `anagram "or" ("cat") = CAT + "dog"`).contains("letter 6 of CATDOT is T")
+  expect solved("CATS", `anagram "or" ("cat")`).contains("has run out")
+  expect solved("BOXT", `move "or" (O in synonym "cat" BOOT)`).contains("closest  BOOT")
+  expect solved("BOXX", `move "or" (O in synonym "cat" BOOT)`).contains("closest  BOOT")
+  expect solved("CATDO", `anagram "or" ("cat") + delete "the" ("a" from "dog")`)
+    .contains("A can't be deleted")
+}
+
+test "swapping two different letters is enough, and a wrong letter is still a mismatch" {
+  expect explained("Twisting trail is a test (5)", "TRIAL", `anagram "Twisting" ("trail")`)
+    == "[0, 1, 3, 2, 4]"
+  expect explained("Race off for a frame (4)", "RACK", `anagram "off" ("Race")`)
+    .starts_with("letter 4 of RACK is K, but the wordplay gives E")
+}
+
+test "other operations may leave a word as it is" {
+  expect explained("Flat either way (5)", "LEVEL", `reverse "either way" (synonym "Flat" LEVEL)`)
+    == "[4, 3, 2, 1, 0]"
+  expect solved("CAT", `replace "or" ("a" with synonym "dog" A in "cat")`) == "ACATA>CAT"
+}
+
+// Counts the crossings beyond so many, or else gives the refusal's message.
+fn crossings_of(answer: Str, wordplay: Str, beyond: Int) -> Text {
+  moves = solve(notation.parse(written(answer, wordplay))).moves catch refusal {
+    return refusal.message
+  }
+
+  "{moves.sum(move => route.crossings(move.step.route.filter_map(place => place))) - beyond}"
 }
 
 type Tile = a | b | c
@@ -303,6 +387,25 @@ test "a subtraction that's joined into an anagram crosses as little as if every 
   wordplay = "anagram \"or\" (synonym \"a\" {word[..2]} + @ + synonym \"bag\" {word[9..]})"
   open = "subtract \"or\" (synonym \"cat\" {piece} from synonym \"dog\" {word[2..9]})"
   hidden = "reverse \"or\" (reverse \"or\" ({open}))"
-  expect crossings_of(answer, wordplay.replace("@", open))
-    == crossings_of(answer, wordplay.replace("@", hidden)) - 2 * route.crossings([3, 2, 1, 0])
+  expect crossings_of(answer, wordplay.replace("@", open), 0)
+    == crossings_of(answer, wordplay.replace("@", hidden), 2 * route.crossings([3, 2, 1, 0]))
+}
+
+// Each subtraction can leave the middle of its word, so the answer can be in order already.
+test "subtractions that could spell their anagram's answer cross as little as if every word were tried" (
+  words: [[Tile; 5]; 2],
+) {
+  var answer = "", open = List<Text>()
+  for index, tiles in words {
+    word = tiles.map(tile => tile.name).join("").upper_ascii()
+    (piece, whole) = [("cat", "dog"), ("fine", "arts")][index]
+    answer.add(word[1..4])
+    open.push(
+      "subtract \"or\" (synonym \"{piece}\" {word[..1]}{word[4..]} from synonym \"{whole}\" {word})"
+    )
+  }
+
+  hidden = open.map(text => "reverse \"or\" (reverse \"or\" ({text}))")
+  expect crossings_of(answer, "anagram \"or\" ({open.join(" + ")})", 0)
+    == crossings_of(answer, "anagram \"or\" ({hidden.join(" + ")})", 4 * route.crossings([2, 1, 0]))
 }

@@ -105,8 +105,12 @@ def numbered_indicators(picture):
             for at, part in enumerate(parts) if part.get("class") == "indicator"}
 
 
+def run_on(text):
+    return subprocess.run([os.environ["PROGRAM"]], input=text.encode(), capture_output=True)
+
+
 def picture_of(text):
-    run = subprocess.run([os.environ["PROGRAM"]], input=text.encode(), capture_output=True)
+    run = run_on(text)
     assert run.returncode == 0, run.stderr
     return ElementTree.fromstring(run.stdout)
 
@@ -233,8 +237,9 @@ for phrase in "Tennessee sent ten sets tests", "These ten sisters entertain the 
         assert seconds_used() - before < 2, wordplay
 
 # The rest are made up, with no choice that two threads could tie on. `sources` has the threads as
-# they start, and `steps` has each indicator's step, both in the order that they're drawn.
-Wordplay = namedtuple("Wordplay", "text row sources steps")
+# they start, and `steps` has each indicator's step, both in the order that they're drawn. `idle`
+# has the start of each anagram or move that changes nothing, and its word.
+Wordplay = namedtuple("Wordplay", "text row sources steps idle")
 
 
 def spelling(row):
@@ -252,7 +257,7 @@ def made_up(depth, words, indicators):
     if depth == 0:
         word = words.pop()
         row = [Thread(word, at + 1, random.choice("AAB")) for at in range(random.randint(2, 4))]
-        return Wordplay(f'synonym "{word}" {spelling(row)}', row, row, {})
+        return Wordplay(f'synonym "{word}" {spelling(row)}', row, row, {}, [])
 
     a, b = (made_up(below, words, indicators) for below in (depth - 1, random.randrange(depth)))
     x, y = spelling(a.row), spelling(b.row)
@@ -288,14 +293,27 @@ def made_up(depth, words, indicators):
     steps = {cue: step for operand in operands for cue, step in operand.steps.items()}
     steps[indicator] = Step(caption, row, deleted)
     sources = [thread for operand in operands for thread in operand.sources]
-    return Wordplay(f'{verb} "{indicator}" {rest}', row, sources, steps)
+    idle = [step for operand in operands for step in operand.idle]
+    if verb in ("anagram", "move") and spelling(row) == x:
+        idle.append((f'{verb} "{indicator}"', x))
+    return Wordplay(f'{verb} "{indicator}" {rest}', row, sources, steps, idle)
 
 
 WORDS, INDICATORS = [f"w{at:02}" for at in range(16)], [f"i{at:02}" for at in range(16)]
-for _ in range(300):
+pictures = 0
+while pictures < 300:
     made = made_up(random.randint(1, 4), random.sample(WORDS, 16), random.sample(INDICATORS, 16))
-    picture, _ = drawn(" ".join(WORDS + INDICATORS), spelling(made.row), made.text,
-                       spelling(made.sources))
+    clue, answer = " ".join(WORDS + INDICATORS), spelling(made.row)
+    if made.idle:
+        at, verb, word = min((made.text.index(start), start.split()[0], word)
+                             for start, word in made.idle)
+        run = run_on(f"clue: {clue}\nanswer: {answer}\nwordplay:\n{made.text}")
+        message = f"-:4:{at + 1}: this {verb} leaves {word} as it is\n"
+        assert (run.returncode, run.stdout, run.stderr.decode()) == (1, b"", message), made.text
+        continue
+
+    pictures += 1
+    picture, _ = drawn(clue, answer, made.text, spelling(made.sources))
     assert traced(picture) == (made.row, list(made.steps.values())), made.text
     assert numbered_indicators(picture) == dict(enumerate(made.steps, 1)), made.text
 
