@@ -34,6 +34,25 @@ pub spec fn Solution.is_truly_captioned(self) -> Bool {
   }
 }
 
+// No anagram or move leaves the word in its caption as it is, and nor do its threads come out
+// spelling what went in.
+pub spec fn Solution.anagrams_and_moves_change(self) -> Bool {
+  @weave.stages.size == @moves.size and every i, move in @moves {
+    if move.operation.action is :anagram | :move(_) {
+      @weave.spelling(@weave.stages[i].kept) != move.words[0]
+        and @weave.spelling(@weave.stages[i].kept) != @weave.spelling(@weave.stages[i].taken)
+    }
+  }
+}
+
+// Each stage gives its move's word, and takes it too if there's just one operand.
+spec fn Solution.is_woven_as_spelled(self) -> Bool {
+  @weave.stages.size == @moves.size and every i, move in @moves {
+    @weave.spelling(@weave.stages[i].kept) == move.spelled.value
+      and if move.words is [word] { @weave.spelling(@weave.stages[i].taken) == word }
+  }
+}
+
 // Returns the way to spell the answer that has no idle move and the fewest crossings. If nothing
 // spells it, it refuses the way that has the fewest wrong letters, at the first of them. If each
 // way has idle moves, it refuses the one that has the fewest, at the first that's written.
@@ -52,6 +71,8 @@ pub fn solve(explanation: Explanation) -> Solution {
   claim if succeeds {
     every i, move in result.moves { result.weave.stages[i].follows(move.step.route) }
   }
+
+  claim if succeeds { result.anagrams_and_moves_change() }
 
   // The first search ignores idle moves, so that they don't sway which mismatch is shown, or which
   // of two equally tangled pictures is drawn.
@@ -110,7 +131,7 @@ fn Reading.wrong_letters(self, wanted: [Char?]) -> Int {
 }
 
 fn woven(node: Node, reading: Reading, word: [Char]) -> Solution {
-  claim if succeeds { result.is_truly_captioned() }
+  claim if succeeds { result.is_truly_captioned() and result.is_woven_as_spelled() }
 
   sources = node.sources()
   given = sources.flat_map(source => source.letters)
@@ -123,6 +144,10 @@ fn woven(node: Node, reading: Reading, word: [Char]) -> Solution {
   for index, stage in checked.stages {
     if checked.spelling(stage.kept) != reading.moves[index].spelled.value {
       panic("a stage spells what its move does")
+    }
+
+    if reading.moves[index].words is [word_given] and checked.spelling(stage.taken) != word_given {
+      panic("a stage with one operand takes the word in its caption")
     }
   }
 
