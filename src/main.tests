@@ -3,6 +3,7 @@ import codec
 import sha256
 import tasks
 import server/scenarios { CommandResult, check_all_or_nothing, read_file, run_command, write_file }
+import ./helpers { written }
 
 const start: Str = embed "../examples/start.clue"
 const examples = embed "../examples/"
@@ -110,6 +111,22 @@ test "an explanation in the first notation keeps its picture" {
 
   expect digest_of("clue: The dark\nanswer: KNIGHT\nwordplay: homophone \"dark\" KNIGHT")
     == "2e222bae4cd720c1"
+}
+
+// Each has open choices. The digests are of what was drawn before an anagram or a move had to
+// change its word.
+test "a picture whose anagrams and moves change their words is kept" {
+  (answer, wordplay, digest) = each(
+    ("B", `keep "the" (first of move "or" (O in synonym "cat" BOTOP))`, "6e439f75acd20d69"),
+    ("FINAE", `anagram "or" (insert "the" ("a" into "fine"))`, "cb95b84bb9de08eb"),
+    (
+      "NAAB",
+      `anagram "or" (subtract "the" (synonym "cat" AN from synonym "dog" BANANA))`,
+      "bff56d78a3d5e3ec",
+    ),
+    ("BOOT", `move "the" (B in move "or" (O in synonym "cat" BOOT))`, "1a4e8dd01301372b"),
+  )
+  expect digest_of(written(answer, wordplay)) == digest
 }
 
 // Changes one byte of an example, or truncates it there.

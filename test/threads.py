@@ -236,6 +236,24 @@ for phrase in "Tennessee sent ten sets tests", "These ten sisters entertain the 
         drawn(f"{phrase} mixed, some off, x in", answer, wordplay, sources)
         assert seconds_used() - before < 2, wordplay
 
+# An anagram's fodder can be left in the answer's order, by one long subtraction or by forty short
+# ones. Other copies are then taken out, and it's still quick.
+many = range(40)
+for clue, answer, fodder, sources in [
+    ("Tennessee sent ten sets tests some off mixed", "TENNESETSTS",
+     'subtract "off" (synonym "some" SEESNTTENESEST from "Tennessee sent ten sets tests")',
+     "TENNESSEESENTTENSETSTESTS" + "SEESNTTENESEST"),
+    (" ".join(f"p{at:02} w{at:02}" for at in many) + " off mixed", "AB" * len(many),
+     " + ".join(f'subtract "off" (synonym "p{at:02}" A from synonym "w{at:02}" ABA)' for at in many),
+     "AABA" * len(many)),
+]:
+    before = seconds_used()
+    picture, _ = drawn(clue, answer, f'anagram "mixed" ({fodder})', sources)
+    assert seconds_used() - before < 2, fodder
+    *_, given, mixed = traced(picture)[1]
+    assert crossings([given.kept.index(thread) for thread in mixed.kept]) == 1, fodder
+    assert "".join(thread.letter for thread in given.kept) != answer, fodder
+
 # The rest are made up, with no choice that two threads could tie on. `sources` has the threads as
 # they start, and `steps` has each indicator's step, both in the order that they're drawn. `idle`
 # has the start of each anagram or move that changes nothing, and its word.
