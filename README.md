@@ -46,7 +46,7 @@ Below, A, B and C are any wordplay.
 | `homophone "air" "we hear" HEIR` | HEIR, which sounds like the words themselves |
 | `A + B`, or `join "after" (A + B)` | one and then the other |
 | `reverse "back" (A)` | A backwards |
-| `anagram "off" (A)` | A in whichever order the answer needs |
+| `anagram "off" (A)` | A in whichever other order the answer needs |
 | `insert "in" (A into B)`, or `(B around A)` | A inside B, wherever that yields the answer |
 | `insert "in" (A into B after 2)` | A after B's second letter |
 | `delete "without" (A from B)` | B less a run of letters that spells A |
@@ -90,6 +90,17 @@ A subtraction leaves the other letters in their order, so a subtractive anagram 
 Which run, which copy of a letter and which place are left open, as an insertion point is. Of the
 choices that yield the answer, those with the fewest crossings in the whole picture are drawn.
 
+An anagram or a move has to change the spelling of the word in its caption, at any depth, and with or
+without `= LETTERS`. Swapping two different letters is enough, but trading two copies of a letter is no
+change. Open choices are made so that each such step changes its word, even if more threads then cross.
+If they can't be, and nothing else is wrong, the explanation is refused at the step, or at the first
+that's written of several:
+
+    $ printf 'clue: Boot shifted\nanswer: BOOT\nwordplay: move "shifted" (O in "Boot")' | tmp/main
+    -:3:11: this move leaves BOOT as it is
+
+Other operations may leave a word as it is, so LEVEL can be reversed.
+
 What's heard in a homophone is shown above its letters, with its indicators beside it, and has no
 threads:
 
@@ -129,6 +140,8 @@ No explanation is refused for its size or its cost, so a contrived one can run o
   subtraction can leave is tried if it's inside a `delete`, `replace`, `move` or `subtract`, or if
   anything but one join comes between it and its anagram. From 25 letters with many repeats, that took
   up to half a second, or with an open move or insertion, four seconds and 1.5 GB.
+- If the least tangled reading has an anagram or a move that changes nothing, the search is run again,
+  which takes two or three times as long in all.
 - Memory grows with the square of the nesting. 3,000 nested operations take 900 MB and 6,000 take
   3.6 GB, so 24 GB would run out at about 15,000.
 - Between 80,000 and 90,000 nested operations, an 8 MB stack overflows first, and it exits with 101.
@@ -170,17 +183,20 @@ Checked on every run, before anything is drawn:
 - That each step's threads spell what its operation made of its words. The proof about operations is
   of their words as they're written, and this check carries it to the threads, which are drawn in the
   clue's order. These first two checks are proved.
+- That no anagram or move spells the word in its caption, or what its threads spelled as they went in.
+  This check is proved too.
 - That an operation spells its `= LETTERS`, and that a hidden run spells its word.
 - That a subtraction takes out one letter for each that it names, and no others.
 
 Only tested:
-- That an explanation is accepted whenever it can spell the answer, and that the steps are the
-  operations that it names, each on its own operands. That the open choices together give the fewest
-  crossings, which copy of a repeated letter each drawn step moves, and the captions' words. Also that
-  a refusal shows a reading with the fewest wrong letters, and where it points. All of that is compared
-  with a model that tries everything (src/model.tests). It has every operation and part, up to three
-  deep and about eight letters long. A subtraction's choice of copies is also compared with every other,
-  for 11 letters and for one clue of 24.
+- That an explanation is accepted whenever it can spell the answer with each anagram and move changing
+  its word, and that the steps are the operations that it names, each on its own operands. That the open
+  choices together give the fewest crossings, which copy of a repeated letter each drawn step moves, and
+  the captions' words. Also that a refusal shows a reading with the fewest wrong letters, or names the
+  first step that changes nothing, and where it points. All of that is compared with a model that tries
+  everything (src/model.tests). It has every operation and part, up to three deep and about eight
+  letters long. A subtraction's choice of copies is also compared with every other, for 11 letters and
+  for one clue of 24.
 - Reading the notation, parting a phrase into words, and tying it to the clue, with no character in two
   sources. Ties to words, symbols and currency signs are compared with a search of every stretch of a
   short clue, and words also with the same clue set with accents and ligatures. What's heard in a
@@ -190,4 +206,5 @@ Only tested:
   clues and 300 made-up ones, where it also reads each step's caption, number and indicator. It
   checks what's marked for a few symbols, homophones and definitions. The bars are read back for every
   way to part four letters, in the answer and in the enumeration. Seven explanations are held to the
-  very pictures that they had before `replace`, `move` and `subtract` were added.
+  very pictures that they had before `replace`, `move` and `subtract` were added, and four to those
+  that they had before an anagram or a move had to change its word.
