@@ -155,48 +155,52 @@ estimated, so its mark can be a few pixels out.
 
 ## What's proved, and what isn't
 
+The proofs are about the steps that the program works out. Reading the explanation before that, and
+drawing the SVG after it, are only tested. So is finding the right choices: no proof says that a good
+explanation is accepted, or that the whole picture has the fewest crossings.
+
 Proved, for every input:
 - The threads start from the letters of the explanation's sources. Each either fills exactly one square
-  or ends at exactly one step, and no other letter appears. At each step, every letter arrives just
-  where that step sends it.
-- Each operation does to its words what its name says. A join keeps their order, a reversal reverses,
-  and an anagram only reorders. An insertion goes strictly inside, at the point that's given if there
-  is one, and an open one is offered every such point. One word deletes a run that spells it, a hidden
-  word is a run of that length, and whatever isn't deleted stays in order. `Action.gives`, in
-  src/explanation.stet, is the exact statement.
-- A replacement stands exactly where its part stood, or a run that spells the old letters. A move takes
-  its part, or a run that spells its letters, in one piece to another place, which is the end that's
-  given if there is one. The letters that a replace, a move or a subtract doesn't name keep their order,
-  and there's at least one.
-- Each of the eight parts is the letters that its name and count say, given the sizes of the words.
-  That a step is handed the part that was written is only tested.
-- An anagram sends each letter to a place of its own that holds that letter, and no other way to match
-  the same two words has fewer crossings.
-- The answer has as many letters as the enumeration that was read, and if that has several words, just
-  the same breaks. Reading the enumeration and drawing the bars are only tested.
-- The mismatch that's found in a reading is its first wrong square.
+  or ends at exactly one step, and no other letter appears.
+- Each operation spells what its name says. `Action.gives`, in src/explanation.stet, is the exact
+  statement. Which copy of a repeated letter a drawn step takes is only tested.
+  - A join keeps its words in order, a reversal reverses, and an anagram only reorders.
+  - An insertion goes strictly inside, at the point that's given if there is one.
+  - Deleting a word takes out a run that spells it, and a hidden word is one unbroken run. Whatever
+    isn't deleted stays in order.
+  - A replacement stands exactly where the old letters stood.
+  - A move takes its letters in one piece to another place, which is the end that's given if there is
+    one.
+  - A replace, a move or a subtract leaves at least one letter untouched, and those keep their order.
+- `first`, `last` and the other six parts pick the letters that their names and counts say. That a step
+  is given the part that was written is only tested.
+- The rule for matching an anagram's repeated letters gives the fewest crossings between its two words.
+  That the drawn step uses that matching is only tested.
+- If the clue's enumeration is recognized, the answer has that many letters, and if it has several words,
+  the same breaks. Recognizing it is only tested. Brackets that aren't recognized, such as (5 letters) or
+  (5) with a full stop after it, aren't checked, and there's no warning.
+- When the wordplay spells the wrong word, the square that's found at fault is the first wrong one.
 - No file is changed unless the explanation has been solved, and a check has found that the file isn't
   the explanation itself. That check is only tested.
 
-Checked on every run, before anything is drawn:
-- That the squares spell the answer, so an open choice that doesn't yield it is never used.
-- That each step's threads spell what its operation made of its words. The proof about operations is
-  of their words as they're written, and this check carries it to the threads, which are drawn in the
-  clue's order. These first two checks are proved.
-- That no anagram or move spells the word in its caption, or what its threads spelled as they went in.
-  This check is proved too.
-- That an operation spells its `= LETTERS`, and that a hidden run spells its word.
-- That a subtraction takes out one letter for each that it names, and no others.
+Checked on every run, so that nothing is drawn if one fails. The first three checks are themselves proved:
+- The squares spell the answer, so an open choice that doesn't yield it is never used.
+- Each step's threads spell what its operation made of its words.
+- No anagram or move spells the word that it was given, or what its threads spelled as they went in.
+- An operation spells its `= LETTERS`, and a hidden run spells its word.
+- A subtraction takes out one letter for each that it names, and no others.
 
 Only tested:
-- That an explanation is accepted whenever it can spell the answer with each anagram and move changing
-  its word, and that the steps are the operations that it names, each on its own operands. That the open
-  choices together give the fewest crossings, which copy of a repeated letter each drawn step moves, and
-  the captions' words. Also that a refusal shows a reading with the fewest wrong letters, or names the
-  first step that changes nothing, and where it points. All of that is compared with a model that tries
-  everything (src/model.tests). It has every operation and part, up to three deep and about eight
-  letters long. A subtraction's choice of copies is also compared with every other, for 11 letters and
-  for one clue of 24.
+- The search is compared with a model that tries everything (src/model.tests). The model has every
+  operation and part, up to three deep and about eight letters long. The two have to agree that:
+  - An explanation is accepted whenever it can spell the answer with each anagram and move changing its
+    word.
+  - The steps are the operations that were written, each on its own operands and with the right caption.
+  - The open choices, and the copies of repeated letters, give the fewest crossings in the whole picture.
+    A subtraction's choice of copies is also compared with every other, for 11 letters and for one clue
+    of 24.
+  - A refusal shows a spelling with the fewest wrong letters, or names the first step that changes
+    nothing, and points at the right place.
 - Reading the notation, parting a phrase into words, and tying it to the clue, with no character in two
   sources. Ties to words, symbols and currency signs are compared with a search of every stretch of a
   short clue, and words also with the same clue set with accents and ligatures. What's heard in a
