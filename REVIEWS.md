@@ -49,3 +49,63 @@ Each of these follows README.md or NOTES.md, or isn't ruled out by them, but cou
 - Cost. A subtractive anagram of 75 letters took 1.3 s, and seven open insertions side by side in an anagram
   took 1.3 s and 670 MB. One subtraction inside another, from 50 letters, took 14 s and 1 GB, which is a
   kind that README.md warns of. I didn't run its cases that fill the memory or the stack.
+
+## 2027-01-08, second review, at 005bee6
+The code is as it was for the review above, so its bug is still open.
+
+### Bug 1: what's heard in a homophone is shown as a different word
+
+    tmp/main <<'CLUE'
+    clue: The writer will, we hear, get a passage (5)
+    answer: AISLE
+    wordplay: homophone "The writer will" I'LL "we hear" AISLE
+    CLUE
+
+- **Right answer:** the card shows I'LL. README.md says that what's heard is shown, and NOTES.md that it's
+  taken on the author's word. It never reaches the squares, and its apostrophe decides how it sounds. When
+  the clue's own word is heard, as in `homophone "I'll" "we hear" AISLE`, the card does show I'LL.
+- **What it did:** it exits with 0 and gives no warning. The card reads "ILL “we hear” sounds like AISLE",
+  which is untrue, and I'LL is nowhere in the picture.
+- WE’LL, for WHEEL, is shown as WELL in the same way, and ROSÉ as ROSE.
+
+### Bug 2: a right answer is refused when words follow the enumeration's last length with no comma
+
+    printf 'clue: Dessert (3,5 two words)\nanswer: ICE CREAM\ndefinition: "Dessert"\nwordplay: none\n' | tmp/main
+
+- **Right answer:** it's drawn as ICE|CREAM. By NOTES.md these brackets are just a part of the clue, as
+  `(8 two words)` is, and to a reader they say 3 and 5. The answer fits either way.
+- **What it did:** it exits with 1 and "-:2:9: the answer has 8 letters, but the clue says 3". The author
+  has to change the setter's clue to get a picture. The wrong answer ICE is drawn under it.
+- `(3,5 hyphenated)` and `(3,5; 2 words)` do the same. FORGET ME NOT under `(6,2,3 three words)` is told that
+  "the clue says 8".
+
+### For the owner to decide
+These follow README.md or NOTES.md, but could hurt a user.
+1. **A word that isn't in the clue can be tied across an apostrophe and a space.** In "Mother's on a boat",
+   `synonym "son" LAD` is drawn from the "s on". Such matches are numbered too, so in "Devil's in sin",
+   `"sin"` is refused as being there twice, and `"sin"#1` is the "s in". Should a match that's parted as the
+   quote is come first?
+2. **A symbol at the end of a quote is dropped, unless it's a currency sign.** `definition: "C++"` is marked
+   as C, and printed under the squares as “C”. `"50%"` shades only the 50. Should these be kept, as £ is?
+3. **A comment on the clue's or the answer's line is published without a warning.** TRIFLE is drawn under
+   `clue: Dessert (8) # easy`, with the 8 unchecked. With no enumeration and `wordplay: none`,
+   `answer: TRIFLE # or FOOL` fills twelve squares.
+4. **`-o` replaces any other explanation.** `tmp/main -o bear.clue from.clue`, which is what `-o *.clue`
+   can become, exits with 0 and bear.clue is lost. This is another way to reach item 2 of the review above.
+
+### What I tried
+- The refusals, which the review above didn't compare. I ran 40,000 made-up explanations, with every operation
+  and up to four deep, against a new brute-force model. In all 18,003 wrong answers, some of the wrong length,
+  it agreed on the closest spelling, the caret and the source that's pointed at. In all 3,946 refusals for a
+  step that changes nothing, it agreed on the step.
+- The same 40,000 against a build from before the last ticket (d406d23). Every refusal kept its words, and
+  17,930 pictures kept their bytes. The other 121 pictures each had a step that changed nothing, and now have
+  none. Those with only the older operations also came out alike at d66065a and d406d23.
+- 1,515 pictures measured in Chromium, with homophones, several indicators and several definitions. No text
+  overlapped other text, and no text or card ran off the page. I looked at 15, with an anagram of 60 letters
+  among them.
+- About 80 hand-written cases of homophones, ties, initials, comments and notes in an enumeration.
+- The command line: odd values for `-o`, a named pipe, a dangling link, and 80 runs saving to one file at once.
+- Cost. Subtractive anagrams of English took up to 0.01 s for 25 letters, 0.2 s for 60 and 1.6 s for 80. One
+  of 40 letters inside three open insertions took 3 to 10 s, and I stopped one such run at 10 s. 90,000 nested
+  operations exit with 101, as README.md says. I didn't run its cases that fill the memory.
