@@ -84,6 +84,27 @@ test "files that can't be used are reported" with scenarios {
   })
 }
 
+const bear = """
+  # Monday, 4 across
+
+  clue: Put up with an animal (4)
+  answer: BEAR
+  definition: "Put up with"
+  definition: "an animal"
+  wordplay: none
+
+  """
+
+test "a picture isn't saved over another explanation, or one that was edited on its way in"
+    with scenarios {
+  with_tool(() => {
+    write_file("bear.clue", bear)
+    result = run_command(each("-o bear.clue in", "-o bear.clue"), input: bear.replace("Put", "PUT"))
+    expect result.exit_code == 2 and result.stdout == "" and result.stderr.contains("would replace")
+    expect read_file("bear.clue") == bear
+  })
+}
+
 test "whatever fails, the saved picture is the old one or the new one" with scenarios {
   with_tool(() => check_all_or_nothing("in -o out"))
 }
