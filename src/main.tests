@@ -1,5 +1,6 @@
 // These tests run the real main on a simulated machine.
 import codec
+import file_details
 import sha256
 import tasks
 import server/scenarios { CommandResult, check_all_or_nothing, read_file, run_command, write_file }
@@ -102,6 +103,72 @@ test "a picture isn't saved over another explanation, or one that was edited on 
     result = run_command(each("-o bear.clue in", "-o bear.clue"), input: bear.replace("Put", "PUT"))
     expect result.exit_code == 2 and result.stdout == "" and result.stderr.contains("would replace")
     expect read_file("bear.clue") == bear
+  })
+}
+
+// What may come before an explanation's first label.
+table Filler | text: Str {
+  blank_line | "\n"
+  crlf       | "\r\n"
+  indent     | " \t"
+  comment    | "# Café, 4 across\n"
+  old_clue   | "#clue: Animal (4)\n"
+}
+
+type Encoding = utf8 | marked_utf8 | latin1 | little_utf16 | big_utf16
+
+fn encoded(text: Str, encoding: Encoding) -> List<u8> {
+  match encoding {
+    :utf8 => copy text.bytes
+    :marked_utf8 => concat(["\u{feff}", text])
+    :latin1 => text.char_list().map(char => u8(Int(char)))
+    :little_utf16 => "\u{feff}{text}".to_utf16().flat_map(unit => copy unit.le_bytes()[..])
+    :big_utf16 => "\u{feff}{text}".to_utf16().flat_map(unit => copy unit.be_bytes()[..])
+  }
+}
+
+// Saves a picture over these contents, and says what became of them.
+fn fate_of(contents: [u8]) -> Text {
+  write_file("out", contents)
+  result = run_command("in -o out")
+  if result == CommandResult {} and read_file("out") == illustrate(start) { return "replaced" }
+  is_refused = result.exit_code == 2 and result.stderr.contains("would replace")
+  if is_refused and scenarios.read_file_bytes("out") == contents { return "kept" }
+  "exit {result.exit_code}: {result.stderr}"
+}
+
+test "a file is kept just when it begins with clue:, whatever follows" (
+  fillers: List<Filler>,
+  encoding: Encoding,
+  rest: List<u8>,
+) with scenarios {
+  before = fillers.map(filler => filler.text).join("")
+  with_tool(() => {
+    expect fate_of(encoded("{before}clue:", encoding) + rest) == "kept"
+    for other in ["", "clue", "clues: 4", "Clue: 4", "# clue: 4", "<desc>\nclue: 4", "answer: A"] {
+      expect fate_of(encoded("{before}{other}", encoding)) == "replaced"
+    }
+  })
+}
+
+test "an explanation is kept however much comes before it" with scenarios {
+  (size, encoding) = (each(1 << 12, 1 << 13, 1 << 17), each(Encoding.utf8, Encoding.big_utf16))
+  with_tool(() => {
+    for short in 0..8 {
+      comment = "#".repeat(size - short)
+      expect fate_of(encoded("{comment}\nclue:", encoding)) == "kept"
+      expect fate_of(encoded("{comment}clue:", encoding)) == "replaced"
+    }
+  })
+}
+
+test "a file that can't be read, and so might hold an explanation, is kept" with scenarios {
+  with_tool(() => {
+    scenarios.main_host().edit_disk(disk => {
+      with Fs, Disk, FileInfo, FileControl = edit disk { file_details.chmod("out", 0o200) }
+    })
+
+    expect run_command("in -o out").exit_code == 3 and read_file("out") == "old"
   })
 }
 
