@@ -23,6 +23,7 @@
 10. An explanation that was drawn before a device or a rule was added keeps its picture, unless that
     picture breaks rule 11.
 11. No picture has an anagram or a move whose letters come out spelling what went in.
+12. Saving a picture never destroys an explanation.
 
 ## Other rules
 - An explanation is written in the notation that README.md describes, and is never refused for its cost.
@@ -67,5 +68,6 @@
   the answer differs, and so is a move with nowhere to go.
 - An anagram or a move that changes nothing is only refused if nothing else is wrong. The one that's
   named is the first that's written, in the readings that spell the answer with the fewest such steps.
-- A refusal leaves the file named by `-o` as it was. `-o` can't name the explanation itself, or an
-  exact copy of it.
+- A refusal leaves the file named by `-o` as it was.
+- `-o` keeps an explanation that isn't UTF-8 too, such as one in Latin-1, or in UTF-16 with a byte-order
+  mark. It also keeps a file that it isn't allowed to read, and then exits with 3.

@@ -10,6 +10,9 @@ which either reaches a square or ends at a red cross.
 With no file it reads standard input, and with no `-o` it prints the picture. It exits with 1 if the
 explanation is refused, 2 for a bad option or unreadable input, and 3 if the picture can't be saved.
 
+`-o` never replaces an explanation, right or wrong, and exits with 2 instead. That's any file that begins
+with `clue:`, after any blank lines and comments.
+
 ## Writing an explanation
 
     clue: Rodent turning up in street is a shock (5)
@@ -180,8 +183,8 @@ Proved, for every input:
   the same breaks. Recognizing it is only tested. Brackets that aren't recognized, such as (5 letters) or
   (5) with a full stop after it, aren't checked, and there's no warning.
 - When the wordplay spells the wrong word, the square that's found at fault is the first wrong one.
-- No file is changed unless the explanation has been solved, and a check has found that the file isn't
-  the explanation itself. That check is only tested.
+- No file is changed unless the explanation has been solved, and a check has found that the file holds
+  no explanation. That check is only tested.
 
 Checked on every run, so that nothing is drawn if one fails. The first three checks are themselves proved:
 - The squares spell the answer, so an open choice that doesn't yield it is never used.

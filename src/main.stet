@@ -13,6 +13,8 @@ const refused = 1
 const bad_usage = 2
 const output_lost = 3
 
+const byte_order_mark = "\u{feff}"
+
 // Draws how the words of a cryptic clue become its answer, as SVG.
 data Options {
   file: cli.FileOrDash?,  // the explanation, or standard input if there's none
@@ -27,8 +29,9 @@ fn main() -> u8 {
   claim before io.save_or_print(path, _) { holds_explanation(output: path) returned false }
   claim never uses files except [
     io.is_same_file,
-    io.read,
+    io.reader,
     io.reader_or_stdin,
+    io.Reader.fill,
     io.Reader.read_all,
     io.save_or_print,
     io.stat,
@@ -41,7 +44,7 @@ fn main() -> u8 {
   }
 
   contents = bytes.utf8() else return io.report(bad_usage, "anatomy: the explanation isn't UTF-8")
-  text = contents.trim_prefix("\u{feff}")
+  text = contents.trim_prefix(byte_order_mark)
   svg = illustrate(text) catch refusal {
     place = scan.position(text, refusal.at)
     name = options.file?.text() else "-"
@@ -49,7 +52,7 @@ fn main() -> u8 {
     return refused
   }
 
-  is_in_the_way = holds_explanation(output, input, bytes) catch e {
+  is_in_the_way = holds_explanation(output, input) catch e {
     return io.report(output_lost, "anatomy: {e}")
   }
 
@@ -64,12 +67,31 @@ fn main() -> u8 {
   0
 }
 
-// Standard input has no name to compare, so a file is known by its contents too.
-fn holds_explanation(output: Path?, input: Path?, explanation: [u8]) -> Bool {
+// A pipe or a device is never read, and a file only as far as it takes to tell.
+fn holds_explanation(output: Path?, input: Path?) -> Bool {
   path = output else return false
   if input is some(named) and io.is_same_file(named, path) { return true }
   stat = io.stat(path) else return false
-  stat.kind is :file and stat.size == explanation.size and io.read(path) == explanation
+  if stat.kind is not :file or stat.size == 0 { return false }
+
+  var reader = io.reader(path), wanted = 4096
+  loop {
+    is_whole = reader.fill(wanted) < wanted
+    if notation.is_explanation(decoded(reader.buffered())) is some(verdict) { return verdict }
+    if is_whole { return false }
+    wanted *= 2
+  }
+}
+
+// An explanation that was saved in the wrong encoding can't be drawn, but is still worth keeping.
+fn decoded(bytes: [u8]) -> Text {
+  text = match bytes {
+    [0xff, 0xfe, ..] => Text.from_utf16(bytes.chunks(2).filter_map(unit => unit.le16(0)))
+    [0xfe, 0xff, ..] => Text.from_utf16(bytes.chunks(2).filter_map(unit => unit.be16(0)))
+    else => bytes.utf8_lossy()
+  }
+
+  text.trim_prefix(byte_order_mark)
 }
 
 fn illustrate(text: Str) -> Text fails Refusal {

@@ -13,6 +13,17 @@ import ./selection { Part, Selection, Stretch }
 const keyword_letters = ascii_set("abcdefghijklmnopqrstuvwxyz")
 const digits = ascii_set("0123456789")
 const spaces = ascii_set(" \t")
+const first_label = "clue:"
+
+fn scanner(text: Str) -> scan.Scanner { scan.new(text, scan.Comments { line: "#" }) }
+
+// Whether a text that starts like this is an explanation, right or wrong. Returns none if that may
+// depend on what follows.
+pub fn is_explanation(start: Str) -> Bool? {
+  var input = scanner(start)
+  if input.eat_token(first_label) { return true }
+  if input.remaining() < first_label.size { none } else { false }
+}
 
 pub fn parse(text: Str) -> Explanation {
   // The squares never contradict the clue's enumeration.
@@ -21,14 +32,14 @@ pub fn parse(text: Str) -> Explanation {
       and (enumeration.breaks.is_empty() or result.answer.breaks == enumeration.breaks)
   }
 
-  var input = scan.new(text, scan.Comments { line: "#" })
+  var input = scanner(text)
   parse_explanation(edit input) catch scan.ParseError(error) {
     fail Refusal { at: error.offset, message: error.message }
   }
 }
 
 fn parse_explanation(edit input: scan.Scanner) -> Explanation {
-  clue = Clue(parse_line(edit input, "clue:").1)
+  clue = Clue(parse_line(edit input, first_label).1)
   (answer_at, written) = parse_line(edit input, "answer:")
   var answer = Answer(written)
   if answer.letters.is_empty() { fail input.error_at(answer_at, "the answer has no letters") }

@@ -44,7 +44,7 @@ expect_exit 0 "$PROGRAM" --help
 expect_text out usage
 
 # However the explanation is read, and whatever -o calls it, it's never replaced. Another file of
-# its size is.
+# its size is, if it has no clue: label.
 cp right.clue only.clue
 ln -s only.clue soft.clue
 ln only.clue hard.clue
@@ -63,7 +63,32 @@ do
     cmp right.clue "$name"
   done
 
-  tr a b < right.clue > other
+  tr c k < right.clue > other
   expect_exit 0 sh -c "$reading -o other"
   cmp saved.svg other
 done
+
+# Nor is another explanation, by any of its names.
+sed s/Tense/Anxious/ right.clue > edited.clue
+for name in only.clue soft.clue hard.clue; do
+  expect_exit 2 "$PROGRAM" edited.clue -o "$name"
+  expect_text err 'would replace'
+  cmp right.clue "$name"
+done
+
+# A pipe or a standard stream is written, and a huge file is replaced without being read through.
+mkfifo pipe
+timeout 20 cat pipe > piped.svg &
+expect_exit 0 timeout 20 "$PROGRAM" right.clue -o pipe
+wait
+cmp saved.svg piped.svg
+
+for stream in '/dev/stdout >>' '/dev/stderr 2>>'; do
+  echo earlier > log
+  expect_exit 0 sh -c "\"\$PROGRAM\" right.clue -o $stream log"
+  echo earlier | cat - saved.svg | cmp - log
+done
+
+truncate -s 100G huge
+expect_exit 0 timeout 20 "$PROGRAM" right.clue -o huge
+cmp saved.svg huge
