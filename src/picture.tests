@@ -196,3 +196,21 @@ test "only a homophone's own letters have threads, and its indicator is outlined
   expect svg.contains(">PUSS</text>") and svg.contains(">“or” … “Hint”</text>")
   expect svg.count(`class="indicator"`) == 2 and numbers_over_clue(svg).size == 1
 }
+
+// Returns the text of the first element that has this just before it.
+fn text_after(svg: Str, mark: Str) -> Text {
+  (svg.cut_text(mark).1 else panic("it's in the picture")).cut('<').0.replace("&#39;", "'")
+}
+
+fn heard_in(svg: Str) -> Text { text_after(svg, `text-anchor="end">`) }
+
+test "what's heard keeps its apostrophe or its accent" {
+  (heard, answer) = each(("I'LL", "AISLE"), ("WE’LL", "WHEEL"), ("ROSÉ", "ROSAY"))
+  svg = drawn("""
+    clue: The writer will, we hear, get a passage (5)
+    answer: {answer}
+    definition: "a passage"
+    wordplay: homophone "The writer will" {heard} "we hear" {answer}
+    """)
+  expect heard_in(svg) == heard and grid_of(svg) == answer
+}
