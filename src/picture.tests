@@ -214,3 +214,29 @@ test "what's heard keeps its apostrophe or its accent" {
     """)
   expect heard_in(svg) == heard and grid_of(svg) == answer
 }
+
+// What a word in capitals can be typed with, and what each gives the squares.
+table Key    | typed: Str | letters: Str {
+  plain      | "A"        | "A"
+  digit      | "4"        | "4"
+  acute      | "É"        | "E"
+  combining  | "N\u{303}" | "N"
+  stroke     | "Ø"        | "O"
+  ligature   | "Æ"        | "AE"
+  apostrophe | "'"        | ""
+  curly      | "’"        | ""
+  modifier   | "ʼ"        | ""
+  hyphen     | "-"        | ""
+  en_dash    | "–"        | ""
+}
+
+test "what's heard is shown as it was typed, and only bare letters have threads" (
+  before: List<Key>,
+  after: List<Key>,
+) {
+  keys = before + [Key.plain] + after
+  (typed, letters) = (keys.map(key => key.typed).join(""), keys.map(key => key.letters).join(""))
+  svg = drawn(written(letters, "homophone \"cat\" {typed} \"or\" {typed}"))
+  expect heard_in(svg) == typed
+  expect grid_of(svg) == letters and fates(svg).size == letters.size
+}
