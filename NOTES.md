@@ -21,7 +21,7 @@
 9. A replacement stands exactly where the old letters stood, and the letters that a replace, move or
    subtract doesn't name keep their order.
 10. An explanation that was drawn before a device or a rule was added keeps its picture, unless that
-    picture breaks rule 11.
+    picture breaks rule 11, or misreads what's heard.
 11. No picture has an anagram or a move whose letters come out spelling what went in.
 12. Saving a picture never destroys an explanation.
 

@@ -104,8 +104,8 @@ that's written of several:
 
 Other operations may leave a word as it is, so LEVEL can be reversed.
 
-What's heard in a homophone is shown above its letters, with its indicators beside it, and has no
-threads:
+What's heard in a homophone is shown as it's typed, so I'LL and ROSÉ keep their marks. It stands above
+the homophone's letters, with its indicators beside it, and has no threads:
 
     clue: Gloom, we hear, on criminal gets a title (10)
     answer: KNIGHTHOOD
@@ -207,7 +207,8 @@ Only tested:
 - Reading the notation, parting a phrase into words, and tying it to the clue, with no character in two
   sources. Ties to words, symbols and currency signs are compared with a search of every stretch of a
   short clue, and words also with the same clue set with accents and ligatures. What's heard in a
-  homophone, and the source and the refusals of a clue with no wordplay, are tested by examples.
+  homophone is read back from the picture for made-up words. The source and the refusals of a clue with
+  no wordplay are tested by examples.
 - The drawing. test/threads.py follows each line on the page from its word in the clue, through each
   step, to its square or its cross, telling the copies of a letter apart. It does so for 13 fixed
   clues and 300 made-up ones, where it also reads each step's caption, number and indicator. It

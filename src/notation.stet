@@ -203,9 +203,8 @@ fn Parser.source(edit self, at: Size, kind: SourceKind) -> Node {
 fn Parser.homophone(edit self, span: Span) -> (List<Char>, Heard?) {
   var word = unicode.upper(@clue.at(span))
   if not @is_at_quote() {
-    given = @capitals()
-    if not @is_at_quote() { return (given, none) }
-    word = letters.text(given)
+    word = @capitals_as_typed()
+    if not @is_at_quote() { return (letters.of(word), none) }
   }
 
   var indicators = List<Span>()
@@ -489,19 +488,21 @@ fn Parser.in_range(self, at: Size, written: Str, highest: Int) -> Size {
   fail @input.error_at(at, "expected a number from 1 to {highest}")
 }
 
-// Reads a word such as RAT or ICE-CREAM.
-fn Parser.capitals(edit self) -> List<Char> {
+// Reads a word in capitals, and returns its letters as they'd be written in the grid.
+fn Parser.capitals(edit self) -> List<Char> { letters.of(@capitals_as_typed()) }
+
+// Reads a word such as RAT, I'LL or ICE-CREAM.
+fn Parser.capitals_as_typed(edit self) -> Text {
   at = @here()
   word = copy @input.eat_chars_while(char => {
     letters.is_in_word(char) or letters.is_dash(char) or char is '\'' | '’'
   })
 
-  given = letters.of(word)
-  if given.is_empty() or word.char_list().any(unicode.is_lower) {
+  if letters.of(word).is_empty() or word.char_list().any(unicode.is_lower) {
     fail @input.error_at(at, "expected letters in capitals")
   }
 
-  given
+  word
 }
 
 fn operation_node(take operation: Operation, take operands: List<Node>) -> Node {
