@@ -185,6 +185,17 @@ test "with one length or none, the answer's own breaks give the bars" {
   expect under(enumeration, "ICECREAM") == "ICECREAM"
 }
 
+test "a note after the lengths doesn't spoil the enumeration" {
+  enumeration = each("(3,5 two words)", "(3,5 hyphenated)", "(3,5; 2 words)")
+  expect under(enumeration, each("ICE CREAM", "ICECREAM")) == "ICE|CREAM"
+  expect under(enumeration, "ICE") == "line 2: the answer has 3 letters, but the clue says 8"
+}
+
+test "one length is checked though a note follows it" {
+  expect under(each("(5 letters)", "(5 Letters)", "(5, Two Words)", "(5,hyph.)"), "CARE")
+    == "line 2: the answer has 4 letters, but the clue says 5"
+}
+
 test "a length of 0 is no word" {
   expect under(each("(0,3,5)", "(3,0,5)", "(3,5,0)"), "ICECREAM") == "ICE|CREAM"
   expect under("(8,0)", "ICE CREAM") == "ICE|CREAM"
