@@ -47,6 +47,65 @@ test "brackets with other words or a symbol in them are part of the clue" {
   expect clue.enumeration is none and clue.find("4").size == 1
 }
 
+// What a note can have before its ending.
+table Remark | text: Str {
+  number     | "two "
+  phrase     | "in three "
+  listed     | "All words, "
+  dash       | "– "
+  possessive | "setter’s; "
+}
+
+test "a note changes neither the total nor the breaks" (
+  first: Length,
+  others: [Length?; 3],
+  remarks: [Remark?; 2],
+  count: Length,
+) {
+  lengths = [first] + others.filter_map(length => length)
+  remark = remarks.filter_map(word => word?.text).join("")
+  endings = ["two words", "Two Words", "letters", "hyphenated", "Hyph."]
+  notes = endings.map(ending => "{remark}{ending}")
+    + ["{count} words", "{count}words", "{count}-words", "{count} words, {remark}hyphenated"]
+
+  for between in [",", ", ", " ", "-", "'", ";"] {
+    bare = lengths.map(length => "{length}").join(between)
+    plain = Clue("Lamp ({bare})").enumeration else panic("it's an enumeration")
+    for before in [" ", ",", ", ", ";", "; ", " , "] {
+      for note in notes + notes.map(note => note.upper_ascii()) {
+        printed = "({bare}{before}{note})"
+        expect Clue("Lamp {printed}").enumeration == Enumeration { ..plain, printed }
+      }
+    }
+  }
+}
+
+test "a number is a length unless it's directly before words" {
+  note = each(" letters", " hyph.", " two words", ", words", " swords", " wordsearch letters")
+  expect Clue("Lamp (3,5{note})").enumeration?.total == 8
+}
+
+test "brackets with no lengths, or with anything but a note after them, are part of the clue" {
+  text = "Lamp " + each(
+    "(4 WORDS)",
+    "(4 words, hyphenated)",
+    "(4 or 5 words)",
+    "(4-5 words)",
+    "(4, 2 or 3 words)",
+    "(4 or 5 letters)",
+    "(4 letters, 2 words)",
+    "(4-letters)",
+    "(4: two words)",
+    "(4 hyph)",
+    "(4 letters long)",
+    "(see 4, two words)",
+    "(4 letters).",
+    "(4).",
+    "[4]",
+  )
+  expect Clue(text).enumeration is none and Clue(text).find("4").size == 1
+}
+
 test "a clue is found in itself" (text: Text) {
   clue = Clue("Begin {text} end")
   expect clue.find(clue.text) == [Span { start: 0, end: clue.text.size }]
