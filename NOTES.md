@@ -4,6 +4,9 @@
 - Which step is named if the open choices can make either of two steps change its word, but not both?
   It's taken to be the first that's written, so `anagram "…" (move "…" (E in "eel"))` for ELE is refused
   at the anagram.
+- Can the number of words be anywhere in an enumeration's note? A note has no digits, so it's taken to
+  count only at the note's start, directly before "words". (8, 2 words, hyphenated) is 8, but
+  (8 letters, 2 words) is just a part of the clue, as (2 or 3 words) is, and (8, 2 long words) is 8 and 2.
 
 ## Rules that must always hold
 1. Every answer letter traces back to exactly one source letter, and no source letter is used twice.
@@ -17,11 +20,12 @@
 6. Each step does to its letters just what its caption says, and is tied to words that are really in
    the clue.
 7. Whatever is marked in the clue is really there, and no character of it belongs to two sources.
-8. The squares never contradict the clue's enumeration.
+8. The squares never contradict the clue's enumeration, and an answer that fits it is never refused
+   for it.
 9. A replacement stands exactly where the old letters stood, and the letters that a replace, move or
    subtract doesn't name keep their order.
 10. An explanation that was drawn before a device or a rule was added keeps its picture, unless that
-    picture breaks rule 11, or misreads what's heard.
+    picture breaks rule 11, or misreads what's heard or the enumeration.
 11. No picture has an anagram or a move whose letters come out spelling what went in.
 12. Saving a picture never destroys an explanation.
 
@@ -35,8 +39,7 @@
 - With `wordplay: none`, the answer's letters come from the first definition that's written, wherever
   it is in the clue. There has to be one, and no two can share a character.
 - A clue's enumeration has to add up to the answer's length. It's the numbers in round brackets at the
-  very end, with any punctuation between them, and perhaps ", two words" or ", hyphenated" after.
-  So [7], or brackets with more text after them, is just a part of the clue.
+  very end, with any punctuation between them, and perhaps a note after. Nothing can be tied to the note.
 - In an enumeration, any mark but an apostrophe parts words, and so does a space, even beside an
   apostrophe. A length of 0 is no word. (1'4) is one word, as (5) is, so D ETAT is drawn under it with
   a bar.

@@ -31,6 +31,11 @@ drawn as ICE CREAM is. An answer with a space or a dash anywhere else is refused
 of 4 and 5 letters. With one word, as in (8) or (8, two words), only the total is checked, and the
 answer's own spaces and dashes give the bars.
 
+The lengths may be followed by a note, after a space, a comma or a semicolon, as in (3,5 two words) or
+(5 letters). A note has no digits, and ends in "words", "letters", "hyphenated" or "hyph.", in any case.
+It changes neither the check nor the bars. A number directly before "words" counts the words, so
+(3,5; 2 words) is 3 and 5, (8,2 words) is 8, and (2 words) is no enumeration.
+
 Anything in quotes is words from the clue, whatever their case and punctuation. Write `"in"#2` for the
 second "in", and `"mid-"` or `"-night"` for a part of a word. A currency sign at either end, as in
 `"£5"`, is marked too if the clue has it there.
@@ -153,6 +158,9 @@ Only scripts that are set like English are supported: from left to right, with a
 Hebrew and Arabic are laid out the wrong way, a Korean syllable takes a square for each of its parts, and
 Hindi's vowel signs are dropped as accents.
 
+Other brackets, such as (5 down), [5] or (5) with a full stop after it, are just a part of the clue. The
+answer isn't checked against them, and there's no warning.
+
 `"` and `”` end a quote, so they can't be tied as symbols. The width of a rare symbol such as → or © is
 estimated, so its mark can be a few pixels out.
 
@@ -180,8 +188,7 @@ Proved, for every input:
 - The rule for matching an anagram's repeated letters gives the fewest crossings between its two words.
   That the drawn step uses that matching is only tested.
 - If the clue's enumeration is recognized, the answer has that many letters, and if it has several words,
-  the same breaks. Recognizing it is only tested. Brackets that aren't recognized, such as (5 letters) or
-  (5) with a full stop after it, aren't checked, and there's no warning.
+  the same breaks. Recognizing it, and reading its lengths, are only tested.
 - When the wordplay spells the wrong word, the square that's found at fault is the first wrong one.
 - No file is changed unless the explanation has been solved, and a check has found that the file holds
   no explanation. That check is only tested.
@@ -209,6 +216,7 @@ Only tested:
   short clue, and words also with the same clue set with accents and ligatures. What's heard in a
   homophone is read back from the picture for made-up words. The source and the refusals of a clue with
   no wordplay are tested by examples.
+- Reading the enumeration. Made-up lengths have to be read alike with and without a made-up note.
 - The drawing. test/threads.py follows each line on the page from its word in the clue, through each
   step, to its square or its cross, telling the copies of a letter apart. It does so for 13 fixed
   clues and 300 made-up ones, where it also reads each step's caption, number and indicator. It

@@ -141,7 +141,7 @@ fn characters_in(text: Str) -> List<Character> {
 // Takes "(3,5)", "(4,1'4)" or "(8, two words)" off the end of a clue.
 fn split_enumeration(text: Str) -> (Str, Enumeration)? {
   (body, bracketed) = text.cut_last('(')
-  inside = without_note(try (try bracketed).strip_suffix(")")).trim()
+  inside = without_note((try (try bracketed).strip_suffix(")")).trim())
   if not (try inside.bytes.first()).is_digit() or not (try inside.bytes.last()).is_digit() {
     return none
   }
@@ -164,7 +164,25 @@ fn split_enumeration(text: Str) -> (Str, Enumeration)? {
 // Unicode counts some apostrophes as letters.
 fn is_mark(char: Char) -> Bool { not letters.is_letter(char) or letters.is_apostrophe(char) }
 
-fn without_note(enumeration: Str) -> Str {
-  (lengths, some(note)) = enumeration.cut_last(',') else return enumeration
-  if note.ends_with("words") or note.ends_with("hyphenated") { lengths } else { enumeration }
+const note_endings: List<Text> = ["words", "letters", "hyphenated", "hyph."]
+
+// Takes a note such as " two words" or "; 2 words" off the lengths, if they have one.
+fn without_note(inside: Str) -> Str {
+  (numbers, words) = unicode.split_suffix_where(inside, char => not unicode.is_digit(char))
+  if not note_endings.any(ending => words.lower_ascii().ends_with(ending)) { return inside }
+
+  lengths = if follows_count(words) { without_last_number(numbers) } else { numbers }
+  if inside[lengths.size] is ' ' | ',' | ';' { lengths } else { inside }
+}
+
+// Whether a number directly before this text counts the words.
+fn follows_count(text: Str) -> Bool {
+  (word, _) = unicode.split_prefix_where(text.trim_prefix("-").trim_start(), letters.is_letter)
+  word.equals_no_case_ascii("words")
+}
+
+// The marks before the number go with it.
+fn without_last_number(numbers: Str) -> Str {
+  (rest, _) = unicode.split_suffix_where(numbers, unicode.is_digit)
+  unicode.split_suffix_where(rest, is_mark).0
 }
