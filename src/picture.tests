@@ -196,6 +196,14 @@ test "one length is checked though a note follows it" {
     == "line 2: the answer has 4 letters, but the clue says 5"
 }
 
+test "an enumeration that was pasted with an invisible character is still checked" {
+  unseen = each("\u{200b}", "\u{200e}", "\u{202c}", "\u{2060}", "\u{feff}")
+  expect under("(5,3){unseen}", "ICE CREAM")
+    == "line 2: the answer has a break after letter 3, but the clue says (5,3)"
+  expect under("(3,5){unseen}", "ICECREAM") == "ICE|CREAM"
+  expect under("(1{unseen}0)", "KNIGHTHOOD") == "KNIGHTHOOD"
+}
+
 test "a length of 0 is no word" {
   expect under(each("(0,3,5)", "(3,0,5)", "(3,5,0)"), "ICECREAM") == "ICE|CREAM"
   expect under("(8,0)", "ICE CREAM") == "ICE|CREAM"
