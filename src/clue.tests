@@ -106,6 +106,36 @@ test "brackets with no lengths, or with anything but a note after them, are part
   expect Clue(text).enumeration is none and Clue(text).find("4").size == 1
 }
 
+// Unicode's invisible characters, and the controls that aren't spaces.
+fn invisibles() -> List<Char> {
+  ignorable = unicode.property_ranges("Default_Ignorable_Code_Point") else panic("it's a property")
+  annotation_marks = [0xfff9, 0xfffb]
+  var all = List<Char>()
+  for range in (ignorable + annotation_marks + [0, 8, 0xe, 0x1f, 0x7f, 0x84, 0x86, 0x9f]).chunks(
+    2
+  ) {
+    for code in range[0]..=range[1] { all.push(Char.of(u32(code)) else panic("it's in Unicode")) }
+  }
+
+  all
+}
+
+test "no invisible character changes an enumeration, wherever it is in the brackets or after them" {
+  brackets = each("(10)", "(4,1'4) ", "(3, 5; 2 words)", "(5 hyph.)", "(2 words)", "(5).")
+  plain = Clue("Lamp {brackets}").enumeration
+  for unseen in invisibles() {
+    for at in 0..=brackets.size {
+      expect Clue("Lamp {brackets[..at]}{unseen}{brackets[at..]}").enumeration == plain
+    }
+  }
+}
+
+test "invisible characters stay in the clue, and don't let its enumeration be tied" {
+  text = "La\u{2060}mp \u{200b}( \u{200b} 4\u{200e}\u{200b}) \u{feff} \u{202c}"
+  expect Clue(text).enumeration == Clue("Lamp ( 4)").enumeration and Clue(text).text == text
+  expect found(text, each("4", "(", ")")).is_empty() and found(text, "lamp").size == 1
+}
+
 test "a clue is found in itself" (text: Text) {
   clue = Clue("Begin {text} end")
   expect clue.find(clue.text) == [Span { start: 0, end: clue.text.size }]
