@@ -40,6 +40,8 @@
   it is in the clue. There has to be one, and no two can share a character.
 - A clue's enumeration has to add up to the answer's length. It's the numbers in round brackets at the
   very end, with any punctuation between them, and perhaps a note after. Nothing can be tied to the note.
+- Characters that print nothing, such as a zero-width space or a control character, are ignored inside
+  an enumeration and after it.
 - In an enumeration, any mark but an apostrophe parts words, and so does a space, even beside an
   apostrophe. A length of 0 is no word. (1'4) is one word, as (5) is, so D ETAT is drawn under it with
   a bar.

@@ -216,7 +216,8 @@ Only tested:
   short clue, and words also with the same clue set with accents and ligatures. What's heard in a
   homophone is read back from the picture for made-up words. The source and the refusals of a clue with
   no wordplay are tested by examples.
-- Reading the enumeration. Made-up lengths have to be read alike with and without a made-up note.
+- Reading the enumeration. Made-up lengths have to be read alike with and without a made-up note. Each
+  invisible character is tried at every place in a few enumerations.
 - The drawing. test/threads.py follows each line on the page from its word in the clue, through each
   step, to its square or its cross, telling the copies of a letter apart. It does so for 13 fixed
   clues and 300 made-up ones, where it also reads each step's caption, number and indicator. It

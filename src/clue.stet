@@ -140,8 +140,9 @@ fn characters_in(text: Str) -> List<Character> {
 
 // Takes "(3,5)", "(4,1'4)" or "(8, two words)" off the end of a clue.
 fn split_enumeration(text: Str) -> (Str, Enumeration)? {
-  (body, bracketed) = text.cut_last('(')
-  inside = without_note((try (try bracketed).strip_suffix(")")).trim())
+  (body, _) = text.cut_last('(')
+  printed = as_seen(text[body.size..])
+  inside = without_note((try printed.trim_prefix("(").strip_suffix(")")).trim())
   if not (try inside.bytes.first()).is_digit() or not (try inside.bytes.last()).is_digit() {
     return none
   }
@@ -158,7 +159,16 @@ fn split_enumeration(text: Str) -> (Str, Enumeration)? {
   // A length of 0 is no word.
   breaks.dedup()
   breaks.retain(at => 0 < at < total)
-  (body, Enumeration { printed: text[body.size..], total, breaks })
+  (body, Enumeration { printed, total, breaks })
+}
+
+// Leaves out what prints nothing, and any spaces that were only there to set it apart.
+fn as_seen(text: Str) -> Text {
+  seen = text.char_list().filter(char => {
+    not unicode.is_default_ignorable(char) and unicode.category(char) is not (:control | :format)
+  })
+
+  unicode.words(letters.text(seen)).join(" ")
 }
 
 // Unicode counts some apostrophes as letters.
