@@ -259,3 +259,14 @@ test "what's heard is shown as it was typed, and only bare letters have threads"
   expect heard_in(svg) == typed
   expect grid_of(svg) == letters and fates(svg).size == letters.size
 }
+
+test "a sign at the end of a quote is printed with its words" {
+  laugh = drawn("""
+    clue: 50% of hare is a laugh (2)
+    answer: HA
+    definition: "a laugh"
+    wordplay: keep "50%" (first 2 of "hare")
+    """)
+  language = drawn("clue: C++, say (8)\nanswer: LANGUAGE\ndefinition: \"C++\"\nwordplay: none")
+  expect laugh.contains(">“50%”</text>") and language.contains(">“C++”</text>")
+}

@@ -188,6 +188,12 @@ test "a currency sign is marked with its number" {
     == `"£5" has words that another source already uses`
 }
 
+test "a percent sign is marked with its number, and no other source can have it" {
+  expect marked("50% of hare", `"50%"`) == "[50%] of hare"
+  expect sources("50% (6)", "HALFPC", `synonym "50%" HALF + abbreviation "%" PC`)
+    == `"%" has words that another source already uses`
+}
+
 fn is_currency(piece: Piece) -> Bool { piece is :pound | :euro }
 
 // Tries every stretch of whole words, and widens each to the furthest currency signs that the quote
