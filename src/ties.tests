@@ -77,6 +77,8 @@ table Piece | text: Str {
   pound     | "£"
   euro      | "€"
   ampersand | "&"
+  plus      | "+"
+  flat      | "♭"
   comma     | ","
   bracket   | ")"
 }
@@ -194,9 +196,9 @@ test "a percent sign is marked with its number, and no other source can have it"
     == `"%" has words that another source already uses`
 }
 
-fn is_currency(piece: Piece) -> Bool { piece is :pound | :euro }
+fn is_sign(piece: Piece) -> Bool { piece is :pound | :euro | :ampersand | :plus | :flat }
 
-// Tries every stretch of whole words, and widens each to the furthest currency signs that the quote
+// Tries every stretch of whole words, and widens each to the furthest signs that the quote
 // has in the same places.
 fn word_places(clue: [Piece], quote: [Piece]) -> List<Text> {
   first = quote.find_where(is_letter) else panic("it has a letter")
@@ -212,11 +214,11 @@ fn word_places(clue: [Piece], quote: [Piece]) -> List<Text> {
 
       var left = start, right = end
       for at in reverse 0..start {
-        if is_currency(clue[at]) and lead.ends_with(unspaced(clue[at..start])) { left = at }
+        if is_sign(clue[at]) and lead.ends_with(unspaced(clue[at..start])) { left = at }
       }
 
       for at in end..clue.size {
-        if is_currency(clue[at]) and trail.starts_with(unspaced(clue[end..=at])) { right = at + 1 }
+        if is_sign(clue[at]) and trail.starts_with(unspaced(clue[end..=at])) { right = at + 1 }
       }
 
       places.push(bracketed(clue, left, right))
@@ -226,7 +228,7 @@ fn word_places(clue: [Piece], quote: [Piece]) -> List<Text> {
   places
 }
 
-test "words are marked with just the currency signs that the quote and the clue both have" (
+test "words are marked with just the signs that the quote and the clue both have" (
   pieces: [Piece; 8],
   stray: Piece,
 ) {
@@ -242,12 +244,16 @@ test "words are marked with just the currency signs that the quote and the clue 
   }
 }
 
-test "every currency's sign is marked, and no other symbol is" {
-  for code in 0x23..0x20000 {
+test "every sign is marked, and no other punctuation is" {
+  for code in 0x21..0x20000 {
     char = Char.of(u32(code)) else continue
-    is_sign = unicode.category(char) is :currency_symbol
-    if not is_sign and (code > 0x7e or letters.is_letter(char)) { continue }
+    if not unicode.is_punctuation_or_symbol(char) or char is '"' | '”' { continue }
+    is_marked = char is '%' | '#' | '&' | '@' or unicode.category(char).label is "Sc" | "Sm" | "So"
     sum = "{char}5{char}"
-    expect marked(sum, "\"{sum}\"") == if is_sign { "[{sum}]" } else { "{char}[5]{char}" }
+    wanted = if is_marked { "[{sum}]" } else { "{char}[5]{char}" }
+
+    // A skin tone is a part of the character before it.
+    is_skin_tone = char is '\u{1f3fb}'..='\u{1f3ff}'
+    expect marked(sum, "\"{sum}\"") == if is_skin_tone { "{char}[5{char}]" } else { wanted }
   }
 }
