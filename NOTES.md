@@ -25,7 +25,7 @@
 9. A replacement stands exactly where the old letters stood, and the letters that a replace, move or
    subtract doesn't name keep their order.
 10. An explanation that was drawn before a device or a rule was added keeps its picture, unless that
-    picture breaks rule 11, or misreads what's heard or the enumeration.
+    picture breaks rule 11, or misreads what's heard, the enumeration or a quoted sign.
 11. No picture has an anagram or a move whose letters come out spelling what went in.
 12. Saving a picture never destroys an explanation.
 
@@ -49,9 +49,10 @@
   can share any of them, with each other or with a source, but for the definitions of `wordplay: none`.
   A word needn't be tied at all.
 - A tie ignores the spaces inside it, so `"into"` names "in to" too.
-- A currency sign doesn't change where words are found, so `"£5"` is in "5 or £5" twice. It's marked
-  across spaces, and across punctuation that both the quote and the clue have, as in `"$.50"`.
-  Punctuation outside it, as in `"(£5)"`, is ignored. Two sources can't both quote the $ of 5$6.
+- A sign doesn't change where words are found, so `"C++"` is in "C or C++" twice. It's marked across
+  spaces, and across punctuation that both the quote and the clue have, as in `"$.50"`. Punctuation
+  outside it, as in `"(£5)"`, is ignored. Two sources can't both quote the + of 5+6. ^ and ` are no
+  signs, since Unicode classes them with the accents.
 - A symbol is only itself, so `"'"` doesn't name ’, and `"..."` doesn't name …. It can't be a part of
   what's printed as one character, and characters that print nothing are ignored.
 - An insertion goes strictly inside, never at an end. If several points yield the answer, the one with

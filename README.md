@@ -37,8 +37,9 @@ It changes neither the check nor the bars. A number directly before "words" coun
 (3,5; 2 words) is 3 and 5, (8,2 words) is 8, and (2 words) is no enumeration.
 
 Anything in quotes is words from the clue, whatever their case and punctuation. Write `"in"#2` for the
-second "in", and `"mid-"` or `"-night"` for a part of a word. A currency sign at either end, as in
-`"£5"`, is marked too if the clue has it there.
+second "in", and `"mid-"` or `"-night"` for a part of a word. A sign at either end, as in `"£5"`,
+`"50%"` or `"C++"`, is marked and printed too if the clue has it there. The signs are % # & @, and what
+Unicode classes as a currency, mathematical or other symbol, such as £ + ° ♭.
 
 A quote with no letter or digit names those very characters, ignoring spaces, as in `synonym "&" AND`
 or `anagram "?" (…)`. They may touch a word, as in £5, but are never in the enumeration. Two sources
@@ -212,7 +213,7 @@ Only tested:
   - A refusal shows a spelling with the fewest wrong letters, or names the first step that changes
     nothing, and points at the right place.
 - Reading the notation, parting a phrase into words, and tying it to the clue, with no character in two
-  sources. Ties to words, symbols and currency signs are compared with a search of every stretch of a
+  sources. Ties to words, symbols and signs are compared with a search of every stretch of a
   short clue, and words also with the same clue set with accents and ligatures. What's heard in a
   homophone is read back from the picture for made-up words. The source and the refusals of a clue with
   no wordplay are tested by examples.

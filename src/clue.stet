@@ -42,7 +42,7 @@ pub fn Clue.new(written: Str) -> Clue {
 pub fn Clue.find(self, phrase: Str) -> List<Span> {
   if letters.of(phrase).is_empty() { return @find_symbols(phrase) }
   places = @find_words(phrase)
-  if phrase.char_list().any(letters.is_currency) { @with_signs(places, phrase) } else { places }
+  if phrase.char_list().any(letters.is_sign) { @with_signs(places, phrase) } else { places }
 }
 
 // Symbols have to be the very same characters, but for spaces. They may touch a word.
@@ -78,7 +78,7 @@ fn Clue.find_words(self, phrase: Str) -> List<Span> {
   places
 }
 
-// Widens each place to the currency signs at the phrase's ends, where the clue has them too.
+// Widens each place to the signs at the phrase's ends, where the clue has them too.
 fn Clue.with_signs(self, places: [Span], phrase: Str) -> List<Span> {
   (quoted, printed) = (characters_in(phrase), @characters())
   runs = quoted.split_where(character => character.has_letters())
@@ -93,12 +93,12 @@ fn Clue.with_signs(self, places: [Span], phrase: Str) -> List<Span> {
   })
 }
 
-// Both lists lead away from the words. Returns the last currency sign before they differ.
+// Both lists lead away from the words. Returns the last sign before they differ.
 fn furthest_sign(quoted: [Character], printed: [Character]) -> Span? {
   var sign: Span? = none
   for at, character in printed.first_items(quoted.size) {
     if character.shown != quoted[at].shown { break }
-    if character.shown.any(letters.is_currency) { sign = character.span }
+    if character.shown.any(letters.is_sign) { sign = character.span }
   }
 
   sign

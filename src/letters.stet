@@ -14,7 +14,12 @@ pub fn is_in_word(char: Char) -> Bool {
 // Hyphens count too, and so does the minus sign.
 pub fn is_dash(char: Char) -> Bool { unicode.category(char) is :dash_punctuation or char == '−' }
 
-pub fn is_currency(char: Char) -> Bool { unicode.category(char) is :currency_symbol }
+// A sign is a part of what the words beside it say, as in £5, 50% or C++. Unicode classes a few of
+// them as punctuation.
+pub fn is_sign(char: Char) -> Bool {
+  char is '%' | '#' | '&' | '@'
+    or unicode.category(char) is :currency_symbol | :math_symbol | :other_symbol
+}
 
 // However it's typeset.
 pub fn is_apostrophe(char: Char) -> Bool { text_search.fold("{char}") == "'" }

@@ -386,6 +386,11 @@ assert is_near(listen, left, right - 12) and is_near(query, right - 12, right)
 picture = picture_of('clue: £5 % (1)\nanswer: V\ndefinition: "%"\nwordplay: synonym "£5" V')
 assert marks(picture) == ([words_of(picture)["£5"]], [], [words_of(picture)["%"]])
 
+picture = picture_of('clue: 50% of C++ <& (1)\nanswer: X\ndefinition: "C++"\n'
+                     'wordplay: keep "50%" (first of synonym "C++ <&" XY)')
+words = words_of(picture)
+assert marks(picture) == ([(words["C++"][0], words["<&"][1])], [words["50%"]], [words["C++"]])
+
 # What's heard is on the card, above its label and its letters, and has its indicators beside it.
 for said, heard in ("NIGHT", "NIGHT"), ("", "GLOOM"), ("W" * 30, "W" * 30):
     picture, _ = drawn("Gloom, we hear, on criminal (10)", "KNIGHTHOOD",
