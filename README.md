@@ -1,19 +1,16 @@
 # Cryptic Clue Anatomy
 
-Draws how the words of a cryptic clue become its answer. The SVG has the clue at the top, the answer's
-squares at the bottom, and a numbered step for each operation in between. Every letter has a thread,
-which either reaches a square or ends at a red cross.
+This program draws how the words of a cryptic crossword clue become its answer. It's for a blogger who
+explains clues, and for a solver who has the answer and still can't see why it's right.
 
-    stet build
-    tmp/main examples/start.clue -o start.svg
+You write the explanation as operations on words from the clue. The program checks that they spell the
+answer, and then draws an SVG picture. The clue is at the top, the answer's squares are at the bottom,
+and there's a numbered step for each operation in between. Every letter has a thread, which either
+reaches a square or ends at a red cross.
 
-With no file it reads standard input, and with no `-o` it prints the picture. It exits with 1 if the
-explanation is refused, 2 for a bad option or unreadable input, and 3 if the picture can't be saved.
+## Drawing a clue
 
-`-o` never replaces an explanation, right or wrong, and exits with 2 instead. That's any file that begins
-with `clue:`, after any blank lines and comments.
-
-## Writing an explanation
+The file examples/start.clue has this explanation:
 
     clue: Rodent turning up in street is a shock (5)
     answer: START
@@ -23,33 +20,43 @@ with `clue:`, after any blank lines and comments.
         reverse "turning up" (synonym "Rodent" RAT)
         into abbreviation "street" ST)
 
-The labels come in that order, with any number of definitions. `#` starts a comment, except on the
-clue's and the answer's lines. examples/ has more.
+Build the program and draw it, and then open start.svg in a browser:
 
-An enumeration of two or more words decides the bars between the squares, so ICECREAM under (3,5) is
-drawn as ICE CREAM is. An answer with a space or a dash anywhere else is refused. (4,1'4) is two words,
-of 4 and 5 letters. With one word, as in (8) or (8, two words), only the total is checked, and the
-answer's own spaces and dashes give the bars.
+    stet build
+    tmp/main examples/start.clue -o start.svg
 
-The lengths may be followed by a note, after a space, a comma or a semicolon, as in (3,5 two words) or
-(5 letters). A note has no digits, and ends in "words", "letters", "hyphenated" or "hyph.", in any case.
-It changes neither the check nor the bars. A number directly before "words" counts the words, so
-(3,5; 2 words) is 3 and 5, (8,2 words) is 8, and (2 words) is no enumeration.
+With no file the program reads standard input, and with no `-o` it prints the picture. An explanation
+that doesn't spell the answer is refused at the source of the first wrong letter:
 
-Anything in quotes is words from the clue, whatever their case and punctuation. Write `"in"#2` for the
-second "in", and `"mid-"` or `"-night"` for a part of a word. A sign at either end, as in `"£5"`,
-`"50%"` or `"C++"`, is marked and printed too if the clue has it there. The signs are % # & @, and what
-Unicode classes as a currency, mathematical or other symbol, such as £ + ° ♭.
+    $ sed s/START/STORT/ examples/start.clue | tmp/main
+    -:7:27: letter 3 of STORT is O, but the wordplay gives A, from RAT
+      wanted   STORT
+      closest  START
+                 ^
 
-A quote with no letter or digit names those very characters, ignoring spaces, as in `synonym "&" AND`
-or `anagram "?" (…)`. They may touch a word, as in £5, but are never in the enumeration. Two sources
-can't share a character, so the & in a source `"R&D"` is already used.
+The program exits with 1 if the explanation is refused, and then it changes no file. It exits with 2 for
+a bad option or unreadable input, and with 3 if the picture can't be saved.
 
-Below, A, B and C are any wordplay.
+`-o` never replaces an explanation, right or wrong, and exits with 2 instead. That's any file that begins
+with `clue:`, after any blank lines and comments.
+
+## Writing an explanation
+
+An explanation has the labels `clue:`, `answer:`, `definition:` and `wordplay:`, in that order, with any
+number of definitions. `#` starts a comment, except on the clue's and the answer's lines. The answer has
+to fit the clue's enumeration, which is the numbers in round brackets at its very end.
+
+Anything in quotes is words from the clue, whatever their case and punctuation. Words that the clue has
+more than once have to be numbered, so write `"in"#2` for the second "in". Write `"mid-"` or `"-night"`
+for a part of a word.
+
+The wordplay is made of sources, which give letters, and operations, which work on them. The words in
+quotes after an operation's name are its indicator. In this table, A, B and C are any wordplay, and
+examples/ has more whole explanations.
 
 | Write | For |
 |-|-|
-| `"race"` | those very letters |
+| `"race"`, or `literal "race"` | those very letters |
 | `synonym "rodent" RAT` | letters that the words stand for. `abbreviation` and `homophone` work alike |
 | `homophone "the dark" NIGHT "we hear" KNIGHT` | KNIGHT, which sounds like what the words stand for |
 | `homophone "air" "we hear" HEIR` | HEIR, which sounds like the words themselves |
@@ -68,6 +75,7 @@ Below, A, B and C are any wordplay.
 | `move "first" (R in A to start)`, or `to end` | A with it moved to that end |
 | `subtract "not" (A from B)` | B less one letter for each of A's, in any order and wherever they lie |
 
+- Synonyms, abbreviations and homophones are taken on your word, and so is what's heard.
 - The parts are `first`, `last`, `middle`, `ends`, `odd` and `even`, and for words in quotes, `initials`
   and `finals`. The first three can take a count, as in `first 2 of A`. Only those three can be
   replaced or moved.
@@ -75,8 +83,14 @@ Below, A, B and C are any wordplay.
 - To say what an operation spells, follow its brackets with `= LETTERS`. That's checked too. An anagram
   inside another anagram, or inside `delete`, `keep`, `hidden`, `replace`, `move` or `subtract`,
   needs it.
+- You can leave open where an insertion goes, which run or copy of a letter is meant, and where a run
+  moves to. Of the choices that yield the answer, those with the fewest crossings in the whole picture
+  are drawn. An insertion never goes at an end.
 
-A replacement can be of any length, and has to leave a letter of C untouched:
+### Replacing, moving and subtracting
+
+Each of these has to leave a letter of its word untouched. A replacement can be of any length, and
+anywhere in the word:
 
     clue: Daily with Conservative for parking is a horse (5)
     answer: PACER
@@ -84,7 +98,7 @@ A replacement can be of any length, and has to leave a letter of C untouched:
       replace "for" (
         abbreviation "parking" P with abbreviation "Conservative" C in synonym "Daily" PAPER)
 
-What's moved goes in one piece, past at least one other letter:
+What's moved goes in one piece, past at least one other letter, so it can't go to the end that it's at:
 
     clue: Old stories, last to first (5)
     answer: STALE
@@ -96,8 +110,7 @@ A subtraction leaves the other letters in their order, so a subtractive anagram 
     answer: TRAIL
     wordplay: anagram "upset" (subtract "not" ("so" from "Tailors"))
 
-Which run, which copy of a letter and which place are left open, as an insertion point is. Of the
-choices that yield the answer, those with the fewest crossings in the whole picture are drawn.
+### An anagram or a move has to change its word
 
 An anagram or a move has to change the spelling of the word in its caption, at any depth, and with or
 without `= LETTERS`. Swapping two different letters is enough, but trading two copies of a letter is no
@@ -110,12 +123,16 @@ that's written of several:
 
 Other operations may leave a word as it is, so LEVEL can be reversed.
 
+### Homophones
+
 What's heard in a homophone is shown as it's typed, so I'LL and ROSÉ keep their marks. It stands above
 the homophone's letters, with its indicators beside it, and has no threads:
 
     clue: Gloom, we hear, on criminal gets a title (10)
     answer: KNIGHTHOOD
     wordplay: homophone "Gloom" NIGHT "we hear" KNIGHT + synonym "criminal" HOOD
+
+### Clues with no wordplay
 
 A cryptic, double or multiple definition has `wordplay: none`. The letters are drawn from the first
 definition that's written. There has to be one, and no two can share a character:
@@ -126,13 +143,31 @@ definition that's written. There has to be one, and no two can share a character
     definition: "an animal"
     wordplay: none
 
-An explanation that doesn't spell the answer is refused at the source of the first wrong letter:
+### Signs and symbols
 
-    $ sed s/START/STORT/ examples/start.clue | tmp/main
-    -:7:27: letter 3 of STORT is O, but the wordplay gives A, from RAT
-      wanted   STORT
-      closest  START
-                 ^
+A sign at either end of a quote, as in `"£5"`, `"50%"` or `"C++"`, is marked and printed too if the clue
+has it there. The signs are % # & @, and what Unicode classes as a currency, mathematical or other
+symbol, such as £ + ° ♭.
+
+A quote with no letter or digit names those very characters, ignoring spaces, as in `synonym "&" AND`
+or `anagram "?" (…)`. They may touch a word, as in £5, and they're numbered as words are. Two sources
+can't share a character, so the & in a source `"R&D"` is already used.
+
+### Enumerations
+
+An enumeration's lengths can have any punctuation between them, and have to add up to the answer's
+length. An enumeration of two or more words decides the bars between the squares, so ICECREAM under
+(3,5) is drawn as ICE CREAM is. An answer with a space or a dash anywhere else is refused. (4,1'4) is two
+words, of 4 and 5 letters. With one word, as in (8) or (8, two words), only the total is checked, and the
+answer's own spaces and dashes give the bars.
+
+The lengths may be followed by a note, after a space, a comma or a semicolon, as in (3,5 two words) or
+(5 letters). A note has no digits, and ends in "words", "letters", "hyphenated" or "hyph.", in any case.
+It changes neither the check nor the bars. A number directly before "words", at the note's start, counts
+the words, so (3,5; 2 words) is 3 and 5, (8,2 words) and (8, 2 words, hyphenated) are 8, and (2 words) is
+no enumeration.
+
+A quote never names anything in the enumeration or its note.
 
 ## Limits
 
@@ -162,6 +197,10 @@ Hindi's vowel signs are dropped as accents.
 Other brackets, such as (5 down), [5] or (5) with a full stop after it, are just a part of the clue. The
 answer isn't checked against them, and there's no warning.
 
+A number in an enumeration counts the words only if it's directly before "words", and directly after the
+lengths. So (8, 2 long words) is read as the lengths 8 and 2, and (8 letters, 2 words) and (2 or 3 words)
+are just a part of the clue.
+
 `"` and `”` end a quote, so they can't be tied as symbols. The width of a rare symbol such as → or © is
 estimated, so its mark can be a few pixels out.
 
@@ -171,7 +210,7 @@ The proofs are about the steps that the program works out. Reading the explanati
 drawing the SVG after it, are only tested. So is finding the right choices: no proof says that a good
 explanation is accepted, or that the whole picture has the fewest crossings.
 
-Proved, for every input:
+These are proved for every input:
 - The threads start from the letters of the explanation's sources. Each either fills exactly one square
   or ends at exactly one step, and no other letter appears.
 - Each operation spells what its name says. `Action.gives`, in src/explanation.stet, is the exact
@@ -194,14 +233,15 @@ Proved, for every input:
 - No file is changed unless the explanation has been solved, and a check has found that the file holds
   no explanation. That check is only tested.
 
-Checked on every run, so that nothing is drawn if one fails. The first three checks are themselves proved:
+These are checked on every run, and nothing is drawn if one fails. The first three checks are themselves
+proved:
 - The squares spell the answer, so an open choice that doesn't yield it is never used.
 - Each step's threads spell what its operation made of its words.
 - No anagram or move spells the word that it was given, or what its threads spelled as they went in.
 - An operation spells its `= LETTERS`, and a hidden run spells its word.
 - A subtraction takes out one letter for each that it names, and no others.
 
-Only tested:
+These are only tested:
 - The search is compared with a model that tries everything (src/model.tests). The model has every
   operation and part, up to three deep and about eight letters long. The two have to agree that:
   - An explanation is accepted whenever it can spell the answer with each anagram and move changing its
@@ -212,17 +252,16 @@ Only tested:
     of 24.
   - A refusal shows a spelling with the fewest wrong letters, or names the first step that changes
     nothing, and points at the right place.
-- Reading the notation, parting a phrase into words, and tying it to the clue, with no character in two
-  sources. Ties to words, symbols and signs are compared with a search of every stretch of a
-  short clue, and words also with the same clue set with accents and ligatures. What's heard in a
+- Tests cover reading the notation, parting a phrase into words, and tying it to the clue, with no
+  character in two sources. Ties to words, symbols and signs are compared with a search of every stretch
+  of a short clue, and words also with the same clue set with accents and ligatures. What's heard in a
   homophone is read back from the picture for made-up words. The source and the refusals of a clue with
   no wordplay are tested by examples.
-- Reading the enumeration. Made-up lengths have to be read alike with and without a made-up note. Each
-  invisible character is tried at every place in a few enumerations.
-- The drawing. test/threads.py follows each line on the page from its word in the clue, through each
-  step, to its square or its cross, telling the copies of a letter apart. It does so for 13 fixed
-  clues and 300 made-up ones, where it also reads each step's caption, number and indicator. It
-  checks what's marked for a few symbols, homophones and definitions. The bars are read back for every
-  way to part four letters, in the answer and in the enumeration. Seven explanations are held to the
-  very pictures that they had before `replace`, `move` and `subtract` were added, and four to those
-  that they had before an anagram or a move had to change its word.
+- Made-up enumerations have to be read alike with and without a made-up note. Each invisible character
+  is tried at every place in a few enumerations. The bars are read back from the picture for every way
+  to part four letters, in the answer and in the enumeration.
+- test/threads.py follows each line on the page from its word in the clue, through each step, to its
+  square or its cross, telling the copies of a letter apart. It does so for 13 fixed clues and 300
+  made-up ones, where it also reads each step's caption, number and indicator. It checks what's marked
+  for a few symbols, homophones and definitions.
+- Eleven pictures are held to their very bytes, by their digests.
