@@ -264,4 +264,4 @@ These are only tested:
   square or its cross, telling the copies of a letter apart. It does so for 13 fixed clues and 300
   made-up ones, where it also reads each step's caption, number and indicator. It checks what's marked
   for a few symbols, homophones and definitions.
-- Eleven pictures are held to their very bytes, by their digests.
+- Thirteen pictures are held to their very bytes, by their digests.

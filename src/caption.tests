@@ -20,6 +20,7 @@ test "each operation is described, with the words that call for it" {
   expect captioned("NEAR", `hidden "or" (NEAR in "fine arts")`) == "Find NEAR hidden|“or”"
   expect captioned("AT", `delete "or" (first of "cat")`) == "Delete the first letter|“or”"
   expect captioned("AT", `keep "or" (last 2 of "cat")`) == "Keep the last 2 letters|“or”"
+  expect captioned("A", `keep "or" (middle of "cat")`) == "Keep the middle letter|“or”"
   expect captioned("CT", `keep "or" (ends of "cat")`) == "Keep the outer letters|“or”"
 }
 

@@ -73,12 +73,48 @@ test "an anagram or a move that changes nothing gets no picture" with scenarios 
   })
 }
 
+test "each kind of refusal says where it is, and why" with scenarios {
+  (heading, wordplay, message) = each(
+    (
+      "Nothing in bat is a vessel (4)\nanswer: BOAT",
+      `insert "in" (abbreviation "Nothing" O into "bat" after 2)`,
+      "3:54: letter 2 of BOAT is O, but the wordplay gives A, from BAT",
+    ),
+    (
+      "Cart without court is argon (2)\nanswer: AR",
+      `delete "without" (abbreviation "court" CT from "Cart")`,
+      "3:29: CT can't be deleted, as it isn't in CART",
+    ),
+    (
+      "Endless broken cart is a curve (3)\nanswer: ARC",
+      `delete "Endless" (last of anagram "broken" ("cart"))`,
+      "3:37: this anagram doesn't go straight to the answer, so add = LETTERS",
+    ),
+    (
+      "Tar without rats turning (1)\nanswer: S",
+      `subtract "without" (reverse "turning" ("rats") from "Tar")`,
+      "3:31: STAR can't be subtracted, as it has to be shorter than TAR",
+    ),
+    (
+      "Wild eel shifted (3)\nanswer: ELE",
+      `anagram "Wild" (move "shifted" (E in "eel"))`,
+      "3:11: this anagram leaves ELE as it is",
+    ),
+  )
+  with_tool(() => {
+    result = run_command("", input: "clue: {heading}\nwordplay: {wordplay}\n")
+    expect (result.exit_code, result.stdout) == (1, "")
+    expect result.stderr.lines()[0] == "-:{message}"
+  })
+}
+
 test "files that can't be used are reported" with scenarios {
   with_tool(() => {
     expect run_command("x")
       == CommandResult { exit_code: 2, stderr: "anatomy: \"x\": no such file or folder\n" }
     expect run_command("in -o ./in").exit_code == 2 and read_file("in") == start
-    expect run_command("in -o missing/out").exit_code == 3
+    unsaved = run_command("in -o missing/out")
+    expect unsaved.exit_code == 3 and unsaved.stderr.contains("missing")
     write_file("binary", [u8(255)])
     expect run_command("binary")
       == CommandResult { exit_code: 2, stderr: "anatomy: the explanation isn't UTF-8\n" }
@@ -180,10 +216,20 @@ test "every example is drawn" {
   for (_, bytes) in examples { expect illustrate(bytes.utf8_lossy()).starts_with("<svg") }
 }
 
+test "a source can begin with the keyword literal" {
+  svg = illustrate("""
+    clue: Royal in some village roads, turning (5)
+    answer: REGAL
+    definition: "Royal"
+    wordplay: reverse "turning" (hidden "some" (LAGER in literal "village roads"))
+    """)
+  expect svg.contains("<desc>Find LAGER hidden. Reverse LAGER.</desc>")
+}
+
 fn digest_of(text: Str) -> Text { codec.hex(sha256.sha256(illustrate(text))[..8]) }
 
-// The digests are of what was drawn before there were replacements, moves or heard words.
-test "an explanation in the first notation keeps its picture" {
+// These catch any change to the layout, the colours or the wording, which no other test pins down.
+test "a picture's look stays the same, to the byte" {
   digests = [
     ("astronomer.clue", "d84bdf3fd530ce95"),
     ("gown.clue", "ab160d8d73b7ba33"),
@@ -201,9 +247,8 @@ test "an explanation in the first notation keeps its picture" {
     == "2e222bae4cd720c1"
 }
 
-// Each has open choices. The digests are of what was drawn before an anagram or a move had to
-// change its word.
-test "a picture whose anagrams and moves change their words is kept" {
+// Each has open choices, and its best reading already changes every word that has to change.
+test "avoiding idle steps doesn't sway a picture that has none" {
   (answer, wordplay, digest) = each(
     ("B", `keep "the" (first of move "or" (O in synonym "cat" BOTOP))`, "6e439f75acd20d69"),
     ("FINAE", `anagram "or" (insert "the" ("a" into "fine"))`, "cb95b84bb9de08eb"),
@@ -213,6 +258,21 @@ test "a picture whose anagrams and moves change their words is kept" {
       "bff56d78a3d5e3ec",
     ),
     ("BOOT", `move "the" (B in move "or" (O in synonym "cat" BOOT))`, "1a4e8dd01301372b"),
+  )
+  expect digest_of(written(answer, wordplay)) == digest
+}
+
+// The model accepts any reading with the fewest crossings, so only these hold the search to the
+// order in which it tries them.
+test "the same reading is drawn when several cross equally" {
+  shorter = `delete "the" (synonym "a" A from synonym "cat" ABA)`
+  (answer, wordplay, digest) = each(
+    ("A", "delete \"or\" ({shorter} from synonym \"dog\" ABA)", "c7b3061dfcfde156"),
+    (
+      "A",
+      `delete "or" (synonym "dog" BAB from move "the" (A in synonym "cat" BAAB))`,
+      "348297ef60a140c2",
+    ),
   )
   expect digest_of(written(answer, wordplay)) == digest
 }

@@ -216,6 +216,14 @@ test "of two runs that yield the answer, the one with fewer crossings is replace
   ) == [0, 1, 3, 4]
 }
 
+// The model accepts either spelling, so only this holds the search to the order that it tries them.
+test "the same spelling is shown when two come equally close, under a replaced part" {
+  (inner, outer) = (`move "hint" (A in synonym "bag" BAB)`, `move "fine" (A in synonym "cat" AAAC)`)
+  wordplay =
+    "replace \"or\" (last with synonym \"dog\" CB in insert \"the\" ({inner} into {outer}))"
+  expect solved("AAABABCB", wordplay).contains("closest  AAABBACB")
+}
+
 test "letters that aren't there in a run can't be replaced" {
   expect solved("AA", `replace "or" (synonym "dog" CT with "a" in "cat")`)
     == "synonym  <- CT can't be replaced, as it isn't in CAT"

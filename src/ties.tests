@@ -26,6 +26,14 @@ test "a symbol can stand for letters, even if it touches a word" {
     == "[£]L [5]V [old]O [earl]E"
 }
 
+test "a source can be a part of a word, or the second copy of one" {
+  expect sources(
+    "In at midnight, in for a drink (3)",
+    "GIN",
+    `keep "mid-" (middle of "-night") + "in"#2`,
+  ) == "[night]NIGHT [in]IN"
+}
+
 test "a symbol can be an indicator" {
   expect sources("Listen? Not a sound (6)", "SILENT", `anagram "?" ("Listen")`) == "[Listen]LISTEN"
 }
