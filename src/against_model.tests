@@ -19,8 +19,8 @@ fn drawn_steps(text: Str) -> List<Step> {
     })
   })
 
-  List.filled_by(solution.moves.size, at => Step {
-    title: caption.of(solution.moves[at], explanation.clue).title,
+  List.filled_by(solution.steps.size, at => Step {
+    title: caption.of(solution.steps[at], explanation.clue).title,
     row: solution.weave.stages[at].kept.map(thread => strands[thread]),
   })
 }

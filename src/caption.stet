@@ -3,7 +3,7 @@ import unicode
 import ./clue { Clue, Span }
 import ./explanation { Heard }
 import ./letters
-import ./search { Move }
+import ./search { Step }
 import ./selection { Selection }
 
 // `cue` quotes the words of the clue that call for the step, and is empty if there are none.
@@ -15,9 +15,9 @@ const title_columns = 44
 
 const cue_separator = " … "
 
-pub fn of(move: Move, clue: Clue) -> Caption {
-  words = move.words.map(word => shortened(word))
-  title = match move.operation.action {
+pub fn of(step: Step, clue: Clue) -> Caption {
+  words = step.words.map(word => shortened(word))
+  title = match step.operation.action {
     :join => unicode.truncate("Join {words.join(" + ")}", title_columns)
     :reverse => "Reverse {words[0]}"
     :insert(_) => "Put {words[0]} inside {words[1]}"
@@ -27,15 +27,15 @@ pub fn of(move: Move, clue: Clue) -> Caption {
     :hidden(word) => "Find {shortened(word)} hidden"
     :replace => "Replace {words[0]} with {words[1]} in {words[2]}"
     :replace_part(part) =>
-      "Replace {shortened(move.words[1][part.start..part.end])} with {words[0]} in {words[1]}"
+      "Replace {shortened(step.words[1][part.start..part.end])} with {words[0]} in {words[1]}"
     :move(shift) => {
       destination = if shift.to is :anywhere { "" } else { " to the {shift.to.name}" }
-      "Move {shortened(shift.run.letters(move.words[0]))} in {words[0]}{destination}"
+      "Move {shortened(shift.run.letters(step.words[0]))} in {words[0]}{destination}"
     }
     :subtract => "Take the letters of {words[0]} out of {words[1]}"
   }
 
-  Caption { title, cue: quoted(clue, move.operation.indicators, cue_separator) }
+  Caption { title, cue: quoted(clue, step.operation.indicators, cue_separator) }
 }
 
 // What's heard has no threads to show its letters, so it's never cut short.

@@ -4,8 +4,8 @@ import ./search
 
 fn captioned(answer: Str, wordplay: Str) -> Text {
   explanation = notation.parse(written(answer, wordplay))
-  moves = search.solve(explanation).moves
-  caption = of(moves[moves.size - 1], explanation.clue)
+  steps = search.solve(explanation).steps
+  caption = of(steps[steps.size - 1], explanation.clue)
   "{caption.title}|{caption.cue}"
 }
 

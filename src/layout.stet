@@ -4,7 +4,7 @@ import ./caption { Caption }
 import ./clue { Clue, Span }
 import ./explanation { Explanation, Source }
 import ./metrics
-import ./search { Move, Solution }
+import ./search { Step, Solution }
 import ./weave { Stage }
 
 pub const clue_font = 28
@@ -92,7 +92,7 @@ pub fn Layout.new(explanation: Explanation, solution: Solution) -> Layout {
   var bands = List<Band>()
   for index, source in solution.sources { loom.start(cards[index].middle(), source.letters.size) }
   for index, stage in solution.weave.stages {
-    bands.push(loom.pass(index, stage, caption.of(solution.moves[index], clue)))
+    bands.push(loom.pass(index, stage, caption.of(solution.steps[index], clue)))
   }
 
   squares = loom.finish(solution.weave.squares, bands.is_empty())
@@ -105,7 +105,7 @@ pub fn Layout.new(explanation: Explanation, solution: Solution) -> Layout {
   clue_right = clue_width(clue.text)
   right = max(max(clue_right, defined.right), cards[cards.size - 1].right)
 
-  indicators = place_indicators(clue, solution.moves, solution.sources)
+  indicators = place_indicators(clue, solution.steps, solution.sources)
   label_width = metrics.width(definition_label, label_font)
   definition_labels = place_marks(clue, explanation.definitions, label_width)
   badges = indicators.flat_map(indicator => indicator.badges)
@@ -134,10 +134,10 @@ fn caption_width(caption: Caption) -> Int {
   caption_indent + widest
 }
 
-fn place_indicators(clue: Clue, moves: [Move], sources: [Source]) -> List<Indicator> {
+fn place_indicators(clue: Clue, steps: [Step], sources: [Source]) -> List<Indicator> {
   var calls = Set<(Span, Size)>()
-  for step, move in moves {
-    for span in move.operation.indicators { calls.add((span, step)) }
+  for index, step in steps {
+    for span in step.operation.indicators { calls.add((span, index)) }
   }
 
   places = place_marks(clue, calls.map(call => call.0), 2 * badge_radius)

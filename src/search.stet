@@ -7,55 +7,55 @@ import ./mismatch
 import ./route { Route }
 import ./subtraction { Aim }
 import ./ways
-import ./weave { Step, Weave }
+import ./weave { Placement, Weave }
 
-// The weave's letters are those of the sources, and it has a stage for each move.
-pub data Solution { sources: List<Source>, moves: List<Move>, weave: Weave }
+// The weave's letters are those of the sources, and it has a stage for each step.
+pub data Solution { sources: List<Source>, steps: List<Step>, weave: Weave }
 
 // An operation with its choices made. `words` has what its operands spell, in their written order.
-pub type Move {
+pub type Step {
   pub readonly operation: Operation,
   pub readonly words: List<List<Char>>,
-  pub readonly spelled: Frozen<List<Char>>,  // The search makes many copies of a move.
-  pub readonly step: Step,
+  pub readonly spelled: Frozen<List<Char>>,  // The search makes many copies of a step.
+  pub readonly placement: Placement,
 }
   claim @operation.action.gives(@words, @spelled)
-  claim route.is_sound(@step.route)
+  claim route.is_sound(@placement.route)
 
-// A move is idle if it has to change the spelling of its word, and doesn't.
-fn Move.is_idle(self) -> Bool {
+// An anagram or a move has to change the spelling of its word, and is idle if it doesn't.
+fn Step.is_idle(self) -> Bool {
   @operation.action is :anagram | :move(_) and @spelled.value == @words[0]
 }
 
-// Each stage leaves letters that its move's action can make of the words that its caption names.
+// Each stage leaves letters that its step's action can make of the words that its caption names.
 pub spec fn Solution.is_truly_captioned(self) -> Bool {
-  @weave.stages.size == @moves.size and every i, move in @moves {
-    move.operation.action.gives(move.words, @weave.spelling(@weave.stages[i].kept))
+  @weave.stages.size == @steps.size and every i, step in @steps {
+    step.operation.action.gives(step.words, @weave.spelling(@weave.stages[i].kept))
   }
 }
 
 // No anagram or move leaves the word in its caption as it is, and nor do its threads come out
 // spelling what went in.
 pub spec fn Solution.anagrams_and_moves_change(self) -> Bool {
-  @weave.stages.size == @moves.size and every i, move in @moves {
-    if move.operation.action is :anagram | :move(_) {
-      @weave.spelling(@weave.stages[i].kept) != move.words[0]
+  @weave.stages.size == @steps.size and every i, step in @steps {
+    if step.operation.action is :anagram | :move(_) {
+      @weave.spelling(@weave.stages[i].kept) != step.words[0]
         and @weave.spelling(@weave.stages[i].kept) != @weave.spelling(@weave.stages[i].taken)
     }
   }
 }
 
-// Each stage gives its move's word, and takes it too if there's just one operand.
+// Each stage gives its step's word, and takes it too if there's just one operand.
 spec fn Solution.is_woven_as_spelled(self) -> Bool {
-  @weave.stages.size == @moves.size and every i, move in @moves {
-    @weave.spelling(@weave.stages[i].kept) == move.spelled.value
-      and if move.words is [word] { @weave.spelling(@weave.stages[i].taken) == word }
+  @weave.stages.size == @steps.size and every i, step in @steps {
+    @weave.spelling(@weave.stages[i].kept) == step.spelled.value
+      and if step.words is [word] { @weave.spelling(@weave.stages[i].taken) == word }
   }
 }
 
-// Returns the way to spell the answer that has no idle move and the fewest crossings. If nothing
+// Returns the way to spell the answer that has no idle step and the fewest crossings. If nothing
 // spells it, it refuses the way that has the fewest wrong letters, at the first of them. If each
-// way has idle moves, it refuses the one that has the fewest, at the first that's written.
+// way has idle steps, it refuses the one that has the fewest, at the first that's written.
 pub fn solve(explanation: Explanation) -> Solution {
   claim if succeeds {
     result.weave.squares.map(thread => result.weave.letters[thread]) == explanation.answer.letters
@@ -69,20 +69,20 @@ pub fn solve(explanation: Explanation) -> Solution {
 
   claim if succeeds { result.is_truly_captioned() }
   claim if succeeds {
-    every i, move in result.moves { result.weave.stages[i].follows(move.step.route) }
+    every i, step in result.steps { result.weave.stages[i].follows(step.placement.route) }
   }
 
   claim if succeeds { result.anagrams_and_moves_change() }
 
-  // The first search ignores idle moves, so that they don't sway which mismatch is shown, or which
+  // The first search ignores idle steps, so that they don't sway which mismatch is shown, or which
   // of two equally tangled pictures is drawn.
   var solution = best_solution(explanation, Search {})
-  if solution.moves.any(move => move.is_idle()) {
+  if solution.steps.any(step => step.is_idle()) {
     solution = best_solution(explanation, Search { avoids_idle: true })
   }
 
-  idle = solution.moves.filter(move => move.is_idle())
-  if idle.min_by(move => move.operation.at) is some(first) { fail unchanged(first) }
+  idle = solution.steps.filter(step => step.is_idle())
+  if idle.min_by(step => step.operation.at) is some(first) { fail unchanged(first) }
   solution
 }
 
@@ -94,10 +94,10 @@ fn best_solution(explanation: Explanation, take fresh: Search) -> Solution {
   woven(wordplay, reading, answer)
 }
 
-fn unchanged(move: Move) -> Refusal {
-  verb = if move.operation.action is :anagram { "anagram" } else { "move" }
-  word = letters.text(move.words[0])
-  Refusal { at: move.operation.at, message: "this {verb} leaves {word} as it is" }
+fn unchanged(step: Step) -> Refusal {
+  verb = if step.operation.action is :anagram { "anagram" } else { "move" }
+  word = letters.text(step.words[0])
+  Refusal { at: step.operation.at, message: "this {verb} leaves {word} as it is" }
 }
 
 // Returns one of the words that the node can spell, for a message.
@@ -107,12 +107,12 @@ pub fn any_spelling(node: Node) -> List<Char> {
 }
 
 // One way to make all the choices in a node. Its steps count from the node's leftmost thread.
-// `first_idle` is where the first of its idle moves is written.
+// `first_idle` is where the first of its idle steps is written.
 type Reading {
   letters: List<Char>,
-  moves: List<Move> = [],
+  steps: List<Step> = [],
   crossings: Int = 0,
-  idle_moves: Int = 0,
+  idle_steps: Int = 0,
   first_idle: Size? = none,
 }
 
@@ -135,23 +135,23 @@ fn woven(node: Node, reading: Reading, word: [Char]) -> Solution {
 
   sources = node.sources()
   given = sources.flat_map(source => source.letters)
-  checked = Weave(given, reading.moves.map(move => move.step), word) catch problem {
+  checked = Weave(given, reading.steps.map(step => step.placement), word) catch problem {
     fail mismatch.refusal(problem, node, word)
   }
 
-  // A move spells its word from its operands as they're written, and a stage from the threads as
+  // A step spells its word from its operands as they're written, and a stage from the threads as
   // they're drawn.
   for index, stage in checked.stages {
-    if checked.spelling(stage.kept) != reading.moves[index].spelled.value {
-      panic("a stage spells what its move does")
+    if checked.spelling(stage.kept) != reading.steps[index].spelled.value {
+      panic("a stage spells what its step does")
     }
 
-    if reading.moves[index].words is [word_given] and checked.spelling(stage.taken) != word_given {
+    if reading.steps[index].words is [word_given] and checked.spelling(stage.taken) != word_given {
       panic("a stage with one operand takes the word in its caption")
     }
   }
 
-  Solution { sources, moves: reading.moves, weave: checked }
+  Solution { sources, steps: reading.steps, weave: checked }
 }
 
 // Nested insertions ask the same of a node many times over, so its answers are kept.
@@ -160,7 +160,7 @@ type Search { avoids_idle: Bool = false, known: Map<(Size, Wanted), Reading> = M
 // Ranks readings that have equally many wrong letters. Lower is better.
 fn Search.cost(self, reading: Reading) -> (Int, Int, Int) {
   if @avoids_idle and reading.first_idle is some(at) {
-    return (reading.idle_moves, at, reading.crossings)
+    return (reading.idle_steps, at, reading.crossings)
   }
 
   (0, 0, reading.crossings)
@@ -351,11 +351,14 @@ fn combined(operation: Operation, operands: [Node], parts: [Reading], way: Route
   }
 
   entries = shares(way, operands)
-  var moves = List<Move>(), drawn = Route()
+  var steps = List<Step>(), drawn = Route()
   order = in_clue_order(operands)
   for index in order {
-    for move in parts[index].moves {
-      moves.push(Move { ..move, step: Step { ..move.step, start: drawn.size + move.step.start } })
+    for step in parts[index].steps {
+      steps.push(Step {
+        ..step,
+        placement: Placement { ..step.placement, start: drawn.size + step.placement.start },
+      })
     }
 
     drawn.extend(entries[index])
@@ -365,18 +368,18 @@ fn combined(operation: Operation, operands: [Node], parts: [Reading], way: Route
   crossings = parts.sum(part => part.crossings) + route.crossings(drawn.filter_map(place => place))
   words = parts.map(part => part.letters)
   spelled = route.follow(way, words.flat_map(word => word)).0
-  step = Step { start: 0, route: drawn }
-  last = Move { operation, words, spelled: Frozen.of(spelled), step }
+  placement = Placement { start: 0, route: drawn }
+  last = Step { operation, words, spelled: Frozen.of(spelled), placement }
 
   // An anagram or a move is written before its operands.
   is_idle = last.is_idle()
-  idle_moves = parts.sum(part => part.idle_moves) + Int(is_idle)
+  idle_steps = parts.sum(part => part.idle_steps) + Int(is_idle)
   first_idle: Size? = if is_idle {
     operation.at
   } else {
     parts.filter_map(part => part.first_idle).min()
   }
 
-  moves.push(last)
-  Reading { letters: spelled, moves, crossings, idle_moves, first_idle }
+  steps.push(last)
+  Reading { letters: spelled, steps, crossings, idle_steps, first_idle }
 }

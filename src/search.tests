@@ -374,11 +374,11 @@ test "other operations may leave a word as it is" {
 
 // Counts the crossings beyond so many, or else gives the refusal's message.
 fn crossings_of(answer: Str, wordplay: Str, beyond: Int) -> Text {
-  moves = solve(notation.parse(written(answer, wordplay))).moves catch refusal {
+  steps = solve(notation.parse(written(answer, wordplay))).steps catch refusal {
     return refusal.message
   }
 
-  "{moves.sum(move => route.crossings(move.step.route.filter_map(place => place))) - beyond}"
+  "{steps.sum(step => route.crossings(step.placement.route.filter_map(place => place))) - beyond}"
 }
 
 type Tile = a | b | c

@@ -63,7 +63,7 @@ test "any symbol can be a definition, an indicator or a source, touching a word 
   start = 1 + gap.size
   span = Span { start, end: start + symbol.size }
   solution = search.solve(explanation)
-  expect explanation.definitions == [span] and solution.moves[0].operation.indicators == [span]
+  expect explanation.definitions == [span] and solution.steps[0].operation.indicators == [span]
   expect solution.sources.map(source => source.span) == [span]
 }
 

@@ -5,9 +5,9 @@ import ./route { Route, is_sound, picked, sends }
 // A thread is known by the position of its letter among all the source letters.
 pub type Thread = Size
 
-// The threads that haven't ended stand in a row. A step takes those from `start` on, as many as its
-// route has entries, and puts its result in their place.
-pub data Step { start: Size, route: Route }
+// Where a step stands in the row of threads that haven't ended. It takes those from `start` on, as
+// many as its route has entries, and puts its result in their place.
+pub data Placement { start: Size, route: Route }
 
 // What one step did.
 pub data Stage { taken: List<Thread>, kept: List<Thread>, ended: List<Thread> }
@@ -31,14 +31,14 @@ spec fn ended_in(stages: [Stage]) -> [Thread] { stages.flat_map(stage => stage.e
 // answer, and may be just past the end of either.
 pub data Mismatch { square: Size, threads: List<Thread>, spelled: List<Char> }
 
-pub fn Weave.new(letters: [Char], steps: [Step], answer: [Char]) -> Weave {
+pub fn Weave.new(letters: [Char], placements: [Placement], answer: [Char]) -> Weave {
   claim if succeeds {
     result.letters == letters and result.squares.map(thread => letters[thread]) == answer
   }
 
   claim if succeeds {
-    result.stages.size == steps.size and every i, step in steps {
-      if is_sound(step.route) { result.stages[i].follows(step.route) }
+    result.stages.size == placements.size and every i, placement in placements {
+      if is_sound(placement.route) { result.stages[i].follows(placement.route) }
     }
   }
 
@@ -49,7 +49,7 @@ pub fn Weave.new(letters: [Char], steps: [Step], answer: [Char]) -> Weave {
   }
 
   var row: List<Thread> = List.filled_by(letters.size, thread => thread), stages = List<Stage>()
-  for step in steps { stages.push(take_step(edit row, step)) }
+  for placement in placements { stages.push(take_step(edit row, placement)) }
 
   spelled = row.map(thread => letters[thread])
   if first_difference(spelled, answer) is some(square) {
@@ -63,14 +63,14 @@ pub fn Weave.spelling(self, threads: [Thread]) -> List<Char> {
   threads.map(thread => @letters[thread])
 }
 
-fn take_step(edit row: List<Thread>, step: Step) -> Stage {
+fn take_step(edit row: List<Thread>, placement: Placement) -> Stage {
   claim is_permutation(row + result.ended, old row)
-  claim if is_sound(step.route) { result.follows(step.route) }
+  claim if is_sound(placement.route) { result.follows(placement.route) }
 
-  end = step.start + step.route.size
-  taken = copy row[step.start..end]
-  (kept, ended) = route.follow(step.route, taken)
-  row = row[..step.start] + kept + row[end..]
+  end = placement.start + placement.route.size
+  taken = copy row[placement.start..end]
+  (kept, ended) = route.follow(placement.route, taken)
+  row = row[..placement.start] + kept + row[end..]
   Stage { taken, kept, ended }
 }
 

@@ -2,8 +2,11 @@ import ./letters
 
 // Reverses the RAT of CRATS, and then deletes the S.
 fn woven(answer: Str) -> Weave {
-  steps = [Step { start: 1, route: [2, 1, 0] }, Step { start: 0, route: [0, 1, 2, 3, none] }]
-  Weave(letters.of("CRATS"), steps, letters.of(answer))
+  placements = [
+    Placement { start: 1, route: [2, 1, 0] },
+    Placement { start: 0, route: [0, 1, 2, 3, none] },
+  ]
+  Weave(letters.of("CRATS"), placements, letters.of(answer))
 }
 
 test "each thread is followed to its square or its end" {
