@@ -3,7 +3,7 @@ import unicode
 import ./clue { Clue, Span }
 import ./explanation { Heard }
 import ./letters
-import ./search { Step }
+import ./reading { Step }
 import ./selection { Selection }
 
 // `cue` quotes the words of the clue that call for the step, and is empty if there are none.

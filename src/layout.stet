@@ -4,7 +4,8 @@ import ./caption { Caption }
 import ./clue { Clue, Span }
 import ./explanation { Explanation, Source }
 import ./metrics
-import ./search { Step, Solution }
+import ./reading { Step }
+import ./solution { Solution }
 import ./weave { Stage }
 
 pub const clue_font = 28

@@ -5,7 +5,7 @@ import ./clue { Clue, Span }
 import ./explanation { Explanation, Source }
 import ./layout { Band, Extent, Indicator, Layout, Point, Track, clue_baseline, clue_font, pitch }
 import ./palette { Palette, Shade }
-import ./search { Solution }
+import ./solution { Solution }
 
 const paper = "#fffdf8"
 const panel = "#f4f0e6"

@@ -1,57 +1,12 @@
 // Makes the choices that an explanation leaves open. The search only proposes steps, and a Weave
 // then checks what they spell.
 import ./anagram
-import ./explanation { Action, Explanation, Node, Operation, Refusal, Shift, Source, in_clue_order }
+import ./explanation { Action, Explanation, Node, Operation, Refusal, Shift }
 import ./letters
-import ./mismatch
-import ./route { Route }
+import ./reading { Reading, Step, combined, shares, sizes }
+import ./solution { Solution, woven }
 import ./subtraction { Aim }
 import ./ways
-import ./weave { Placement, Weave }
-
-// The weave's letters are those of the sources, and it has a stage for each step.
-pub data Solution { sources: List<Source>, steps: List<Step>, weave: Weave }
-
-// An operation with its choices made. `words` has what its operands spell, in their written order.
-pub type Step {
-  pub readonly operation: Operation,
-  pub readonly words: List<List<Char>>,
-  pub readonly spelled: Frozen<List<Char>>,  // The search makes many copies of a step.
-  pub readonly placement: Placement,
-}
-  claim @operation.action.gives(@words, @spelled)
-  claim route.is_sound(@placement.route)
-
-// An anagram or a move has to change the spelling of its word, and is idle if it doesn't.
-fn Step.is_idle(self) -> Bool {
-  @operation.action is :anagram | :move(_) and @spelled.value == @words[0]
-}
-
-// Each stage leaves letters that its step's action can make of the words that its caption names.
-pub spec fn Solution.is_truly_captioned(self) -> Bool {
-  @weave.stages.size == @steps.size and every i, step in @steps {
-    step.operation.action.gives(step.words, @weave.spelling(@weave.stages[i].kept))
-  }
-}
-
-// No anagram or move leaves the word in its caption as it is, and nor do its threads come out
-// spelling what went in.
-pub spec fn Solution.anagrams_and_moves_change(self) -> Bool {
-  @weave.stages.size == @steps.size and every i, step in @steps {
-    if step.operation.action is :anagram | :move(_) {
-      @weave.spelling(@weave.stages[i].kept) != step.words[0]
-        and @weave.spelling(@weave.stages[i].kept) != @weave.spelling(@weave.stages[i].taken)
-    }
-  }
-}
-
-// Each stage gives its step's word, and takes it too if there's just one operand.
-spec fn Solution.is_woven_as_spelled(self) -> Bool {
-  @weave.stages.size == @steps.size and every i, step in @steps {
-    @weave.spelling(@weave.stages[i].kept) == step.spelled.value
-      and if step.words is [word] { @weave.spelling(@weave.stages[i].taken) == word }
-  }
-}
 
 // Returns the way to spell the answer that has no idle step and the fewest crossings. If nothing
 // spells it, it refuses the way that has the fewest wrong letters, at the first of them. If each
@@ -106,53 +61,10 @@ pub fn any_spelling(node: Node) -> List<Char> {
   search.closest(node, wanting([], node.size)).letters
 }
 
-// One way to make all the choices in a node. Its steps count from the node's leftmost thread.
-// `first_idle` is where the first of its idle steps is written.
-type Reading {
-  letters: List<Char>,
-  steps: List<Step> = [],
-  crossings: Int = 0,
-  idle_steps: Int = 0,
-  first_idle: Size? = none,
-}
-
 // The letter that each place of a node's result should have, or none if any will do.
 type Wanted = List<Char?>
 
 fn wanting(word: [Char], size: Size) -> Wanted { List.filled_by(size, place => word.get(place)) }
-
-fn Reading.wrong_letters(self, wanted: [Char?]) -> Int {
-  var wrong = 0
-  for place, letter in @letters {
-    if wanted[place] is some(right) and right != letter { wrong += 1 }
-  }
-
-  wrong
-}
-
-fn woven(node: Node, reading: Reading, word: [Char]) -> Solution {
-  claim if succeeds { result.is_truly_captioned() and result.is_woven_as_spelled() }
-
-  sources = node.sources()
-  given = sources.flat_map(source => source.letters)
-  checked = Weave(given, reading.steps.map(step => step.placement), word) catch problem {
-    fail mismatch.refusal(problem, node, word)
-  }
-
-  // A step spells its word from its operands as they're written, and a stage from the threads as
-  // they're drawn.
-  for index, stage in checked.stages {
-    if checked.spelling(stage.kept) != reading.steps[index].spelled.value {
-      panic("a stage spells what its step does")
-    }
-
-    if reading.steps[index].words is [word_given] and checked.spelling(stage.taken) != word_given {
-      panic("a stage with one operand takes the word in its caption")
-    }
-  }
-
-  Solution { sources, steps: reading.steps, weave: checked }
-}
 
 // Nested insertions ask the same of a node many times over, so its answers are kept.
 type Search { avoids_idle: Bool = false, known: Map<(Size, Wanted), Reading> = Map() }
@@ -321,65 +233,4 @@ fn immovable(shift: Shift, words: [List<Char>]) -> Refusal {
   (piece, whole) = (letters.text(shift.run.letters(word)), letters.text(word))
   reason = if holder is none { "it isn't in" } else { "it's already at the {shift.to.name} of" }
   Refusal { at: shift.at, message: "{piece} can't be moved, as {reason} {whole}" }
-}
-
-fn sizes(operands: [Node]) -> List<Size> { operands.map(operand => operand.size) }
-
-// Splits a route into each operand's entries.
-fn shares(way: Route, operands: [Node]) -> List<Route> {
-  require way.size == operands.sum(operand => operand.size)
-  claim result.size == operands.size and result.flat_map(share => share) == way
-
-  var parts = List<Route>(), start = 0
-  for index, operand in operands {
-    invariant parts.size == index and start == operands[..index].sum(other => other.size)
-    invariant 0 <= start <= way.size and parts.flat_map(share => share) == way[..start]
-
-    parts.push(way[start..start + operand.size])
-    start += operand.size
-  }
-
-  parts
-}
-
-// Applies an operation to a reading of each operand. The operands are drawn in the clue's order, so
-// that's the order of the step's route, and the one in which crossings are counted.
-fn combined(operation: Operation, operands: [Node], parts: [Reading], way: Route) -> Reading {
-  require parts.map(part => Size(part.letters.size)) == sizes(operands)
-  proved require if ways.have_sizes(parts.map(part => part.letters), sizes(operands)) {
-    ways.carries_out(way, operation.action, parts.map(part => part.letters))
-  }
-
-  entries = shares(way, operands)
-  var steps = List<Step>(), drawn = Route()
-  order = in_clue_order(operands)
-  for index in order {
-    for step in parts[index].steps {
-      steps.push(Step {
-        ..step,
-        placement: Placement { ..step.placement, start: drawn.size + step.placement.start },
-      })
-    }
-
-    drawn.extend(entries[index])
-  }
-
-  proof route.rearranged_shares(way, entries, order, drawn)
-  crossings = parts.sum(part => part.crossings) + route.crossings(drawn.filter_map(place => place))
-  words = parts.map(part => part.letters)
-  spelled = route.follow(way, words.flat_map(word => word)).0
-  placement = Placement { start: 0, route: drawn }
-  last = Step { operation, words, spelled: Frozen.of(spelled), placement }
-
-  // An anagram or a move is written before its operands.
-  is_idle = last.is_idle()
-  idle_steps = parts.sum(part => part.idle_steps) + Int(is_idle)
-  first_idle: Size? = if is_idle {
-    operation.at
-  } else {
-    parts.filter_map(part => part.first_idle).min()
-  }
-
-  steps.push(last)
-  Reading { letters: spelled, steps, crossings, idle_steps, first_idle }
 }

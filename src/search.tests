@@ -1,6 +1,8 @@
 import ./helpers { pointed, written }
 import ./letters
 import ./notation
+import ./route
+import ./weave { Weave }
 
 // Lists what each step takes and gives, or else shows the refusal.
 fn solved(answer: Str, wordplay: Str) -> Text {
