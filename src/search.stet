@@ -1,9 +1,9 @@
 // Makes the choices that an explanation leaves open. The search only proposes steps, and a Weave
 // then checks what they spell.
 import ./anagram
-import ./explanation { Action, Explanation, Node, Operation, Refusal, Shift }
-import ./letters
-import ./reading { Reading, Step, combined, shares, sizes }
+import ./explanation { Explanation, Node, Operation }
+import ./mismatch
+import ./reading { Reading, combined, shares, sizes }
 import ./solution { Solution, woven }
 import ./subtraction { Aim }
 import ./ways
@@ -37,7 +37,7 @@ pub fn solve(explanation: Explanation) -> Solution {
   }
 
   idle = solution.steps.filter(step => step.is_idle())
-  if idle.min_by(step => step.operation.at) is some(first) { fail unchanged(first) }
+  if idle.min_by(step => step.operation.at) is some(first) { fail mismatch.unchanged(first) }
   solution
 }
 
@@ -47,12 +47,6 @@ fn best_solution(explanation: Explanation, take fresh: Search) -> Solution {
   wordplay = explanation.wordplay
   reading = search.closest(wordplay, wanting(answer, wordplay.size))
   woven(wordplay, reading, answer)
-}
-
-fn unchanged(step: Step) -> Refusal {
-  verb = if step.operation.action is :anagram { "anagram" } else { "move" }
-  word = letters.text(step.words[0])
-  Refusal { at: step.operation.at, message: "this {verb} leaves {word} as it is" }
 }
 
 // Returns one of the words that the node can spell, for a message.
@@ -179,7 +173,10 @@ fn Search.open_spellings(
     }
   }
 
-  if best.is_empty() { fail impossible(operation.action, operands, choices) }
+  if best.is_empty() {
+    fail mismatch.impossible(operation.action, operands, choices)
+  }
+
   best.values()
 }
 
@@ -209,28 +206,4 @@ fn Search.operand_choices(edit self, operands: [Node], aim: Aim) -> List<List<Re
 fn Search.keep_cheapest(self, edit best: Map<List<Char>, Reading>, take reading: Reading) {
   if best.get(reading.letters) is some(other) and @cost(other) <= @cost(reading) { return }
   best[copy reading.letters] = reading
-}
-
-// Says why an action can't be carried out on any of these readings of its operands.
-fn impossible(action: Action, operands: [Node], choices: [List<Reading>]) -> Refusal {
-  words = choices[0].map(part => letters.text(part.letters))
-  message = match action {
-    :remove => "{words[0]} can't be deleted, as it isn't in {words[1]}"
-    :replace => "{words[0]} can't be replaced, as it isn't in {words[2]}"
-    :subtract => "{words[0]} can't be subtracted, as its letters aren't all in {words[1]}"
-    :move(shift) => return immovable(shift, choices.map(parts => parts[0].letters))
-    :join | :reverse | :insert(_) | :anagram | :select(_) | :hidden(_) | :replace_part(_) =>
-      panic("these can be done to any letters")
-  }
-
-  Refusal { at: operands[0].at, message }
-}
-
-// If any of the words has the run, it can only be at the end that it's sent to.
-fn immovable(shift: Shift, words: [List<Char>]) -> Refusal {
-  holder = words.find_where(word => not ways.stretches(shift.run, word).is_empty())
-  word = words[holder else 0]
-  (piece, whole) = (letters.text(shift.run.letters(word)), letters.text(word))
-  reason = if holder is none { "it isn't in" } else { "it's already at the {shift.to.name} of" }
-  Refusal { at: shift.at, message: "{piece} can't be moved, as {reason} {whole}" }
 }

@@ -1,3 +1,4 @@
+import ./explanation { Refusal }
 import ./helpers { pointed, written }
 import ./letters
 import ./notation

@@ -40,7 +40,7 @@ pub fn woven(node: Node, reading: Reading, word: [Char]) -> Solution {
   sources = node.sources()
   given = sources.flat_map(source => source.letters)
   checked = Weave(given, reading.steps.map(step => step.placement), word) catch problem {
-    fail mismatch.refusal(problem, node, word)
+    fail mismatch.misspelled(problem, node, word)
   }
 
   // A step spells its word from its operands as they're written, and a stage from the threads as
