@@ -154,6 +154,7 @@ fn Search.open_spellings(
   operands: [Node],
   aim: Aim,
 ) -> List<Reading> {
+  // Only a join leaves its operands' letters in a row, so only it can pass its aim on to them.
   choices = @operand_choices(operands, if operation.action is :join { aim } else { :unknown })
   var best = Map<List<Char>, Reading>()
   if ways.goes_by_words(operation.action) {
@@ -184,14 +185,12 @@ fn Search.open_spellings(
 fn Search.operand_choices(edit self, operands: [Node], aim: Aim) -> List<List<Reading>> {
   var choices: List<List<Reading>> = [[]]
   for operand in operands {
-    if aim is :rearranged(word, must_change)
-        and operand.form is :operation(Operation { action: :subtract, .. }, _) {
-      // The letters before it take the first copies in the word. If they're out of place, the
-      // anagram changes something whatever follows.
+    // A subtraction can leave exponentially many words, so listing them all would make a long
+    // subtractive anagram take seconds. It can go straight to the best if it knows which places of
+    // the anagram are left for it, and that depends on the operands before it.
+    if aim is :rearranged(word, must_change) and is_subtraction(operand) {
       choices = choices.flat_map(parts => {
-        before = parts.flat_map(part => part.letters)
-        free = subtraction.without(word, before)
-        rest: Aim = :rearranged(free, must_change and word.starts_with(before))
+        rest = aim_after(parts.flat_map(part => part.letters), word, must_change)
         @spellings(operand, rest).map(option => parts + [option])
       })
     } else {
@@ -201,6 +200,16 @@ fn Search.operand_choices(edit self, operands: [Node], aim: Aim) -> List<List<Re
   }
 
   choices
+}
+
+fn is_subtraction(node: Node) -> Bool {
+  node.form is :operation(operation, _) and operation.action is :subtract
+}
+
+// The fodder's first letters take the first copies in the anagram's word. If they're out of place,
+// the anagram changes something whatever follows.
+fn aim_after(before: [Char], word: [Char], must_change: Bool) -> Aim {
+  :rearranged(subtraction.without(word, before), must_change and word.starts_with(before))
 }
 
 fn Search.keep_cheapest(self, edit best: Map<List<Char>, Reading>, take reading: Reading) {
