@@ -18,21 +18,25 @@ const cue_separator = " … "
 pub fn of(step: Step, clue: Clue) -> Caption {
   words = step.words.map(word => shortened(word))
   title = match step.operation.action {
-    :join => unicode.truncate("Join {words.join(" + ")}", title_columns)
-    :reverse => "Reverse {words[0]}"
-    :insert(_) => "Put {words[0]} inside {words[1]}"
-    :anagram => "Rearrange {words[0]}"
-    :remove => "Take {words[0]} out of {words[1]}"
-    :select(selection) => selection_title(selection)
-    :hidden(word) => "Find {shortened(word)} hidden"
-    :replace => "Replace {words[0]} with {words[1]} in {words[2]}"
-    :replace_part(part) =>
-      "Replace {shortened(step.words[1][part.start..part.end])} with {words[0]} in {words[1]}"
-    :move(shift) => {
-      destination = if shift.to is :anywhere { "" } else { " to the {shift.to.name}" }
-      "Move {shortened(shift.run.letters(step.words[0]))} in {words[0]}{destination}"
+    :by_position(action) => match action {
+      :join => unicode.truncate("Join {words.join(" + ")}", title_columns)
+      :reverse => "Reverse {words[0]}"
+      :insert(_) => "Put {words[0]} inside {words[1]}"
+      :select(selection) => selection_title(selection)
+      :hidden(word) => "Find {shortened(word)} hidden"
     }
-    :subtract => "Take the letters of {words[0]} out of {words[1]}"
+    :by_letters(action) => match action {
+      :remove => "Take {words[0]} out of {words[1]}"
+      :subtract => "Take the letters of {words[0]} out of {words[1]}"
+      :replace => "Replace {words[0]} with {words[1]} in {words[2]}"
+      :replace_part(part) =>
+        "Replace {shortened(step.words[1][part.start..part.end])} with {words[0]} in {words[1]}"
+      :move(shift) => {
+        destination = if shift.to is :anywhere { "" } else { " to the {shift.to.name}" }
+        "Move {shortened(shift.run.letters(step.words[0]))} in {words[0]}{destination}"
+      }
+    }
+    :anagram => "Rearrange {words[0]}"
   }
 
   Caption { title, cue: quoted(clue, step.operation.indicators, cue_separator) }

@@ -50,18 +50,28 @@ pub data Source {
 // What a homophone's letters sound like, and the words of the clue that say to listen.
 pub data Heard { word: Text, indicators: List<Span> }
 
+// What an operation does. Actions are sorted by what has to be known before their letters can be
+// routed, and ways.stet has a function for each kind.
 pub type Action =
+  | by_position(Positional)  // The sizes of its operands are enough.
+  | by_letters(Lettered)     // Its operands have to be spelled first.
+  | anagram                  // So does the word that it's meant to give.
+
+pub type Positional =
   | join
   | reverse
   | insert(after: Size?)  // Its operands are the inner letters and then the outer ones.
-  | anagram
-  | remove  // Its operands are the letters to take out, and then those that hold them.
   | select(Selection)
-  | hidden(word: List<Char>)
-  | replace  // Its operands are the old letters, the new ones, and those that hold the old.
-  | replace_part(Stretch)  // Its operands are the new letters, and then those that hold the part.
-  | move(Shift)
-  | subtract  // Its operands are the letters to take out, and then those that hold them.
+  | hidden(word: List<Char>)  // Any run will do, and the node's `stated` holds it to the word.
+
+pub type Lettered =
+  | remove    // Its operands are the letters to take out, and then those that hold them.
+  | subtract  // Its operands are the same.
+  | replace   // Its operands are the old letters, the new ones, and those that hold the old.
+  // Its operands are the new letters, and then those that hold the part. Sizes would be enough,
+  // but it's searched as any replacement is, which decides between equally good readings.
+  | replace_part(Stretch)
+  | move(Frozen<Shift>)  // Held inline, it would make every step in the search larger.
 
 // Which letters move, and where to. `at` is where the explanation names them.
 pub data Shift { at: Size, run: Run, to: Destination }
@@ -78,15 +88,18 @@ pub fn Run.letters(self, word: [Char]) -> List<Char> {
 // Whether the action can make `spelled` of these words, which is what its caption tells the reader.
 pub spec fn Action.gives(self, words: [List<Char>], spelled: [Char]) -> Bool {
   match self {
+    :by_position(action) => action.gives(words, spelled)
+    :by_letters(action) => action.gives(words, spelled)
+    :anagram => words is [fodder] and is_permutation(spelled, fodder)
+  }
+}
+
+spec fn Positional.gives(self, words: [List<Char>], spelled: [Char]) -> Bool {
+  match self {
     :join => spelled == joined(words)
     :reverse => words is [word] and spelled == word.reversed()
     :insert(after) => words is [inner, outer] and any point in 1..outer.size {
       point == (after else point) and spelled == outer[..point] + inner + outer[point..]
-    }
-    :anagram => words is [fodder] and is_permutation(spelled, fodder)
-    :remove => words is [piece, whole] and any start in 0..=whole.size - piece.size {
-      whole[start..start + piece.size] == piece
-        and spelled == whole[..start] + whole[start + piece.size..]
     }
     :select(selection) => words is [word]
       and spelled == picked(
@@ -99,6 +112,19 @@ pub spec fn Action.gives(self, words: [List<Char>], spelled: [Char]) -> Bool {
       )
     :hidden(word) => words is [cover]
       and any start in 0..=cover.size - word.size { spelled == cover[start..start + word.size] }
+  }
+}
+
+spec fn Lettered.gives(self, words: [List<Char>], spelled: [Char]) -> Bool {
+  match self {
+    :remove => words is [piece, whole] and any start in 0..=whole.size - piece.size {
+      whole[start..start + piece.size] == piece
+        and spelled == whole[..start] + whole[start + piece.size..]
+    }
+    :subtract => words is [piece, whole]
+      and piece.size < whole.size
+      and is_permutation(spelled + piece, whole)
+      and any marks: List<Bool> { spelled == picked(marks, whole) }
     :replace => words is [piece, fresh, whole] and any start in 0..=whole.size - piece.size {
       whole[start..start + piece.size] == piece
         and is_replaced(whole, start, start + piece.size, fresh, spelled)
@@ -112,10 +138,6 @@ pub spec fn Action.gives(self, words: [List<Char>], spelled: [Char]) -> Bool {
       }
       :part(part) => is_moved(word, part.start, part.end, shift.to, spelled)
     }
-    :subtract => words is [piece, whole]
-      and piece.size < whole.size
-      and is_permutation(spelled + piece, whole)
-      and any marks: List<Bool> { spelled == picked(marks, whole) }
   }
 }
 

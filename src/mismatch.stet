@@ -1,7 +1,7 @@
 // Tells the author why a wordplay doesn't work: it spells the wrong word, or one of its steps
 // changes nothing or can't be carried out.
 import unicode
-import ./explanation { Action, Node, Refusal, Shift, Source }
+import ./explanation { Lettered, Node, Refusal, Shift, Source }
 import ./letters
 import ./reading { Reading, Step }
 import ./ways
@@ -56,15 +56,14 @@ pub fn unchanged(step: Step) -> Refusal {
 }
 
 // Says why an action can't be carried out on any of these readings of its operands.
-pub fn impossible(action: Action, operands: [Node], choices: [List<Reading>]) -> Refusal {
+pub fn impossible(action: Lettered, operands: [Node], choices: [List<Reading>]) -> Refusal {
   words = choices[0].map(part => letters.text(part.letters))
   message = match action {
     :remove => "{words[0]} can't be deleted, as it isn't in {words[1]}"
     :replace => "{words[0]} can't be replaced, as it isn't in {words[2]}"
     :subtract => "{words[0]} can't be subtracted, as its letters aren't all in {words[1]}"
     :move(shift) => return immovable(shift, choices.map(parts => parts[0].letters))
-    :join | :reverse | :insert(_) | :anagram | :select(_) | :hidden(_) | :replace_part(_) =>
-      panic("these can be done to any letters")
+    :replace_part(_) => panic("a part can be replaced in any letters")
   }
 
   Refusal { at: operands[0].at, message }

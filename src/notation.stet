@@ -152,7 +152,7 @@ fn Parser.sum(edit self) -> Node {
   var operands: List<Node> = [first]
   while @input.eat_token("+") { operands.push(@term()) }
   if operands.size == 1 { return operands.remove(0) }
-  operation_node(Operation { at, action: :join, indicators: [] }, operands)
+  operation_node(Operation { at, action: :by_position(:join), indicators: [] }, operands)
 }
 
 fn Parser.sum_after(edit self, keyword: Str) -> Node {
@@ -234,7 +234,7 @@ fn Parser.operation(edit self, at: Size, verb: Verb) -> Node {
   @input.expect_token("(")
   (action, operands) = match verb {
     :join => @joined()
-    :reverse => @single(:reverse)
+    :reverse => @single(:by_position(:reverse))
     :insert => @insertion()
     :anagram => @single(:anagram)
     :delete => if @part() is some(part) { @selection(part, false) } else { @removal() }
@@ -276,7 +276,7 @@ fn Parser.joined(edit self) -> (Action, List<Node>) {
   @input.expect_token("+")
   operands.push(@term())
   while @input.eat_token("+") { operands.push(@term()) }
-  (:join, operands)
+  (:by_position(:join), operands)
 }
 
 // Reads "A into B" or "B around A", and then perhaps "after N".
@@ -290,10 +290,10 @@ fn Parser.insertion(edit self) -> (Action, List<Node>) {
     fail @input.error_at(outer.at, "nothing can go inside a single letter")
   }
 
-  if not @eat("after") { return (:insert(none), [inner, outer]) }
+  if not @eat("after") { return (:by_position(:insert(none)), [inner, outer]) }
 
   _ = @here()
-  (:insert(@number(outer.size - 1)), [inner, outer])
+  (:by_position(:insert(@number(outer.size - 1))), [inner, outer])
 }
 
 // Reads "A from B".
@@ -304,7 +304,7 @@ fn Parser.removal(edit self) -> (Action, List<Node>) {
     fail @input.error_at(piece.at, "this would leave no letters")
   }
 
-  (:remove, [piece, whole])
+  (:by_letters(:remove), [piece, whole])
 }
 
 // Reads "A from B".
@@ -314,7 +314,7 @@ fn Parser.subtraction(edit self) -> (Action, List<Node>) {
     fail too_long(piece.at, search.any_spelling(piece), "subtracted", whole)
   }
 
-  (:subtract, [piece, whole])
+  (:by_letters(:subtract), [piece, whole])
 }
 
 fn Parser.part(edit self) -> Part? {
@@ -347,7 +347,7 @@ fn Parser.selection(edit self, part: Part, keeps_part: Bool) -> (Action, List<No
     fail @input.error_at(operand.at, "this has too few letters to keep some and delete others")
   }
 
-  (:select(Selection { part, marked, keeps_part }), [operand])
+  (:by_position(:select(Selection { part, marked, keeps_part })), [operand])
 }
 
 // Returns which of the operand's letters are in the part.
@@ -371,7 +371,7 @@ fn Parser.marks(self, counted: Counted, operand: Node) -> List<Bool> {
 fn Parser.replacement(edit self) -> (Action, List<Node>) {
   if @unbroken_part() is some(counted) {
     (fresh, whole) = (@sum_after("with"), @sum_after("in"))
-    return (:replace_part(@stretch(counted, whole)), [fresh, whole])
+    return (:by_letters(:replace_part(@stretch(counted, whole))), [fresh, whole])
   }
 
   (piece, fresh, whole) = (@sum(), @sum_after("with"), @sum_after("in"))
@@ -379,7 +379,7 @@ fn Parser.replacement(edit self) -> (Action, List<Node>) {
     fail too_long(piece.at, search.any_spelling(piece), "replaced", whole)
   }
 
-  (:replace, [piece, fresh, whole])
+  (:by_letters(:replace), [piece, fresh, whole])
 }
 
 // Reads "WORD in A" or a part "of A", and then perhaps "to start" or "to end".
@@ -388,12 +388,15 @@ fn Parser.movement(edit self) -> (Action, List<Node>) {
   if @unbroken_part() is some(counted) {
     whole = @sum_after("of")
     part = @stretch(counted, whole)
-    return (:move(Shift { at, run: :part(part), to: @destination() }), [whole])
+    return (
+      :by_letters(:move(Frozen.of(Shift { at, run: :part(part), to: @destination() }))),
+      [whole],
+    )
   }
 
   (piece, whole) = (@capitals(), @sum_after("in"))
   if piece.size >= whole.size { fail too_long(at, piece, "moved", whole) }
-  (:move(Shift { at, run: :spelling(piece), to: @destination() }), [whole])
+  (:by_letters(:move(Frozen.of(Shift { at, run: :spelling(piece), to: @destination() }))), [whole])
 }
 
 fn Parser.destination(edit self) -> Destination {
@@ -438,7 +441,7 @@ fn Parser.hiding_place(edit self) -> (Action, List<Node>) {
     fail @input.error_at(at, "this is too long to be hidden there")
   }
 
-  (:hidden(word), [operand])
+  (:by_position(:hidden(word)), [operand])
 }
 
 // Reads words or symbols in quotes, and returns where they are in the clue. #2 straight after the
@@ -507,14 +510,16 @@ fn Parser.capitals_as_typed(edit self) -> Text {
 
 fn operation_node(take operation: Operation, take operands: List<Node>) -> Node {
   size = match operation.action {
-    :join | :reverse | :insert(_) | :anagram | :move(_) => operands.sum(operand => operand.size)
-    :remove | :subtract => operands[1].size - operands[0].size
-    :select(selection) => selection.kept().count(is_kept => is_kept)
-    :hidden(word) => word.size
-    :replace => operands[2].size - operands[0].size + operands[1].size
-    :replace_part(part) => operands[1].size - (part.end - part.start) + operands[0].size
+    :by_position(:join | :reverse | :insert(_)) | :by_letters(:move(_)) | :anagram =>
+      operands.sum(operand => operand.size)
+    :by_position(:select(selection)) => selection.kept().count(is_kept => is_kept)
+    :by_position(:hidden(word)) => word.size
+    :by_letters(:remove | :subtract) => operands[1].size - operands[0].size
+    :by_letters(:replace) => operands[2].size - operands[0].size + operands[1].size
+    :by_letters(:replace_part(part)) =>
+      operands[1].size - (part.end - part.start) + operands[0].size
   }
 
-  stated: List<Char>? = if operation.action is :hidden(word) { word } else { none }
+  stated: List<Char>? = if operation.action is :by_position(:hidden(word)) { word } else { none }
   Node { at: operation.at, size, form: :operation(operation, operands), stated }
 }

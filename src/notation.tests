@@ -5,7 +5,13 @@ fn outline(clue: Clue, node: Node) -> Text {
     :source(source) => "{source.kind.name}[{clue.at(source.span)}]{letters.text(source.letters)}"
     :operation(operation, operands) => {
       indicators = operation.indicators.map(span => "[{span.start}:{clue.at(span)}]").join("")
-      "{operation.action}{indicators}({operands.map(inner => outline(clue, inner)).join(" ")})"
+      action = if operation.action is :by_position(inner) {
+        "{inner}"
+      } else {
+        "{operation.action}"
+      }
+
+      "{action}{indicators}({operands.map(inner => outline(clue, inner)).join(" ")})"
     }
   }
 }

@@ -17,7 +17,7 @@ pub type Step {
 
 // An anagram or a move has to change the spelling of its word, and is idle if it doesn't.
 pub fn Step.is_idle(self) -> Bool {
-  @operation.action is :anagram | :move(_) and @spelled.value == @words[0]
+  @operation.action is :anagram | :by_letters(:move(_)) and @spelled.value == @words[0]
 }
 
 // Its steps are placed from its own leftmost thread. `first_idle` is where the first of its idle

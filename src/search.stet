@@ -1,9 +1,10 @@
 // Makes the choices that an explanation leaves open. The search only proposes steps, and a Weave
 // then checks what they spell.
 import ./anagram
-import ./explanation { Explanation, Node, Operation }
+import ./explanation { Explanation, Node, Operation, Positional }
 import ./mismatch
 import ./reading { Reading, combined, shares, sizes }
+import ./route { Route }
 import ./solution { Solution, woven }
 import ./subtraction { Aim }
 import ./ways
@@ -83,10 +84,9 @@ fn Search.closest(edit self, node: Node, wanted: Wanted) -> Reading {
       if @known.get(key) is some(reading) { return reading }
 
       candidates = match operation.action {
+        :by_position(action) => @aimed(operation, action, operands, goal)
+        :by_letters(_) => @open_spellings(operation, operands, :spelled(goal))
         :anagram => @shuffled(operation, operands, goal)
-        :remove | :replace | :replace_part(_) | :move(_) | :subtract =>
-          @open_spellings(operation, operands, :spelled(goal))
-        :join | :reverse | :insert(_) | :select(_) | :hidden(_) => @aimed(operation, operands, goal)
       }
 
       best = candidates.min_by(reading => (reading.wrong_letters(goal), @cost(reading)))
@@ -103,13 +103,14 @@ fn Search.closest(edit self, node: Node, wanted: Wanted) -> Reading {
 fn Search.aimed(
   edit self,
   operation: Operation,
+  action: Positional,
   operands: [Node],
   wanted: Wanted,
 ) -> List<Reading> {
-  proved require operation.action is not :remove
+  proved require operation.action == :by_position(action)
 
   var readings = List<Reading>()
-  for way in ways.of(operation.action, sizes(operands)) {
+  for way in ways.by_position(action, sizes(operands)) {
     var parts = List<Reading>()
     for index, share in shares(way, operands) {
       needed: Wanted = share.map(place => wanted[try place])
@@ -148,6 +149,8 @@ fn Search.spellings(edit self, node: Node, aim: Aim) -> List<Reading> {
   [@closest(node, wanting([], node.size))]
 }
 
+// Tries each route with each reading of the operands. Of equally good readings the first is kept,
+// so the order of these loops shows in the picture.
 fn Search.open_spellings(
   edit self,
   operation: Operation,
@@ -155,30 +158,65 @@ fn Search.open_spellings(
   aim: Aim,
 ) -> List<Reading> {
   // Only a join leaves its operands' letters in a row, so only it can pass its aim on to them.
-  choices = @operand_choices(operands, if operation.action is :join { aim } else { :unknown })
+  is_join = operation.action is :by_position(:join)
+  choices = @operand_choices(operands, if is_join { aim } else { :unknown })
   var best = Map<List<Char>, Reading>()
-  if ways.goes_by_words(operation.action) {
-    for parts in choices {
-      for way in ways.for_words(operation.action, parts.map(part => part.letters), aim) {
+  match operation.action {
+    :by_position(action) => for way in ways.by_position(action, sizes(operands)) {
+      for parts in choices {
         @keep_cheapest(edit best, combined(operation, operands, parts, way))
       }
     }
-  } else {
-    for way in ways.of(operation.action, sizes(operands)) {
-      for parts in choices {
-        if operation.action is not :remove
-            or ways.cancels(way, parts[0].letters, parts[1].letters) {
-          @keep_cheapest(edit best, combined(operation, operands, parts, way))
-        }
+    :by_letters(:remove) => for removal in removals_from_left(choices) {
+      for index in removal.holders {
+        @keep_cheapest(edit best, combined(operation, operands, choices[index], removal.way))
       }
     }
+    :by_letters(action) => for parts in choices {
+      for way in ways.by_letters(action, parts.map(part => part.letters), aim) {
+        @keep_cheapest(edit best, combined(operation, operands, parts, way))
+      }
+    }
+    :anagram => panic("the notation has every anagram aimed at a word")
   }
 
-  if best.is_empty() {
-    fail mismatch.impossible(operation.action, operands, choices)
+  if best.is_empty() and operation.action is :by_letters(action) {
+    fail mismatch.impossible(action, operands, choices)
   }
 
   best.values()
+}
+
+// A deletion's route, with the indexes of the choices that have its run.
+type Removal { way: Route, holders: List<Size> = [] }
+
+spec fn Removal.suits(self, choices: [List<Reading>]) -> Bool {
+  every index in @holders {
+    index < choices.size
+      and ways.carries_out(@way, :by_letters(:remove), choices[index].map(part => part.letters))
+  }
+}
+
+// A deletion prefers the leftmost run, whichever reading of its operands has it, so its routes are
+// put in that order before any is tried.
+fn removals_from_left(choices: [List<Reading>]) -> List<Removal> {
+  claim every removal in result { removal.suits(choices) }
+
+  var by_run = Map<Size, Removal>()
+  for index, parts in choices {
+    invariant every _, removal in by_run { removal.suits(choices) }
+
+    for way in ways.by_letters(:remove, parts.map(part => part.letters), :unknown) {
+      invariant every _, removal in by_run { removal.suits(choices) }
+
+      run_end = way.find_last_where(place => place is none) else panic("it deletes a run")
+      edit removal = by_run.get_or_insert_by(run_end, () => Removal { way })
+      if removal.way != way { panic("a run's place settles its route") }
+      removal.holders.push(index)
+    }
+  }
+
+  by_run.keys().sorted().filter_map(run_end => by_run.get(run_end))
 }
 
 // Returns each way to pick a reading of every operand. The aim is for all their letters in a row.
@@ -203,7 +241,7 @@ fn Search.operand_choices(edit self, operands: [Node], aim: Aim) -> List<List<Re
 }
 
 fn is_subtraction(node: Node) -> Bool {
-  node.form is :operation(operation, _) and operation.action is :subtract
+  node.form is :operation(operation, _) and operation.action is :by_letters(:subtract)
 }
 
 // The fodder's first letters take the first copies in the anagram's word. If they're out of place,

@@ -18,7 +18,7 @@ pub spec fn Solution.is_truly_captioned(self) -> Bool {
 // spelling what went in.
 pub spec fn Solution.anagrams_and_moves_change(self) -> Bool {
   @weave.stages.size == @steps.size and every i, step in @steps {
-    if step.operation.action is :anagram | :move(_) {
+    if step.operation.action is :anagram | :by_letters(:move(_)) {
       @weave.spelling(@weave.stages[i].kept) != step.words[0]
         and @weave.spelling(@weave.stages[i].kept) != @weave.spelling(@weave.stages[i].taken)
     }

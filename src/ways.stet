@@ -1,7 +1,9 @@
 // The routes that an action may take, for its operands in their written order. Each is proved to do
 // just what the action says.
 import ./anagram
-import ./explanation { Action, Destination, Run, is_moved, is_replaced, joined }
+import ./explanation {
+  Action, Destination, Lettered, Positional, Run, is_moved, is_replaced, joined,
+}
 import ./route { Route, is_sound, picked, sends }
 import ./selection { Selection, Stretch }
 import ./subtraction { Aim }
@@ -17,14 +19,11 @@ pub spec fn have_sizes(words: [List<Char>], sizes: [Size]) -> Bool {
   words.size == sizes.size and every i in 0..words.size { words[i].size == sizes[i] }
 }
 
-// Returns the routes for operands of these sizes. Which of a removal's can be used depends on their
-// letters too, and `cancels` decides that.
-pub fn of(action: Action, sizes: [Size]) -> List<Route> {
+// Returns the routes for operands of these sizes, whatever they spell.
+pub fn by_position(action: Positional, sizes: [Size]) -> List<Route> {
   claim every way in result {
     every words: List<List<Char>> {
-      if have_sizes(words, sizes) and (action is not :remove or is_canceled(way, words)) {
-        carries_out(way, action, words)
-      }
+      if have_sizes(words, sizes) { carries_out(way, :by_position(action), words) }
     }
   }
 
@@ -39,42 +38,44 @@ pub fn of(action: Action, sizes: [Size]) -> List<Route> {
     (:insert(some(point)), [inner, outer]) => [inserting(inner, outer, point)]
     (:insert(none), [inner, outer]) =>
       List.filled_by(outer - 1, index => inserting(inner, outer, index + 1))
-    (:remove, [piece, whole]) =>
-      List.filled_by(whole - piece + 1, start => removing(piece, whole, start))
     (:select(selection), [_]) => [selecting(selection)]
     (:hidden(word), [size]) =>
       List.filled_by(size - word.size + 1, start => uncovering(word, size, start))
-    (:anagram, _) => panic("the notation has every anagram aimed at a word")
-    (:replace | :replace_part(_) | :move(_) | :subtract, _) =>
-      panic("these are routed by their words")
-    (:reverse | :insert(_) | :remove | :select(_) | :hidden(_), _) =>
+    (:reverse | :insert(_) | :select(_) | :hidden(_), _) =>
       panic("the notation gives each action its operands")
-  }
-}
-
-// Whether the action's routes come from `for_words`, and not from `of`.
-pub fn goes_by_words(action: Action) -> Bool {
-  match action {
-    :replace | :replace_part(_) | :move(_) | :subtract => true
-    :join | :reverse | :insert(_) | :anagram | :remove | :select(_) | :hidden(_) => false
   }
 }
 
 // Returns the routes for operands that spell these words. There are none if the letters that the
 // action names aren't there, or have nowhere to go. A subtraction only offers what suits the aim.
-pub fn for_words(action: Action, words: [List<Char>], aim: Aim) -> List<Route> {
-  claim every way in result { carries_out(way, action, words) }
+pub fn by_letters(action: Lettered, words: [List<Char>], aim: Aim) -> List<Route> {
+  claim every way in result { carries_out(way, :by_letters(action), words) }
 
   match (action, words) {
+    (:remove, [piece, whole]) => runs_of(piece, whole).map(run => removing(piece, whole, run))
+    (:subtract, [piece, whole]) =>
+      subtraction.choices(piece, whole, aim).map(marks => subtracting(piece, whole, marks))
     (:replace, [piece, fresh, whole]) =>
       runs_of(piece, whole).map(run => replacing(piece, fresh, whole, run))
     (:replace_part(part), [fresh, whole]) => [replacing([], fresh, whole, part)]
     (:move(shift), [word]) =>
       stretches(shift.run, word).flat_map(run => moving(word, run, shift.to))
-    (:subtract, [piece, whole]) =>
-      subtraction.choices(piece, whole, aim).map(marks => subtracting(piece, whole, marks))
-    else => panic("the action goes by its words, and the notation gives it its operands")
+    (:remove | :subtract | :replace | :replace_part(_) | :move(_), _) =>
+      panic("the notation gives each action its operands")
   }
+}
+
+// An anagram has too many routes to list, so it's given the one that leads to a word.
+pub fn rearranging(fodder: List<Char>, word: [Char]) -> Route {
+  claim carries_out(result, :anagram, [fodder]) by {
+    prove every spelled: List<Char> {
+      if sends(result, fodder, spelled) { is_permutation(spelled, fodder) }
+    } by {
+      route.only_reorders(result, fodder, spelled)
+    }
+  }
+
+  anagram.matching(fodder, word).map(place => some(place))
 }
 
 // Returns each place where the word has the run.
@@ -106,36 +107,11 @@ fn runs_of(piece: [Char], whole: [Char]) -> List<Stretch> {
   runs
 }
 
-// An anagram has too many routes to list, so it's given the one that leads to a word.
-pub fn rearranging(fodder: List<Char>, word: [Char]) -> Route {
-  claim carries_out(result, :anagram, [fodder]) by {
-    prove every spelled: List<Char> {
-      if sends(result, fodder, spelled) { is_permutation(spelled, fodder) }
-    } by {
-      route.only_reorders(result, fodder, spelled)
-    }
-  }
-
-  anagram.matching(fodder, word).map(place => some(place))
-}
-
-// Returns whether the letters that a removal's route deletes from the whole are those of the piece.
-pub fn cancels(way: Route, piece: List<Char>, whole: List<Char>) -> Bool {
-  claim result == is_canceled(way, [piece, whole])
-
-  route.follow(way[piece.size..], whole).1 == piece
-}
-
-pub spec fn is_canceled(way: [Size?], words: [List<Char>]) -> Bool {
-  words is [piece, whole]
-    and piece.size <= way.size
-    and picked(way[piece.size..].map(place => place is none), whole) == piece
-}
-
 fn inserting(inner: Size, outer: Size, point: Size) -> Route {
   claim every words: List<List<Char>> {
     if have_sizes(words, [inner, outer]) {
-      carries_out(result, :insert(none), words) and carries_out(result, :insert(point), words)
+      carries_out(result, :by_position(:insert(none)), words)
+        and carries_out(result, :by_position(:insert(point)), words)
     }
   } by {
     prove every spelled: List<Char> {
@@ -148,26 +124,9 @@ fn inserting(inner: Size, outer: Size, point: Size) -> Route {
   route.insertion(inner, outer, point)
 }
 
-// The piece's own threads end too, with the run of letters that they cancel.
-fn removing(piece: Size, whole: Size, start: Size) -> Route {
-  require start + piece <= whole
-  claim every words: List<List<Char>> {
-    if have_sizes(words, [piece, whole]) and is_canceled(result, words) {
-      carries_out(result, :remove, words)
-    }
-  } by {
-    deleted = result[piece..].map(place => place is none)
-    route.picking_runs(deleted, words[1], start, start + piece, whole)
-    route.keeps_runs(result, joined(words), piece, piece + start, 2 * piece + start)
-  }
-
-  run = piece + start
-  route.keeping(List.filled_by(piece + whole, at => piece <= at < run or at >= run + piece))
-}
-
 fn selecting(selection: Selection) -> Route {
   claim every words: List<List<Char>> {
-    if words.size == 1 { carries_out(result, :select(selection), words) }
+    if words.size == 1 { carries_out(result, :by_position(:select(selection)), words) }
   } by {
     route.keeps_picked(selection.kept(), result, joined(words))
   }
@@ -178,12 +137,33 @@ fn selecting(selection: Selection) -> Route {
 fn uncovering(word: List<Char>, size: Size, start: Size) -> Route {
   require start + word.size <= size
   claim every words: List<List<Char>> {
-    if have_sizes(words, [size]) { carries_out(result, :hidden(word), words) }
+    if have_sizes(words, [size]) { carries_out(result, :by_position(:hidden(word)), words) }
   } by {
     route.keeps_runs(result, joined(words), start, start + word.size, size)
   }
 
   route.keeping(List.filled_by(size, at => start <= at < start + word.size))
+}
+
+// The piece's own threads end too, with the run of letters that they cancel.
+fn removing(piece: [Char], whole: [Char], run: Stretch) -> Route {
+  require run.start <= run.end <= whole.size
+  claim is_sound(result) and every spelled: List<Char> {
+    if sends(result, piece + whole, spelled) { spelled == whole[..run.start] + whole[run.end..] }
+  } by {
+    route.keeps_runs(
+      result,
+      piece + whole,
+      piece.size,
+      piece.size + run.start,
+      piece.size + run.end,
+    )
+  }
+
+  (start, end) = (piece.size + run.start, piece.size + run.end)
+  route.keeping(
+    List.filled_by(piece.size + whole.size, at => piece.size <= at < start or at >= end)
+  )
 }
 
 // `named` has the letters of the operand that names the run, if one does.
