@@ -16,8 +16,6 @@ type Character { span: Span, shown: List<Char> }
 
 fn Character.has_letters(self) -> Bool { not letters.of(letters.text(@shown)).is_empty() }
 
-const soft_hyphen = "\u{ad}"
-
 // The lengths in brackets at a clue's end. `breaks` has how many letters come before each word but
 // the first, so (4,1'4) has a total of 9, and a break at 4.
 pub data Enumeration { printed: Text, total: Int, breaks: List<Int> }
@@ -30,7 +28,7 @@ pub type Clue {
 }
 
 pub fn Clue.new(written: Str) -> Clue {
-  text = unicode.words(written.replace(soft_hyphen, "")).join(" ")
+  text = letters.as_printed(written)
   if split_enumeration(text) is some((body, enumeration)) {
     return Clue { text, enumeration, body_size: body.size, glyphs: glyphs_in(body) }
   }
@@ -117,31 +115,37 @@ fn Clue.can_part(self, before: Size, even_in_word: Bool) -> Bool {
 }
 
 fn glyphs_in(text: Str) -> List<Glyph> {
-  var glyphs = List<Glyph>(), start = 0
-  for grapheme in unicode.graphemes(text) {
-    span = Span { start, end: start + grapheme.size }
+  var glyphs = List<Glyph>()
+  each_grapheme(text, (span, grapheme) => {
     for letter in letters.of(grapheme) { glyphs.push(Glyph { span, letter }) }
-    start = span.end
-  }
+  })
 
   glyphs
 }
 
+// Glyphs can't be taken from these, since a few letters print nothing, such as the Hangul filler.
 fn characters_in(text: Str) -> List<Character> {
-  var characters = List<Character>(), start = 0
-  for grapheme in unicode.graphemes(text) {
-    (span, shown) = (Span { start, end: start + grapheme.size }, letters.visible(grapheme))
+  var characters = List<Character>()
+  each_grapheme(text, (span, grapheme) => {
+    shown = letters.visible(grapheme)
     if not shown.is_empty() { characters.push(Character { span, shown }) }
-    start = span.end
-  }
+  })
 
   characters
+}
+
+fn each_grapheme(text: Str, visit: fn(Span, Str)) {
+  var start = 0
+  for grapheme in unicode.graphemes(text) {
+    visit(Span { start, end: start + grapheme.size }, grapheme)
+    start += grapheme.size
+  }
 }
 
 // Takes "(3,5)", "(4,1'4)" or "(8, two words)" off the end of a clue.
 fn split_enumeration(text: Str) -> (Str, Enumeration)? {
   (body, _) = text.cut_last('(')
-  printed = as_seen(text[body.size..])
+  printed = letters.as_seen(text[body.size..])
   inside = without_note((try printed.trim_prefix("(").strip_suffix(")")).trim())
   if not (try inside.bytes.first()).is_digit() or not (try inside.bytes.last()).is_digit() {
     return none
@@ -160,15 +164,6 @@ fn split_enumeration(text: Str) -> (Str, Enumeration)? {
   breaks.dedup()
   breaks.retain(at => 0 < at < total)
   (body, Enumeration { printed, total, breaks })
-}
-
-// Leaves out what prints nothing, and any spaces that were only there to set it apart.
-fn as_seen(text: Str) -> Text {
-  seen = text.char_list().filter(char => {
-    not unicode.is_default_ignorable(char) and unicode.category(char) is not (:control | :format)
-  })
-
-  unicode.words(letters.text(seen)).join(" ")
 }
 
 // Unicode counts some apostrophes as letters.

@@ -25,6 +25,10 @@ test "a phrase can't have half of a ligature" {
   expect found("ﬁne", each("f-", "-ine")).is_empty() and found("ﬁne", "fi-") == ["0:ﬁ"]
 }
 
+test "a letter that prints nothing is still a letter" {
+  expect found("a \u{3164} b", "\u{3164}") == ["2:\u{3164}"]
+}
+
 test "the enumeration is added up" {
   expect Clue("Cold dessert (3, 5)").enumeration?.total == 8
   expect Clue("Lamp (4-1-7)").enumeration?.total == 12

@@ -21,13 +21,38 @@ pub fn is_sign(char: Char) -> Bool {
     or unicode.category(char) is :currency_symbol | :math_symbol | :other_symbol
 }
 
-// However it's typeset.
+// However a setter has typeset it, even as ‘ or ′. This is for a clue, which is pasted as it is.
 pub fn is_apostrophe(char: Char) -> Bool { text_search.fold("{char}") == "'" }
 
-// Leaves out spaces, and characters such as a soft hyphen that print nothing.
+// This is for a word in capitals, which the author types. What's heard is printed just as it's
+// typed, so a mark that only looks like an apostrophe isn't let in.
+pub fn is_typed_apostrophe(char: Char) -> Bool { char is '\'' | '’' }
+
+// Such as a soft hyphen or a zero-width space. Each of the next three functions leaves out a
+// different share of these, and says why.
+fn prints_nothing(char: Char) -> Bool { unicode.is_default_ignorable(char) }
+
+// Returns a clue as the picture prints it. A soft hyphen goes, so that it can't part its word. The
+// rest stay, since some change how their neighbours look, as in an emoji.
+pub fn as_printed(text: Str) -> Text { single_spaced(text.replace("\u{ad}", "")) }
+
+// Returns the characters by which symbols are compared. Spaces go too. A control character stays,
+// since the picture has a mark in its place, which a quote can name.
 pub fn visible(text: Str) -> List<Char> {
-  text.char_list().filter(char => not char.is_space() and not unicode.is_default_ignorable(char))
+  text.char_list().filter(char => not char.is_space() and not prints_nothing(char))
 }
+
+// Returns an enumeration as it's read. Spaces stay, since they part its lengths. Every control or
+// format character goes, since a stray one would turn its check off unnoticed.
+pub fn as_seen(enumeration: Str) -> Text {
+  seen = enumeration.char_list().filter(char => {
+    not prints_nothing(char) and unicode.category(char) is not (:control | :format)
+  })
+
+  single_spaced(text(seen))
+}
+
+fn single_spaced(text: Str) -> Text { unicode.words(text).join(" ") }
 
 // Returns the letters of the text as they'd be written in the grid.
 pub fn of(text: Str) -> List<Char> {

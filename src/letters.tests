@@ -26,6 +26,19 @@ test "every dash parts words, wherever it's written" {
   expect explanation.wordplay.size == 8
 }
 
+test "the clue, a symbol and an enumeration each leave out their own share of what can't be seen" {
+  pasted = "a\u{ad}b\u{200b}c\u{1}d  e"
+  expect as_printed(pasted) == "ab\u{200b}c\u{1}d e"
+  expect text(visible(pasted)) == "abc\u{1}de"
+  expect as_seen(pasted) == "abcd e"
+}
+
+test "a mark that only looks like an apostrophe is one in a clue, but not in a word in capitals" {
+  mark = each('‘', '′')
+  expect is_apostrophe(mark)
+  expect notation.parse("clue: a\nanswer: ILL\nwordplay: synonym \"a\" I{mark}LL") fails _
+}
+
 // Some letters as they're typed, and as they may be printed.
 table Spelling | typed: Str | printed: Str {
   plain        | "f"        | "F"

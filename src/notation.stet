@@ -498,7 +498,7 @@ fn Parser.capitals(edit self) -> List<Char> { letters.of(@capitals_as_typed()) }
 fn Parser.capitals_as_typed(edit self) -> Text {
   at = @here()
   word = copy @input.eat_chars_while(char => {
-    letters.is_in_word(char) or letters.is_dash(char) or char is '\'' | '’'
+    letters.is_in_word(char) or letters.is_dash(char) or letters.is_typed_apostrophe(char)
   })
 
   if letters.of(word).is_empty() or word.char_list().any(unicode.is_lower) {
