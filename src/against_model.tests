@@ -1,17 +1,15 @@
 // Compares the program with the slow model, on wordplays that the model makes up.
+import ./anatomy { Anatomy }
 import ./caption
 import ./explanation { Refusal }
 import ./layout { Layout }
 import ./model { Complaint, Maker, Reading, Step, Strand, spelling, tangles }
-import ./notation
-import ./search
 
 const wordplays_per_seed = 20
 
 // Returns what would be drawn, in the model's terms.
 fn drawn_steps(text: Str) -> List<Step> {
-  explanation = notation.parse(text)
-  solution = search.solve(explanation)
+  Anatomy { explanation, solution } = Anatomy(text)
   strands = solution.sources.flat_map(source => {
     position = model.position_of(explanation.clue.at(source.span))
     List.filled_by(source.letters.size, index => {
@@ -47,13 +45,12 @@ test "just the answers that can be spelled are accepted, with the fewest crossin
 
 // Says what's wrong, unless the text gets one of these refusals, or is accepted if there are none.
 fn misjudged(text: Str, complaints: [Complaint]) -> Text? {
-  explanation = notation.parse(text)
   fair = complaints.map(complaint => Refusal {
     at: text.find_bytes(complaint.about) else panic("it's a part of the wordplay"),
     message: complaint.message,
   })
 
-  _ = search.solve(explanation) catch refusal {
+  _ = Anatomy(text) catch refusal {
     return if fair.has(refusal) { none } else { "{text}\ngot {refusal}, and not one of {fair}" }
   }
 
@@ -113,8 +110,7 @@ fn drawable(seed: u64) -> (Text, Int) {
 
 test "on the page, threads keep apart at each row of letters and cross that few times" (seed: u64) {
   (text, fewest) = drawable(seed)
-  explanation = notation.parse(text)
-  page = Layout(explanation, search.solve(explanation))
+  page = Layout(Anatomy(text))
 
   var above = page.tracks[0].points[0].y, crossings = 0
   for band in page.bands {

@@ -1,10 +1,9 @@
+import ./anatomy { Anatomy }
 import ./helpers { written }
-import ./notation
-import ./search
 
 fn captioned(answer: Str, wordplay: Str) -> Text {
-  explanation = notation.parse(written(answer, wordplay))
-  steps = search.solve(explanation).steps
+  Anatomy { explanation, solution } = Anatomy(written(answer, wordplay))
+  steps = solution.steps
   caption = of(steps[steps.size - 1], explanation.clue)
   "{caption.title}|{caption.cue}"
 }

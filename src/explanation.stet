@@ -27,6 +27,11 @@ pub fn Answer.words(self) -> List<Text> {
 // Why an explanation can't be drawn. `at` is the byte offset in its text that's at fault.
 pub data Refusal { at: Size, message: Text }
 
+// What's to be subtracted, replaced or moved, as `done` says, is no shorter than the whole. The
+// notation can tell that from their sizes, but a Refusal has their letters, which take a search.
+pub data TooLong { at: Size, piece: Piece, done: Text, whole: Node }
+pub type Piece = written(List<Char>) | wordplay(Node)
+
 // A clue with no wordplay has a definition as its source, and that kind isn't written.
 pub table SourceKind  | label: Str            | is_keyword: Bool {
   literal             | "as written"          | true

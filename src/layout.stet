@@ -1,11 +1,11 @@
 // Places the clue, a card for each source, a band for each step, and the answer's squares, from top
 // to bottom. All sizes are in pixels. The clue starts at x = 0, and other things may be left of it.
+import ./anatomy { Anatomy }
 import ./caption { Caption }
 import ./clue { Clue, Span }
-import ./explanation { Explanation, Source }
+import ./explanation { Source }
 import ./metrics
 import ./reading { Step }
-import ./solution { Solution }
 import ./weave { Stage }
 
 pub const clue_font = 28
@@ -85,7 +85,8 @@ pub fn in_clue(clue: Clue, span: Span) -> Extent {
 // The clue's words are set wide apart, to leave room for the marks around them.
 fn clue_width(text: Str) -> Int { metrics.width(text, clue_font) + 4 * text.count(" ") }
 
-pub fn Layout.new(explanation: Explanation, solution: Solution) -> Layout {
+pub fn Layout.new(solved: Anatomy) -> Layout {
+  Anatomy { explanation, solution } = solved
   clue = explanation.clue
   cards = place_cards(clue, solution.sources)
   has_heard = solution.sources.any(source => source.heard is not none)

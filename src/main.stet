@@ -4,6 +4,7 @@
 import cli
 import io
 import scan
+import ./anatomy { Anatomy }
 import ./explanation { Refusal }
 import ./notation
 import ./picture
@@ -94,7 +95,4 @@ fn decoded(bytes: [u8]) -> Text {
   text.trim_prefix(byte_order_mark)
 }
 
-fn illustrate(text: Str) -> Text fails Refusal {
-  explained = notation.parse(text)
-  picture.draw(explained, search.solve(explained))
-}
+fn illustrate(text: Str) -> Text fails Refusal { picture.draw(Anatomy(text)) }

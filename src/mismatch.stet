@@ -1,7 +1,7 @@
 // Tells the author why a wordplay doesn't work: it spells the wrong word, or one of its steps
 // changes nothing or can't be carried out.
 import unicode
-import ./explanation { Lettered, Node, Refusal, Shift, Source }
+import ./explanation { Lettered, Node, Refusal, Shift, Source, TooLong }
 import ./letters
 import ./reading { Reading, Step }
 import ./ways
@@ -76,4 +76,9 @@ fn immovable(shift: Shift, words: [List<Char>]) -> Refusal {
   (piece, whole) = (letters.text(shift.run.letters(word)), letters.text(word))
   reason = if holder is none { "it isn't in" } else { "it's already at the {shift.to.name} of" }
   Refusal { at: shift.at, message: "{piece} can't be moved, as {reason} {whole}" }
+}
+
+pub fn too_long(fault: TooLong, piece: [Char], whole: [Char]) -> Refusal {
+  reason = "it has to be shorter than {letters.text(whole)}"
+  Refusal { at: fault.at, message: "{letters.text(piece)} can't be {fault.done}, as {reason}" }
 }

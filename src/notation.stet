@@ -4,10 +4,9 @@ import unicode
 import ./clue { Clue, Enumeration, Span }
 import ./explanation {
   Action, Answer, Destination, Explanation, Heard, Node, Operation, Refusal, Shift, Source,
-  SourceKind,
+  SourceKind, TooLong,
 }
 import ./letters
-import ./search
 import ./selection { Part, Selection, Stretch }
 
 const keyword_letters = ascii_set("abcdefghijklmnopqrstuvwxyz")
@@ -311,7 +310,7 @@ fn Parser.removal(edit self) -> (Action, List<Node>) {
 fn Parser.subtraction(edit self) -> (Action, List<Node>) {
   (piece, whole) = (@sum(), @sum_after("from"))
   if piece.size >= whole.size {
-    fail too_long(piece.at, search.any_spelling(piece), "subtracted", whole)
+    fail TooLong { at: piece.at, piece: :wordplay(piece), done: "subtracted", whole }
   }
 
   (:by_letters(:subtract), [piece, whole])
@@ -376,7 +375,7 @@ fn Parser.replacement(edit self) -> (Action, List<Node>) {
 
   (piece, fresh, whole) = (@sum(), @sum_after("with"), @sum_after("in"))
   if piece.size >= whole.size {
-    fail too_long(piece.at, search.any_spelling(piece), "replaced", whole)
+    fail TooLong { at: piece.at, piece: :wordplay(piece), done: "replaced", whole }
   }
 
   (:by_letters(:replace), [piece, fresh, whole])
@@ -395,7 +394,10 @@ fn Parser.movement(edit self) -> (Action, List<Node>) {
   }
 
   (piece, whole) = (@capitals(), @sum_after("in"))
-  if piece.size >= whole.size { fail too_long(at, piece, "moved", whole) }
+  if piece.size >= whole.size {
+    fail TooLong { at, piece: :written(piece), done: "moved", whole }
+  }
+
   (:by_letters(:move(Frozen.of(Shift { at, run: :spelling(piece), to: @destination() }))), [whole])
 }
 
@@ -425,11 +427,6 @@ fn Parser.stretch(self, counted: Counted, operand: Node) -> Stretch {
 
   start = marked.find(true) else panic("the part has a letter")
   Stretch { start, end: start + marked.count(is_marked => is_marked) }
-}
-
-fn too_long(at: Size, piece: [Char], done: Str, whole: Node) -> Refusal {
-  (named, holder) = (letters.text(piece), letters.text(search.any_spelling(whole)))
-  Refusal { at, message: "{named} can't be {done}, as it has to be shorter than {holder}" }
 }
 
 // Reads "WORD in A".

@@ -21,12 +21,13 @@ fn parsed(wordplay: Str) -> Text {
   outline(explanation.clue, explanation.wordplay)
 }
 
-fn refusal_of(text: Str) -> Text {
-  _ = parse(text) catch refusal { return pointed(text, refusal) }
+// Only reads the text, so its wordplay needn't spell its answer.
+fn verdict(text: Str) -> Text {
+  _ = parse(text) catch Refusal(refusal) { return pointed(text, refusal) }
   "accepted"
 }
 
-fn refused(wordplay: Str) -> Text { refusal_of(written("X", wordplay)) }
+fn refused(wordplay: Str) -> Text { verdict(written("X", wordplay)) }
 
 test "a whole explanation is read" {
   explanation = parse("""
@@ -92,8 +93,8 @@ test "other mistakes are refused where they are" {
   expect refused(`synonym "cat" Tom`) == "Tom <- expected letters in capitals"
   expect refused(`spin "or" ("cat")`).starts_with(`spin "or <- expected words in quotes, or one of`)
   expect refused(`"cat" "dog"`).starts_with(`"dog" <- `)
-  expect refusal_of("clue: Pet (3)\nanswer: ?") == "? <- the answer has no letters"
-  expect refusal_of("clue: Pet (3)\nanswer: PUSS")
+  expect verdict("clue: Pet (3)\nanswer: ?") == "? <- the answer has no letters"
+  expect verdict("clue: Pet (3)\nanswer: PUSS")
     == "PUSS <- the answer has 4 letters, but the clue says 3"
 }
 
@@ -120,12 +121,12 @@ test "a part has to fit its word" {
 
 test "an answer is checked against an enumeration that has an apostrophe or counts its words" {
   enumeration = each("(4,1'4)", "(9, two words)")
-  expect refusal_of("clue: Takeover {enumeration}\nanswer: COUP ETAT\nwordplay: \"takeover\"")
+  expect verdict("clue: Takeover {enumeration}\nanswer: COUP ETAT\nwordplay: \"takeover\"")
     == "COUP ETA <- the answer has 8 letters, but the clue says 9"
 }
 
 test "an answer with the wrong length and the wrong break is told of both" {
-  expect refusal_of("clue: Desserts (5,3)\nanswer: ICE CREAMS") == """
+  expect verdict("clue: Desserts (5,3)\nanswer: ICE CREAMS") == """
     ICE CREA <- the answer has 9 letters, but the clue says 8
       the answer has a break after letter 3, but the clue says (5,3)
     """
@@ -152,14 +153,12 @@ test "a comment after any token changes nothing" {
 test "no word that's copied from the clue is said not to be in it" (text: Text) {
   clue = Clue("{text} & end")
   for word in clue.text.split(' ') {
-    refusal = refusal_of("clue: {clue.text}\nanswer: X\nwordplay: \"{word}\"")
+    refusal = verdict("clue: {clue.text}\nanswer: X\nwordplay: \"{word}\"")
     expect word.contains("\"") or word.contains("”") or not refusal.ends_with("isn't in the clue")
   }
 }
 
-test "a replacement has to leave a letter untouched" {
-  expect refused(`replace "or" (reverse "the" ("dog") with "a" in "cat")`)
-    == "reverse  <- GOD can't be replaced, as it has to be shorter than CAT"
+test "a replaced part has to leave a letter untouched" {
   expect refused(`replace "or" (first 3 with "a" in "cat")`)
     == `"cat") <- this has too few letters to leave one untouched`
 }
@@ -173,9 +172,7 @@ test "a replacement's other mistakes are refused where they are" {
   expect refused(`replace "or" (middle 2 with "a" in "cat")`).ends_with("the middle of 3")
 }
 
-test "a move has to leave a letter untouched" {
-  expect refused(`move "or" (CAT in "cat")`)
-    == `CAT in " <- CAT can't be moved, as it has to be shorter than CAT`
+test "a moved part has to leave a letter untouched" {
   expect refused(each(`move "or" (first of "a")`, `move "or" (middle of "in"#1)`))
     .ends_with("this has too few letters to leave one untouched")
 }
@@ -185,12 +182,6 @@ test "a move's other mistakes are refused where they are" {
   expect refused(`move "or" (A of "cat")`) == `of "cat" <- expected in`
   expect refused(`move "or" (A in "cat" to middle)`) == "middle) <- expected start or end"
   expect refused(`move "or" (odd of "cat")`).ends_with("first, middle or last can be used here")
-}
-
-test "a subtraction has to leave a letter" {
-  expect refused(`subtract "or" ("fine" + "arts" from "cat")`)
-    == `+ "arts" <- FINEARTS can't be subtracted, as it has to be shorter than CAT`
-  expect refused(`subtract "or" (synonym "dog" ACT from "cat")`).ends_with("shorter than CAT")
 }
 
 test "an anagram in any operand of a device that names letters has to say what it spells" {
@@ -237,7 +228,7 @@ test "a homophone's indicators have to be in the clue, and its letters have to f
 fn defined(quotes: [Str]) -> Text {
   definitions = quotes.map(quote => "definition: \"{quote}\"\n").join("")
   text = "clue: Put up with an animal & carry (2,2)\nanswer: bear\n{definitions}wordplay: none"
-  explanation = parse(text) catch refusal { return pointed(text, refusal) }
+  explanation = parse(text) catch Refusal(refusal) { return pointed(text, refusal) }
   [source] = explanation.wordplay.sources() else panic("there's one source")
   words = explanation.clue.at(source.span)
   "{source.kind.label} of {explanation.definitions.size}: [{words}]{letters.text(source.letters)}"
@@ -261,9 +252,9 @@ test "with no wordplay, there has to be a definition, and no two can share a cha
 
 test "none can only be the whole wordplay, and isn't what leaving it out means" {
   start = "clue: A cat\nanswer: PUSS\ndefinition: \"cat\"\n"
-  expect refusal_of("{start}wordplay: none # at all") == "accepted"
+  expect verdict("{start}wordplay: none # at all") == "accepted"
   wordplay =
     each("", "wordplay:", `wordplay: none + "a"`, `wordplay: "a" + none`, "wordplay: nonesuch")
-  expect refusal_of("{start}{wordplay}").contains(" <- expected")
+  expect verdict("{start}{wordplay}").contains(" <- expected")
   expect not refused(`double_definition "cat" PUSS`).contains("definition")
 }

@@ -1,11 +1,11 @@
 // Draws a solved explanation as SVG.
 import markup
+import ./anatomy { Anatomy }
 import ./caption { Caption }
 import ./clue { Clue, Span }
 import ./explanation { Explanation, Source }
 import ./layout { Band, Extent, Indicator, Layout, Point, Track, clue_baseline, clue_font, pitch }
 import ./palette { Palette, Shade }
-import ./solution { Solution }
 
 const paper = "#fffdf8"
 const panel = "#f4f0e6"
@@ -19,8 +19,9 @@ const sans = "Helvetica, Arial, 'Liberation Sans', sans-serif"
 const words_top = clue_baseline - 26
 const words_bottom = clue_baseline + 10
 
-pub fn draw(explanation: Explanation, solution: Solution) -> Text {
-  page = Layout(explanation, solution)
+pub fn draw(solved: Anatomy) -> Text {
+  Anatomy { explanation, solution } = solved
+  page = Layout(solved)
   colors = Palette(solution.sources.map(source => Size(source.letters.size)))
   clue = explanation.clue
 

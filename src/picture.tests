@@ -1,13 +1,6 @@
 import scan
-import ./helpers { written }
+import ./helpers { drawn, written }
 import ./metrics
-import ./notation
-import ./search
-
-fn drawn(text: Str) -> Text {
-  explanation = notation.parse(text)
-  draw(explanation, search.solve(explanation))
-}
 
 fn fates(svg: Str) -> List<Text> {
   svg.split_text(`<g class="thread"><title>`).list()[1..].map(rest => copy rest.cut('<').0)

@@ -1,24 +1,21 @@
+import ./anatomy { Anatomy }
 import ./explanation { Refusal }
-import ./helpers { pointed, written }
+import ./helpers { complaint, pointed, refusal_of, with_clue, written }
 import ./letters
-import ./notation
 import ./route
 import ./weave { Weave }
 
 // Lists what each step takes and gives, or else shows the refusal.
 fn solved(answer: Str, wordplay: Str) -> Text {
   text = written(answer, wordplay)
-  found = solve(notation.parse(text)).weave catch refusal { return pointed(text, refusal) }
-  found.stages.map(stage => "{spelled(found, stage.taken)}>{spelled(found, stage.kept)}").join(" ")
+  weave = Anatomy(text).solution.weave catch refusal { return pointed(text, refusal) }
+  weave.stages.map(stage => "{spelled(weave, stage.taken)}>{spelled(weave, stage.kept)}").join(" ")
 }
 
-fn spelled(found: Weave, threads: [Size]) -> Text {
-  letters.text(threads.map(thread => found.letters[thread]))
-}
+fn spelled(weave: Weave, threads: [Size]) -> Text { letters.text(weave.spelling(threads)) }
 
-fn squares(answer: Str, wordplay: Str) -> List<Size> {
-  solve(notation.parse(written(answer, wordplay))).weave.squares
-}
+// Returns the thread in each square.
+fn squares(text: Str) -> List<Size> { Anatomy(text).solution.weave.squares }
 
 test "nested operations are done from the inside out, and take their letters in the clue's order" {
   expect solved("CAT", `"cat"`) == ""
@@ -35,8 +32,10 @@ test "an open insertion goes where it yields the answer" {
 }
 
 test "of two points that yield the answer, the one with fewer crossings is used" {
-  expect squares("BOOT", `insert "or" (synonym "cat" O into synonym "dog" BOT)`) == [1, 0, 2, 3]
-  expect squares("BOOT", `insert "or" (synonym "dog" O into synonym "cat" BOT)`) == [0, 1, 3, 2]
+  expect squares(written("BOOT", `insert "or" (synonym "cat" O into synonym "dog" BOT)`))
+    == [1, 0, 2, 3]
+  expect squares(written("BOOT", `insert "or" (synonym "dog" O into synonym "cat" BOT)`))
+    == [0, 1, 3, 2]
 }
 
 test "an insertion isn't put at either end, or moved from the point that's given" {
@@ -119,13 +118,13 @@ test "initials and finals are those of each word, even with no space between the
   )
   (part, answer) = each(("initials", initials), ("finals", finals))
   text = "clue: Cat{between}dog so\nanswer: {answer}\nwordplay: keep \"so\" ({part} of \"cat dog\")"
-  expect solve(notation.parse(text)) succeeds
+  expect Anatomy(text) succeeds
 }
 
 test "a number with a comma in it has one initial" {
   wordplay = `keep "Leaders" (initials of "1,000 men")`
   text = "clue: Leaders of 1,000 men (2)\nanswer: 1M\nwordplay: {wordplay}"
-  expect solve(notation.parse(text)) succeeds
+  expect Anatomy(text) succeeds
 }
 
 test "a hidden word is found, or refused where it comes closest" {
@@ -136,8 +135,8 @@ test "a hidden word is found, or refused where it comes closest" {
 
 test "a removal takes out the copy that yields the answer, and both sets of threads end" {
   wordplay = `delete "or" ("a" from synonym "dog" BANANA)`
-  expect squares("BNANA", wordplay) == [1, 3, 4, 5, 6]
-  expect squares("BANAN", wordplay) == [1, 2, 3, 4, 5]
+  expect squares(written("BNANA", wordplay)) == [1, 3, 4, 5, 6]
+  expect squares(written("BANAN", wordplay)) == [1, 2, 3, 4, 5]
   expect solved("BNN", wordplay).contains("letter 3 of BNN is N")
 }
 
@@ -161,7 +160,7 @@ test "a word is the same word with a ligature, a stroke or a soft hyphen in it" 
     ("in\u{ad}side in", "in", "IN"),
   )
   text = "clue: {printed}\nanswer: {answer}\nwordplay: \"{typed}\""
-  expect solve(notation.parse(text)) succeeds
+  expect Anatomy(text) succeeds
 }
 
 test "every operation can say what it spells, and is refused if that's wrong" {
@@ -178,26 +177,20 @@ test "every operation can say what it spells, and is refused if that's wrong" {
     (`move "or" (T in "cat")`, "CTA"),
     (`subtract "or" ("a" from "cat")`, "CT"),
   )
-  expect solve(notation.parse(written(word, "{wordplay} = {word}"))) succeeds
+  expect Anatomy(written(word, "{wordplay} = {word}")) succeeds
 
   // EART is hidden there too, but it isn't the word that was named.
   wrong = each("EART", "{word}S", "{word[1..]}")
   expect solved(each(word, wrong), "{wordplay} = {wrong}").contains(" <- ")
 }
 
-// Shows the thread in each square, or else the refusal, for a clue of its own.
-fn explained(clue: Str, answer: Str, wordplay: Str) -> Text {
-  text = "clue: {clue}\nanswer: {answer}\nwordplay: {wordplay}"
-  "{solve(notation.parse(text)).weave.squares}" catch refusal { refusal.message }
-}
-
 test "a replacement takes the place of the run that yields the answer, and of no other" {
   clue = "Daily with Conservative for parking is a horse (5)"
   swap = `abbreviation "parking" P with abbreviation "Conservative" C`
   wordplay = "replace \"for\" ({swap} in synonym \"Daily\" PAPER)"
-  expect explained(clue, "PACER", wordplay) == "[0, 1, 5, 3, 4]"
-  expect explained(clue, "CAPER", wordplay) == "[5, 1, 2, 3, 4]"
-  expect explained(clue, "APCER", wordplay).contains("closest  PACER")
+  expect squares(with_clue(clue, "PACER", wordplay)) == [0, 1, 5, 3, 4]
+  expect squares(with_clue(clue, "CAPER", wordplay)) == [5, 1, 2, 3, 4]
+  expect complaint(with_clue(clue, "APCER", wordplay)).contains("closest  PACER")
 }
 
 test "a replacement can be longer or shorter than its run, and at either end" {
@@ -211,11 +204,10 @@ test "a replacement can be longer or shorter than its run, and at either end" {
 }
 
 test "of two runs that yield the answer, the one with fewer crossings is replaced" {
-  expect squares("AAAA", `replace "or" ("a" with synonym "cat" AA in synonym "dog" AAA)`)
+  expect squares(written("AAAA", `replace "or" ("a" with synonym "cat" AA in synonym "dog" AAA)`))
     == [1, 2, 4, 5]
   expect squares(
-    "AAAA",
-    `replace "or" (synonym "bag" A with synonym "dog" AA in synonym "cat" AAA)`,
+    written("AAAA", `replace "or" (synonym "bag" A with synonym "dog" AA in synonym "cat" AAA)`)
   ) == [0, 1, 3, 4]
 }
 
@@ -235,9 +227,9 @@ test "letters that aren't there in a run can't be replaced" {
 test "a run moves in one piece, to the place that yields the answer" {
   clue = "Class with Republican advancing, starting at (4)"
   wordplay = `move "Republican" "advancing" (R in synonym "Class" FORM)`
-  expect explained(clue, "FROM", wordplay) == "[0, 2, 1, 3]"
-  expect explained(clue, "FOMR", wordplay) == "[0, 1, 3, 2]"
-  expect explained(clue, "MRFO", wordplay).contains("of MRFO is")
+  expect squares(with_clue(clue, "FROM", wordplay)) == [0, 2, 1, 3]
+  expect squares(with_clue(clue, "FOMR", wordplay)) == [0, 1, 3, 2]
+  expect complaint(with_clue(clue, "MRFO", wordplay)).contains("of MRFO is")
   expect solved("FIARTNES", `move "or" (ART in "fine arts")`) == "FINEARTS>FIARTNES"
   expect solved("FEAINRTS", `move "or" (middle of "fine arts")`) == "FINEARTS>FEAINRTS"
 }
@@ -245,8 +237,8 @@ test "a run moves in one piece, to the place that yields the answer" {
 test "a move goes to the end that's given, and nowhere else" {
   clue = "Old stories, last to first (5)"
   wordplay = `move "last to first" (last of synonym "stories" TALES to start)`
-  expect explained(clue, "STALE", wordplay) == "[4, 0, 1, 2, 3]"
-  expect explained(clue, each("LEAST", "TSALE"), wordplay).contains("closest  STALE")
+  expect squares(with_clue(clue, "STALE", wordplay)) == [4, 0, 1, 2, 3]
+  expect complaint(with_clue(clue, each("LEAST", "TSALE"), wordplay)).contains("closest  STALE")
   expect solved("NEFI", `move "or" (first 2 of "fine" to end)`) == "FINE>NEFI"
 }
 
@@ -257,8 +249,8 @@ test "a move has to pass a letter, and a copy of its own isn't enough" {
 }
 
 test "the copy that moves is the one that crosses least" {
-  expect squares("AABC", `move "or" (A in synonym "cat" ABCA)`) == [0, 3, 1, 2]
-  expect squares("AACB", `move "or" (A in synonym "cat" ACAB to start)`) == [2, 0, 1, 3]
+  expect squares(written("AABC", `move "or" (A in synonym "cat" ABCA)`)) == [0, 3, 1, 2]
+  expect squares(written("AACB", `move "or" (A in synonym "cat" ACAB to start)`)) == [2, 0, 1, 3]
 }
 
 test "a move is refused if its letters aren't there, or have nowhere to go" {
@@ -279,26 +271,22 @@ test "a subtraction takes its letters in any order and wherever they lie, and th
 
 test "a subtraction takes the copies that yield the answer, with the fewest crossings" {
   wordplay = `subtract "or" (synonym "cat" AN from synonym "dog" BANANA)`
-  expect squares("BAAN", wordplay) == [2, 3, 5, 6]
-  expect squares("BNAA", wordplay) == [2, 4, 5, 7]
+  expect squares(written("BAAN", wordplay)) == [2, 3, 5, 6]
+  expect squares(written("BNAA", wordplay)) == [2, 4, 5, 7]
   expect solved("AANB", "anagram \"the\" ({wordplay})") == "ANBANANA>BAAN BAAN>AANB"
 }
 
 test "a subtraction counts its repeats" {
   clue = "Tailors, not too upset, make bars (5)"
-  expect explained(clue, "RAILS", `anagram "upset" (subtract "not" ("too" from "Tailors"))`)
-    == "TOO can't be subtracted, as its letters aren't all in TAILORS"
+  expect complaint(
+    with_clue(clue, "RAILS", `anagram "upset" (subtract "not" ("too" from "Tailors"))`)
+  ) == "TOO can't be subtracted, as its letters aren't all in TAILORS"
 }
 
 test "a long subtractive anagram is drawn" {
   clue = "These ten sisters entertain wildly, without the eastern stein, for hobbies (9)"
   fodder = `subtract "without" ("the eastern stein" from "These ten sisters entertain")`
-  expect explained(clue, "INTERESTS", "anagram \"wildly\" ({fodder})").starts_with("[")
-}
-
-fn refusal_of(text: Str) -> Refusal? {
-  _ = solve(notation.parse(text)) catch refusal { return refusal }
-  none
+  expect Anatomy(with_clue(clue, "INTERESTS", "anagram \"wildly\" ({fodder})")) succeeds
 }
 
 test "an anagram that changes nothing is refused with its whole word, at any depth" {
@@ -363,23 +351,22 @@ test "any other fault is shown first, in the same reading as if no step had to c
 }
 
 test "swapping two different letters is enough, and a wrong letter is still a mismatch" {
-  expect explained("Twisting trail is a test (5)", "TRIAL", `anagram "Twisting" ("trail")`)
-    == "[0, 1, 3, 2, 4]"
-  expect explained("Race off for a frame (4)", "RACK", `anagram "off" ("Race")`)
+  expect squares(with_clue("Twisting trail is a test (5)", "TRIAL", `anagram "Twisting" ("trail")`))
+    == [0, 1, 3, 2, 4]
+  expect complaint(with_clue("Race off for a frame (4)", "RACK", `anagram "off" ("Race")`))
     .starts_with("letter 4 of RACK is K, but the wordplay gives E")
 }
 
 test "other operations may leave a word as it is" {
-  expect explained("Flat either way (5)", "LEVEL", `reverse "either way" (synonym "Flat" LEVEL)`)
-    == "[4, 3, 2, 1, 0]"
+  expect squares(
+    with_clue("Flat either way (5)", "LEVEL", `reverse "either way" (synonym "Flat" LEVEL)`)
+  ) == [4, 3, 2, 1, 0]
   expect solved("CAT", `replace "or" ("a" with synonym "dog" A in "cat")`) == "ACATA>CAT"
 }
 
 // Counts the crossings beyond so many, or else gives the refusal's message.
 fn crossings_of(answer: Str, wordplay: Str, beyond: Int) -> Text {
-  steps = solve(notation.parse(written(answer, wordplay))).steps catch refusal {
-    return refusal.message
-  }
+  steps = Anatomy(written(answer, wordplay)).solution.steps catch refusal { return refusal.message }
 
   "{steps.sum(step => route.crossings(step.placement.route.filter_map(place => place))) - beyond}"
 }

@@ -1,17 +1,17 @@
 // What a quote names in the clue, from the explanation's text to the stretches that are marked.
 import unicode
+import ./anatomy { Anatomy }
 import ./clue { Span }
+import ./explanation { Refusal }
+import ./helpers { with_clue }
 import ./letters
 import ./notation
-import ./search
 
 // Shows each source as the clue has it, with the letters that it gives, or else the refusal.
 fn sources(clue: Str, answer: Str, wordplay: Str) -> Text {
-  text = "clue: {clue}\nanswer: {answer}\nwordplay: {wordplay}"
-  explanation = notation.parse(text) catch refusal { return refusal.message }
-  solution = search.solve(explanation) catch refusal { return refusal.message }
-  solution.sources
-    .map(source => "[{explanation.clue.at(source.span)}]{letters.text(source.letters)}")
+  solved = Anatomy(with_clue(clue, answer, wordplay)) catch refusal { return refusal.message }
+  solved.solution.sources
+    .map(source => "[{solved.explanation.clue.at(source.span)}]{letters.text(source.letters)}")
     .join(" ")
 }
 
@@ -53,7 +53,7 @@ test "any symbol can be a definition, an indicator or a source, touching a word 
   ascii = `!#$%&'()*+,-./:;<=>?@[\]^_{|}~`.char_list().map(char => "{char}")
   symbol = each(ascii + ["`", "£", "€", "½", "…", "—", "’", "“", "ʼ", "©", "≠", "🇬🇧", "👩‍🔬", "?!"])
   (gap, kind) = (each("", " "), each("synonym", "abbreviation", "homophone"))
-  explanation = notation.parse("""
+  Anatomy { explanation, solution } = Anatomy("""
     clue: a{gap}{symbol}{gap}b (1,1)
     answer: YX
     definition: "{symbol}"
@@ -62,19 +62,18 @@ test "any symbol can be a definition, an indicator or a source, touching a word 
 
   start = 1 + gap.size
   span = Span { start, end: start + symbol.size }
-  solution = search.solve(explanation)
   expect explanation.definitions == [span] and solution.steps[0].operation.indicators == [span]
   expect solution.sources.map(source => source.span) == [span]
 }
 
 // Returns where the first source is, in a clue whose enumeration has symbols of its own.
 fn first_span(body: Str, wordplay: Str) -> Span {
-  notation.parse("clue: {body} (1,1)\nanswer: XY\nwordplay: {wordplay}").wordplay.sources()[0].span
+  notation.parse(with_clue("{body} (1,1)", "XY", wordplay)).wordplay.sources()[0].span
 }
 
 // Returns the clue with brackets around what a quote marks, or else the refusal.
 fn marked(body: Str, quote: Str) -> Text {
-  span = first_span(body, "synonym {quote} XY") catch refusal { return refusal.message }
+  span = first_span(body, "synonym {quote} XY") catch Refusal(refusal) { return refusal.message }
   "{body[..span.start]}[{body[span.start..span.end]}]{body[span.end..]}"
 }
 
