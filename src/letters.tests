@@ -1,5 +1,6 @@
 // Whatever part of the program reads a text has to agree on what its characters are.
-import ./clue { Clue, Enumeration }
+import ./clue { Clue }
+import ./enumeration { Enumeration }
 import ./notation
 
 // Unicode's dashes, and the minus sign that's often typed for one.

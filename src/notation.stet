@@ -1,7 +1,7 @@
 // Reads an explanation from its text. README.md describes the notation.
 import scan
 import unicode
-import ./clue { Clue, Enumeration, Span }
+import ./clue { Clue, Span }
 import ./explanation {
   Action, Answer, Destination, Explanation, Heard, Node, Operation, Refusal, Shift, Source,
   SourceKind, TooLong,
@@ -43,7 +43,7 @@ fn parse_explanation(edit input: scan.Scanner) -> Explanation {
   var answer = Answer(written)
   if answer.letters.is_empty() { fail input.error_at(answer_at, "the answer has no letters") }
   if clue.enumeration is some(enumeration) {
-    faults = contradictions(answer, enumeration)
+    faults = enumeration.contradictions(answer.letters.size, answer.breaks)
     if not faults.is_empty() { fail input.error_at(answer_at, faults.join("\n  ")) }
     if not enumeration.breaks.is_empty() { answer.breaks = enumeration.breaks }
   }
@@ -98,26 +98,6 @@ fn Parser.only_defined(self, at: Size, definitions: [Definition], answer: Answer
 
   source = Source { at, kind, span: definitions[0].span, letters: answer.letters }
   Node { at, size: answer.letters.size, form: :source(source) }
-}
-
-// An answer may leave its breaks out, and an enumeration of one word says nothing about them.
-fn contradictions(answer: Answer, enumeration: Enumeration) -> List<Text> {
-  claim result.is_empty()
-    == (answer.letters.size == enumeration.total
-      and (enumeration.breaks.is_empty() or answer.breaks.all(at => enumeration.breaks.has(at))))
-
-  var faults = List<Text>()
-  if answer.letters.size != enumeration.total {
-    size = answer.letters.size.with_noun("letter", "letters")
-    faults.push("the answer has {size}, but the clue says {enumeration.total}")
-  }
-
-  if not enumeration.breaks.is_empty()
-      and answer.breaks.first_where(at => not enumeration.breaks.has(at)) is some(at) {
-    faults.push("the answer has a break after letter {at}, but the clue says {enumeration.printed}")
-  }
-
-  faults
 }
 
 // Returns the rest of a line that begins with the label, and its offset.
