@@ -1,9 +1,6 @@
-import ./helpers { pointed, refusal_of, written }
+import ./helpers { pointed_refusal, written }
 
-fn refused(wordplay: Str) -> Text {
-  text = written("X", wordplay)
-  pointed(text, refusal_of(text) else return "accepted")
-}
+fn refused(wordplay: Str) -> Text { pointed_refusal(written("X", wordplay)) }
 
 test "a replacement has to leave a letter untouched" {
   expect refused(`replace "or" (reverse "the" ("dog") with "a" in "cat")`)

@@ -1,10 +1,9 @@
 // Whatever part of the program reads a text has to agree on what its characters are.
 import ./clue { Clue }
-import ./enumeration { Enumeration }
 import ./notation
 
 // Unicode's dashes, and the minus sign that's often typed for one.
-fn dashes() -> List<Char> {
+pub fn dashes() -> List<Char> {
   ranges = unicode.category_ranges("Pd") else panic("it's a category")
   var all: List<Char> = ['−']
   for range in ranges.chunks(2) {
@@ -14,11 +13,9 @@ fn dashes() -> List<Char> {
   all
 }
 
-test "every dash parts words, wherever it's written" {
+test "every dash parts the words of a phrase and of an answer" {
   dash = each(dashes())
   expect word_sizes("ice{dash}cream") == [3, 5]
-  expect Clue("Dessert (3{dash}5)").enumeration
-    == Enumeration { printed: "(3{dash}5)", total: 8, breaks: [3] }
 
   word = "ICE{dash}CREAM"
   explanation =

@@ -94,8 +94,6 @@ test "other mistakes are refused where they are" {
   expect refused(`spin "or" ("cat")`).starts_with(`spin "or <- expected words in quotes, or one of`)
   expect refused(`"cat" "dog"`).starts_with(`"dog" <- `)
   expect verdict("clue: Pet (3)\nanswer: ?") == "? <- the answer has no letters"
-  expect verdict("clue: Pet (3)\nanswer: PUSS")
-    == "PUSS <- the answer has 4 letters, but the clue says 3"
 }
 
 test "an anagram that's worked on again has to say what it spells" {
@@ -117,19 +115,6 @@ test "a part has to fit its word" {
   expect refused(`keep "or" (initials of synonym "cat" TOM)`).ends_with("from words in quotes")
   expect refused(`keep "or" (some of "cat")`).contains("expected one of: first, last")
   expect refused(`delete "or" (last of anagram "the" ("arts"))`).ends_with("add = LETTERS")
-}
-
-test "an answer is checked against an enumeration that has an apostrophe or counts its words" {
-  enumeration = each("(4,1'4)", "(9, two words)")
-  expect verdict("clue: Takeover {enumeration}\nanswer: COUP ETAT\nwordplay: \"takeover\"")
-    == "COUP ETA <- the answer has 8 letters, but the clue says 9"
-}
-
-test "an answer with the wrong length and the wrong break is told of both" {
-  expect verdict("clue: Desserts (5,3)\nanswer: ICE CREAMS") == """
-    ICE CREA <- the answer has 9 letters, but the clue says 8
-      the answer has a break after letter 3, but the clue says (5,3)
-    """
 }
 
 test "a hidden word can be said to spell itself" {

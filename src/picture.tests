@@ -1,5 +1,4 @@
-import scan
-import ./helpers { drawn, written }
+import ./helpers { drawn, grid_of, written }
 import ./metrics
 
 fn fates(svg: Str) -> List<Text> {
@@ -89,117 +88,6 @@ test "every mark over the clue is on the page, and clear of the others" (
   expect numbers.size == cues.size and labels.size == definitions.size
   expect are_clear(numbers, 20, svg)
   expect are_clear(labels, metrics.width("definition", layout.label_font), svg)
-}
-
-// Returns the letters in the squares from left to right, with a | wherever a bar stands.
-fn grid_of(svg: Str) -> Text {
-  var marks = List<(Int, Text)>()
-  for rest in svg.split_text(`<g class="square"><rect x="`).list()[1..] {
-    left = rest.cut('"').0.to_int() else panic("a square has an x")
-    letter = rest.cut_text("</text>").0.cut_last('>').1 else panic("a square has a letter")
-    marks.push((left + pitch / 2, letter))
-  }
-
-  for rest in svg.split_text("class='bar' d='M").list()[1..] {
-    marks.push((rest.cut(' ').0.to_int() else panic("a bar has an x"), "|"))
-  }
-
-  marks.sorted().map(mark => mark.1).join("")
-}
-
-// Returns the answer's squares, or else the line at which it's refused, and why.
-fn under(enumeration: Str, answer: Str) -> Text {
-  text =
-    "clue: It {enumeration}\nanswer: {answer}\nwordplay: synonym \"it\" {answer.replace(" ", "")}"
-  grid_of(drawn(text)) catch refusal {
-    "line {scan.position(text, refusal.at).line}: {refusal.message}"
-  }
-}
-
-test "an answer with a break that its enumeration doesn't have is refused" {
-  expect under("(5,3)", "ICE CREAM")
-    == "line 2: the answer has a break after letter 3, but the clue says (5,3)"
-}
-
-test "an answer that's written as one word gets its enumeration's bars" {
-  expect under("(3,5)", each("ICECREAM", "ICE CREAM")) == "ICE|CREAM"
-  expect under("(4,1'4)", each("COUPDETAT", "COUP D'ETAT")) == "COUP|DETAT"
-}
-
-// What an enumeration or an answer has between two letters.
-table Gap    | mark: Str | parts_words: Bool {
-  nothing    | ""        | false
-  apostrophe | "'"       | false
-  space      | " "       | true
-  dash       | "-"       | true
-}
-
-fn with_gaps(gaps: [Gap; 3], mark: fn(Gap) -> Text) -> Text {
-  "A{mark(gaps[0])}B{mark(gaps[1])}C{mark(gaps[2])}D"
-}
-
-fn enumeration_with(gaps: [Gap; 3]) -> Text {
-  var lengths = "", length = 1
-  for gap in gaps {
-    if gap is not :nothing { lengths.add("{replace(edit length, 0)}{gap.mark}") }
-    length += 1
-  }
-
-  "({lengths}{length})"
-}
-
-test "the bars are the enumeration's if it has several words, and otherwise the answer's" {
-  promised = [each(Gap.all), each(Gap.all), each(Gap.all)]
-  typed = [each(Gap.all), each(Gap.all), each(Gap.all)]
-  enumeration = enumeration_with(promised)
-  grid = under(enumeration, with_gaps(typed, gap => gap.mark))
-
-  deciding = if promised.any(gap => gap.parts_words) { promised } else { typed }
-  if any at in 0..3 { typed[at].parts_words and not deciding[at].parts_words } {
-    expect grid.starts_with("line 2: ") and grid.ends_with(enumeration)
-  } else {
-    expect grid == with_gaps(deciding, gap => if gap.parts_words { "|" } else { "" })
-  }
-}
-
-test "any mark between two lengths parts words, but for an apostrophe" {
-  note = each("", ", two words", ", hyphenated")
-  for mark in [",", ", ", " ", "-", " – ", "\u{2011}", ".", ";", "/", "+", "' ", ",’"] {
-    expect under("(2{mark}3{note})", "ABCDE") == "AB|CDE"
-    expect under("(2{mark}3{note})", "A BCDE").ends_with("(2{mark}3{note})")
-  }
-
-  for mark in ["'", "’", "‘", "ʼ", "′"] { expect under("(2,1{mark}2{note})", "ABCDE") == "AB|CDE" }
-}
-
-test "with one length or none, the answer's own breaks give the bars" {
-  enumeration = each("", "(8)", "(8, two words)", "(8, 2 words)", "(8, hyphenated)", "[5,3]")
-  expect under(enumeration, "ICE-CREAM") == "ICE|CREAM"
-  expect under(enumeration, "ICECREAM") == "ICECREAM"
-}
-
-test "a note after the lengths doesn't spoil the enumeration" {
-  enumeration = each("(3,5 two words)", "(3,5 hyphenated)", "(3,5; 2 words)")
-  expect under(enumeration, each("ICE CREAM", "ICECREAM")) == "ICE|CREAM"
-  expect under(enumeration, "ICE") == "line 2: the answer has 3 letters, but the clue says 8"
-}
-
-test "one length is checked though a note follows it" {
-  expect under(each("(5 letters)", "(5 Letters)", "(5, Two Words)", "(5,hyph.)"), "CARE")
-    == "line 2: the answer has 4 letters, but the clue says 5"
-}
-
-test "an enumeration that was pasted with an invisible character is still checked" {
-  unseen = each("\u{200b}", "\u{200e}", "\u{202c}", "\u{2060}", "\u{feff}")
-  expect under("(5,3){unseen}", "ICE CREAM")
-    == "line 2: the answer has a break after letter 3, but the clue says (5,3)"
-  expect under("(3,5){unseen}", "ICECREAM") == "ICE|CREAM"
-  expect under("(1{unseen}0)", "KNIGHTHOOD") == "KNIGHTHOOD"
-}
-
-test "a length of 0 is no word" {
-  expect under(each("(0,3,5)", "(3,0,5)", "(3,5,0)"), "ICECREAM") == "ICE|CREAM"
-  expect under("(8,0)", "ICE CREAM") == "ICE|CREAM"
 }
 
 test "only a homophone's own letters have threads, and its indicator is outlined once" {
