@@ -1,3 +1,4 @@
+import ./helpers { Tile, spelling }
 import ./letters
 import ./route
 
@@ -33,11 +34,9 @@ fn fewest_crossings(fodder: [Char], word: [Char], places: [Size]) -> Int {
   fewest
 }
 
-type Tile = a | b | c
-
 test "no other matching has fewer crossings" (tiles: [(Tile, u8); 7]) {
-  fodder = letters.of(tiles.map(tile => tile.0.name).join(""))
-  word = letters.of(tiles.sorted_by(tile => tile.1).map(tile => tile.0.name).join(""))
+  fodder = spelling(tiles.map(tile => tile.0))
+  word = spelling(tiles.sorted_by(tile => tile.1).map(tile => tile.0))
   places = matching(fodder, word)
   expect places.sorted() == [0, 1, 2, 3, 4, 5, 6]
   expect places.map(place => word[place]) == fodder

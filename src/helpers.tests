@@ -1,6 +1,7 @@
 import ./anatomy { Anatomy }
 import ./explanation { Refusal }
 import ./layout
+import ./letters
 import ./picture
 
 pub fn with_clue(clue: Str, answer: Str, wordplay: Str) -> Text {
@@ -44,3 +45,8 @@ pub fn grid_of(svg: Str) -> Text {
 
   marks.sorted().map(mark => mark.1).join("")
 }
+
+// Generated words have few different letters, so that they often repeat.
+pub type Tile = a | b | c
+
+pub fn spelling(tiles: [Tile]) -> List<Char> { letters.of(tiles.map(tile => tile.name).join("")) }

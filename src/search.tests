@@ -1,6 +1,6 @@
 import ./anatomy { Anatomy }
 import ./explanation { Refusal }
-import ./helpers { complaint, pointed, refusal_of, with_clue, written }
+import ./helpers { Tile, complaint, pointed, refusal_of, spelling, with_clue, written }
 import ./letters
 import ./route
 import ./weave { Weave }
@@ -117,13 +117,13 @@ test "initials and finals are those of each word, even with no space between the
     (".", "C", "G"),
   )
   (part, answer) = each(("initials", initials), ("finals", finals))
-  text = "clue: Cat{between}dog so\nanswer: {answer}\nwordplay: keep \"so\" ({part} of \"cat dog\")"
+  text = with_clue("Cat{between}dog so", answer, "keep \"so\" ({part} of \"cat dog\")")
   expect Anatomy(text) succeeds
 }
 
 test "a number with a comma in it has one initial" {
   wordplay = `keep "Leaders" (initials of "1,000 men")`
-  text = "clue: Leaders of 1,000 men (2)\nanswer: 1M\nwordplay: {wordplay}"
+  text = with_clue("Leaders of 1,000 men (2)", "1M", wordplay)
   expect Anatomy(text) succeeds
 }
 
@@ -159,7 +159,7 @@ test "a word is the same word with a ligature, a stroke or a soft hyphen in it" 
     ("isnʼt", "isn't", "ISNT"),
     ("in\u{ad}side in", "in", "IN"),
   )
-  text = "clue: {printed}\nanswer: {answer}\nwordplay: \"{typed}\""
+  text = with_clue(printed, answer, "\"{typed}\"")
   expect Anatomy(text) succeeds
 }
 
@@ -371,19 +371,17 @@ fn crossings_of(answer: Str, wordplay: Str, beyond: Int) -> Text {
   "{steps.sum(step => route.crossings(step.placement.route.filter_map(place => place))) - beyond}"
 }
 
-type Tile = a | b | c
-
 // Two reversals hide the anagram from the subtraction, so that every word it can leave is tried.
 test "a subtraction that's joined into an anagram crosses as little as if every word were tried" (
   tiles: [(Tile, u8); 11],
 ) {
-  word = tiles.map(tile => tile.0.name).join("").upper_ascii()
-  piece = tiles[2..9].sorted_by(tile => tile.1)[..3].map(tile => tile.0.name).join("").upper_ascii()
-  mixed = letters.of(tiles.sorted_by(tile => tile.1 *% 37).map(tile => tile.0.name).join(""))
-  answer = letters.text(subtraction.without(mixed, letters.of(piece)))
+  word = letters.text(spelling(tiles.map(tile => tile.0)))
+  piece = spelling(tiles[2..9].sorted_by(tile => tile.1)[..3].map(tile => tile.0))
+  mixed = spelling(tiles.sorted_by(tile => tile.1 *% 37).map(tile => tile.0))
+  answer = letters.text(subtraction.without(mixed, piece))
 
   wordplay = "anagram \"or\" (synonym \"a\" {word[..2]} + @ + synonym \"bag\" {word[9..]})"
-  open = "subtract \"or\" (synonym \"cat\" {piece} from synonym \"dog\" {word[2..9]})"
+  open = "subtract \"or\" (synonym \"cat\" {letters.text(piece)} from synonym \"dog\" {word[2..9]})"
   hidden = "reverse \"or\" (reverse \"or\" ({open}))"
   expect crossings_of(answer, wordplay.replace("@", open), 0)
     == crossings_of(answer, wordplay.replace("@", hidden), 2 * route.crossings([3, 2, 1, 0]))
@@ -395,7 +393,7 @@ test "subtractions that could spell their anagram's answer cross as little as if
 ) {
   var answer = "", open = List<Text>()
   for index, tiles in words {
-    word = tiles.map(tile => tile.name).join("").upper_ascii()
+    word = letters.text(spelling(tiles))
     (piece, whole) = [("cat", "dog"), ("fine", "arts")][index]
     answer.add(word[1..4])
     open.push(

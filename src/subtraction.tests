@@ -1,10 +1,6 @@
 import ./anagram
-import ./letters
+import ./helpers { Tile, spelling }
 import ./route
-
-type Tile = a | b | c
-
-fn spelling(tiles: [Tile]) -> List<Char> { letters.of(tiles.map(tile => tile.name).join("")) }
 
 fn words_left(piece: [Char], whole: [Char], aim: Aim) -> List<List<Char>> {
   choices(piece, whole, aim).map(marks => route.follow(route.keeping(marks), whole).0)
