@@ -183,6 +183,23 @@ pub type Form = source(Source) | operation(Operation, List<Node>)
 // however its open choices are made. `stated` is what the author says that an operation spells.
 pub data Node { at: Size, size: Size, form: Form, stated: List<Char>? = none }
 
+// Works out how many letters the operation gives. A hidden word states itself.
+pub fn Node.of_operation(take operation: Operation, take operands: List<Node>) -> Node {
+  size = match operation.action {
+    :by_position(:join | :reverse | :insert(_)) | :by_letters(:move(_)) | :anagram =>
+      operands.sum(operand => operand.size)
+    :by_position(:select(selection)) => selection.kept().count(is_kept => is_kept)
+    :by_position(:hidden(word)) => word.size
+    :by_letters(:remove | :subtract) => operands[1].size - operands[0].size
+    :by_letters(:replace) => operands[2].size - operands[0].size + operands[1].size
+    :by_letters(:replace_part(part)) =>
+      operands[1].size - (part.end - part.start) + operands[0].size
+  }
+
+  stated: List<Char>? = if operation.action is :by_position(:hidden(word)) { word } else { none }
+  Node { at: operation.at, size, form: :operation(operation, operands), stated }
+}
+
 // Returns the operands' indexes in the order in which they're drawn, which is that of the clue.
 pub fn in_clue_order(operands: [Node]) -> List<Size> {
   claim is_permutation(result.map(index => Int(index)), range_list(0, operands.size))

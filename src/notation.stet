@@ -3,8 +3,8 @@ import scan
 import unicode
 import ./clue { Clue, Span }
 import ./explanation {
-  Action, Answer, Destination, Explanation, Heard, Node, Operation, Refusal, Shift, Source,
-  SourceKind, TooLong,
+  Action, Answer, Destination, Explanation, Heard, Lettered, Node, Operation, Refusal, Shift,
+  Source, SourceKind, TooLong,
 }
 import ./letters
 import ./selection { Part, Selection, Stretch }
@@ -131,7 +131,7 @@ fn Parser.sum(edit self) -> Node {
   var operands: List<Node> = [first]
   while @input.eat_token("+") { operands.push(@term()) }
   if operands.size == 1 { return operands.remove(0) }
-  operation_node(Operation { at, action: :by_position(:join), indicators: [] }, operands)
+  Node.of_operation(Operation { at, action: :by_position(:join), indicators: [] }, operands)
 }
 
 fn Parser.sum_after(edit self, keyword: Str) -> Node {
@@ -186,8 +186,7 @@ fn Parser.homophone(edit self, span: Span) -> (List<Char>, Heard?) {
     if not @is_at_quote() { return (letters.of(word), none) }
   }
 
-  var indicators = List<Span>()
-  while @is_at_quote() { indicators.push(@tie()) }
+  indicators = @indicators(are_needed: true)
   (@capitals(), Heard { word, indicators })
 }
 
@@ -206,22 +205,19 @@ table Verb | reworks: Bool {
 }
 
 fn Parser.operation(edit self, at: Size, verb: Verb) -> Node {
-  var indicators = List<Span>()
-  if verb is not :join { indicators.push(@tie()) }
-  while @is_at_quote() { indicators.push(@tie()) }
-
+  indicators = @indicators(are_needed: verb is not :join)
   @input.expect_token("(")
   (action, operands) = match verb {
     :join => @joined()
     :reverse => @single(:by_position(:reverse))
     :insert => @insertion()
     :anagram => @single(:anagram)
-    :delete => if @part() is some(part) { @selection(part, false) } else { @removal() }
+    :delete => if @part() is some(part) { @selection(part, false) } else { @taking_out(:remove) }
     :keep => @selection(@part() else fail @input.error(expected_part()), true)
     :hidden => @hiding_place()
     :replace => @replacement()
     :move => @movement()
-    :subtract => @subtraction()
+    :subtract => @taking_out(:subtract)
   }
 
   @input.expect_token(")")
@@ -229,7 +225,7 @@ fn Parser.operation(edit self, at: Size, verb: Verb) -> Node {
     fail @input.error_at(open, "this anagram doesn't go straight to the answer, so add = LETTERS")
   }
 
-  var node = operation_node(Operation { at, action, indicators }, operands)
+  var node = Node.of_operation(Operation { at, action, indicators }, operands)
   if not @input.eat_token("=") { return node }
 
   (stated_at, stated) = (@here(), @capitals())
@@ -275,25 +271,18 @@ fn Parser.insertion(edit self) -> (Action, List<Node>) {
   (:by_position(:insert(@number(outer.size - 1))), [inner, outer])
 }
 
-// Reads "A from B".
-fn Parser.removal(edit self) -> (Action, List<Node>) {
-  piece = @sum()
-  whole = @sum_after("from")
-  if piece.size >= whole.size {
-    fail @input.error_at(piece.at, "this would leave no letters")
-  }
-
-  (:by_letters(:remove), [piece, whole])
-}
-
-// Reads "A from B".
-fn Parser.subtraction(edit self) -> (Action, List<Node>) {
+// Reads "A from B", for a deletion or a subtraction.
+fn Parser.taking_out(edit self, action: Lettered) -> (Action, List<Node>) {
   (piece, whole) = (@sum(), @sum_after("from"))
   if piece.size >= whole.size {
+    if action is :remove {
+      fail @input.error_at(piece.at, "this would leave no letters")
+    }
+
     fail TooLong { at: piece.at, piece: :wordplay(piece), done: "subtracted", whole }
   }
 
-  (:by_letters(:subtract), [piece, whole])
+  (:by_letters(action), [piece, whole])
 }
 
 fn Parser.part(edit self) -> Part? {
@@ -449,6 +438,14 @@ fn Parser.tie(edit self) -> Span {
   places[0]
 }
 
+// Reads all the quotes that come next.
+fn Parser.indicators(edit self, are_needed: Bool) -> List<Span> {
+  var spans = List<Span>()
+  if are_needed { spans.push(@tie()) }
+  while @is_at_quote() { spans.push(@tie()) }
+  spans
+}
+
 // A # that has no digit after it starts a comment.
 fn Parser.eat_number_sign(edit self) -> Bool {
   var ahead = @input
@@ -483,20 +480,4 @@ fn Parser.capitals_as_typed(edit self) -> Text {
   }
 
   word
-}
-
-fn operation_node(take operation: Operation, take operands: List<Node>) -> Node {
-  size = match operation.action {
-    :by_position(:join | :reverse | :insert(_)) | :by_letters(:move(_)) | :anagram =>
-      operands.sum(operand => operand.size)
-    :by_position(:select(selection)) => selection.kept().count(is_kept => is_kept)
-    :by_position(:hidden(word)) => word.size
-    :by_letters(:remove | :subtract) => operands[1].size - operands[0].size
-    :by_letters(:replace) => operands[2].size - operands[0].size + operands[1].size
-    :by_letters(:replace_part(part)) =>
-      operands[1].size - (part.end - part.start) + operands[0].size
-  }
-
-  stated: List<Char>? = if operation.action is :by_position(:hidden(word)) { word } else { none }
-  Node { at: operation.at, size, form: :operation(operation, operands), stated }
 }
