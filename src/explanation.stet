@@ -29,8 +29,9 @@ pub data Refusal { at: Size, message: Text }
 
 // What's to be subtracted, replaced or moved, as `done` says, is no shorter than the whole. The
 // notation can tell that from their sizes, but a Refusal has their letters, which take a search.
-pub data TooLong { at: Size, piece: Piece, done: Text, whole: Node }
-pub type Piece = written(List<Char>) | wordplay(Node)
+// Its nodes are behind pointers, as each level of the parser's recursion has room for a failure.
+pub data TooLong { at: Size, piece: Piece, done: Text, whole: Frozen<Node> }
+pub type Piece = written(List<Char>) | wordplay(Frozen<Node>)
 
 // A clue with no wordplay has a definition as its source, and that kind isn't written.
 pub table SourceKind  | label: Str            | is_keyword: Bool {

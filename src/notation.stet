@@ -7,8 +7,8 @@ import scan
 import unicode
 import ./clue { Clue, Span }
 import ./explanation {
-  Action, Answer, Destination, Explanation, Heard, Lettered, Node, Operation, Refusal, Shift,
-  Source, SourceKind, TooLong,
+  Action, Answer, Destination, Explanation, Heard, Lettered, Node, Operation, Piece, Refusal, Run,
+  Shift, Source, SourceKind, TooLong,
 }
 import ./letters
 import ./selection { Part, Selection, Stretch }

@@ -120,7 +120,7 @@ fn Parser.taking_out(edit self, action: Lettered) -> (Action, List<Node>) {
       fail @input.error_at(piece.at, "this would leave no letters")
     }
 
-    fail TooLong { at: piece.at, piece: :wordplay(piece), done: "subtracted", whole }
+    fail too_long(piece.at, :wordplay(Frozen.of(piece)), "subtracted", whole)
   }
 
   (:by_letters(action), [piece, whole])
@@ -159,7 +159,7 @@ fn Parser.replacement(edit self) -> (Action, List<Node>) {
 
   (piece, fresh, whole) = (@sum(), @sum_after("with"), @sum_after("in"))
   if piece.size >= whole.size {
-    fail TooLong { at: piece.at, piece: :wordplay(piece), done: "replaced", whole }
+    fail too_long(piece.at, :wordplay(Frozen.of(piece)), "replaced", whole)
   }
 
   (:by_letters(:replace), [piece, fresh, whole])
@@ -170,19 +170,16 @@ fn Parser.movement(edit self) -> (Action, List<Node>) {
   at = @here()
   if @unbroken_part() is some(counted) {
     whole = @sum_after("of")
-    part = @stretch(counted, whole)
-    return (
-      :by_letters(:move(Frozen.of(Shift { at, run: :part(part), to: @destination() }))),
-      [whole],
-    )
+    return (@moving(at, :part(@stretch(counted, whole))), [whole])
   }
 
   (piece, whole) = (@capitals(), @sum_after("in"))
-  if piece.size >= whole.size {
-    fail TooLong { at, piece: :written(piece), done: "moved", whole }
-  }
+  if piece.size >= whole.size { fail too_long(at, :written(piece), "moved", whole) }
+  (@moving(at, :spelling(piece)), [whole])
+}
 
-  (:by_letters(:move(Frozen.of(Shift { at, run: :spelling(piece), to: @destination() }))), [whole])
+fn Parser.moving(edit self, at: Size, take run: Run) -> Action {
+  :by_letters(:move(Frozen.of(Shift { at, run, to: @destination() })))
 }
 
 fn Parser.destination(edit self) -> Destination {
@@ -190,4 +187,8 @@ fn Parser.destination(edit self) -> Destination {
   if @eat("start") { return :start }
   if @eat("end") { return :end }
   fail @input.error("expected start or end")
+}
+
+fn too_long(at: Size, take piece: Piece, done: Str, take whole: Node) -> TooLong {
+  TooLong { at, piece, done, whole: Frozen.of(whole) }
 }
