@@ -262,6 +262,7 @@ These are only tested:
   to part four letters, in the answer and in the enumeration.
 - test/threads.py follows each line on the page from its word in the clue, through each step, to its
   square or its cross, telling the copies of a letter apart. It does so for 13 fixed clues and 300
-  made-up ones, where it also reads each step's caption, number and indicator. It checks what's marked
-  for a few symbols, homophones and definitions.
+  made-up ones, where it also reads each step's caption, number and indicator.
+- test/marks.py checks what's marked for a few symbols, homophones and definitions, and test/speed.py
+  times long subtractive anagrams.
 - Thirteen pictures are held to their very bytes, by their digests.
