@@ -59,8 +59,8 @@ These are the rules that neither SPEC.md nor README.md gives.
 - The mismatch that's shown is the first in the reading that has the fewest wrong letters. A stated,
   hidden, deleted, replaced, moved or subtracted word that isn't there is refused first, wherever else
   the answer differs, and so is a move with nowhere to go.
-- Where an anagram or a move has to change nothing, the step that's named is the first that's written,
-  in the readings that spell the answer with the fewest such steps. So
+- If no reading lets every anagram and move change its word, the step that's named is the first that's
+  written, in the readings that spell the answer with the fewest steps that don't. So
   `anagram "…" (move "…" (E in "eel"))` for ELE is refused at the anagram.
 - `-o` keeps an explanation that isn't UTF-8 too, such as one in Latin-1, or in UTF-16 with a byte-order
   mark. It also keeps a file that it isn't allowed to read, and then exits with 3.

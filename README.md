@@ -163,9 +163,9 @@ answer's own spaces and dashes give the bars.
 
 The lengths may be followed by a note, after a space, a comma or a semicolon, as in (3,5 two words) or
 (5 letters). A note has no digits, and ends in "words", "letters", "hyphenated" or "hyph.", in any case.
-It changes neither the check nor the bars. A number directly before "words", at the note's start, counts
-the words, so (3,5; 2 words) is 3 and 5, (8,2 words) and (8, 2 words, hyphenated) are 8, and (2 words) is
-no enumeration.
+It changes neither the check nor the bars. A number directly before "words" counts the words and isn't a
+length, so (3,5; 2 words) is 3 and 5, (8,2 words) and (8, 2 words, hyphenated) are 8, and (2 words) is no
+enumeration.
 
 A quote never names anything in the enumeration or its note.
 
